@@ -1,0 +1,85 @@
+// Which neighbors on a shelf cook when the door shuts, and what that leaves.
+import ./food { Food, amount_in, dish_holds_its_parts, dish_made_of }
+
+// `came_from` is the dish that this was part of when the door opened, if it has been taken apart.
+// The id only lets the page follow an item as it moves.
+pub data Item { key id: Int, food: Food, came_from: Food? = none }
+
+// The neighbors from position `from` up to `to`, and the dish that they would make.
+pub data Run { from: Size, to: Size, dish: Food }
+
+pub fn Run.size(self) -> Int { @to - @from }
+
+// How many of a basic ingredient these items hold, including those inside dishes.
+pub spec fn amount_among(items: [Item], basic: Food) -> Int {
+  items.sum(item => amount_in(item.food, basic))
+}
+
+// Neighbors can cook if they make up a recipe, unless they're the very pieces that the dish was
+// just taken apart into.
+pub spec fn can_make(neighbors: [Item], dish: Food) -> Bool {
+  dish.is_dish()
+    and is_permutation(neighbors.map(item => item.food), dish.recipe)
+    and not neighbors.all(item => item.came_from == dish)
+}
+
+pub spec fn can_cook(items: [Item], run: Run) -> Bool {
+  run.from < run.to <= items.size and can_make(items[run.from..run.to], run.dish)
+}
+
+pub fn dish_from(neighbors: [Item]) -> Food? {
+  claim if result is some(dish) { can_make(neighbors, dish) }
+  claim if result is none {
+    every dish: Food { not can_make(neighbors, dish) }
+  }
+
+  dish = try dish_made_of(neighbors.map(item => item.food))
+  if neighbors.all(item => item.came_from == dish) { return none }
+  dish
+}
+
+// The run that cooks first. When recipes compete, the longest wins, and then the leftmost.
+pub fn winning_run(items: [Item]) -> Run? {
+  claim if result is some(winner) { can_cook(items, winner) }
+  claim every rival: Run {
+    if can_cook(items, rival) {
+      result is some(winner)
+        and (winner.size() > rival.size()
+          or (winner.size() == rival.size() and winner.from <= rival.from))
+    }
+  }
+
+  for size in reverse 1..=items.size {
+    for from in 0..=items.size - size {
+      to = from + size
+      if dish_from(items[from..to]) is some(dish) { return Run { from, to, dish } }
+    }
+  }
+
+  none
+}
+
+// The shelf after a run has cooked. The dish stands where its parts stood.
+pub fn cooked(items: [Item], run: Run) -> List<Item> {
+  proved require can_cook(items, run)
+  claim result.size < items.size
+  claim every basic: Food { amount_among(result, basic) == amount_among(items, basic) }
+
+  dish = Item { id: items[run.from].id, food: run.dish }
+  prove every basic: Food {
+    amount_among(items[run.from..run.to], basic) == amount_in(run.dish, basic)
+  } by {
+    parts_add_up(items[run.from..run.to], run.dish, basic)
+  }
+
+  items[..run.from] + [dish] + items[run.to..]
+}
+
+// In whatever order they stand, a dish's parts hold what the dish does.
+pub proof fn parts_add_up(parts: [Item], dish: Food, basic: Food) {
+  require dish.is_dish() and is_permutation(parts.map(item => item.food), dish.recipe)
+  claim amount_among(parts, basic) == amount_in(dish, basic)
+
+  permutation_sum(parts.map(item => item.food), dish.recipe, part => amount_in(part, basic))
+  dish_holds_its_parts(dish, basic)
+}
