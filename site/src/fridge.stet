@@ -1,0 +1,106 @@
+// The fridge, and the two things that happen in it: a dish is taken apart, and the door shuts.
+//
+// The shelves zigzag like a marble run. The top one is open at its right end, the next at its left,
+// and so on down to the drawer. Items rest against the wall at the other end, with no gaps.
+import ./cooking { Item, Run, amount_among, can_cook, cooked, parts_add_up, winning_run }
+import ./food { Food, amount_in }
+
+pub const shelf_count = 3
+pub const shelf_width = 5
+
+// The top shelf is level 0.
+pub type Level = Int where 0 <= it < shelf_count
+
+// `at` counts from the left.
+pub data Spot { level: Level, at: Size }
+
+// One dish that cooked while the door was shut.
+pub data Cooking { level: Level, run: Run }
+
+// Each shelf lists its items from left to right. The drawer lists the latest to fall first.
+pub type Fridge {
+  pub readonly shelves: List<List<Item>>,
+  pub readonly drawer: List<Item> = [],
+  next_id: Int = shelf_count * shelf_width,
+}
+  claim @shelves.size == shelf_count
+  claim every shelf in @shelves { shelf.size <= shelf_width }
+
+pub fn Fridge.new(foods: [List<Food>]) -> Fridge {
+  require foods.size == shelf_count and foods.all(row => row.size <= shelf_width)
+
+  Fridge {
+    shelves: List.filled_by(shelf_count, level => numbered(foods[level], level * shelf_width)),
+  }
+}
+
+fn numbered(foods: [Food], first_id: Int, came_from: Food? = none) -> List<Item> {
+  claim result.map(item => item.food) == foods
+  claim every item in result { item.came_from == came_from }
+
+  List.filled_by(foods.size, at => Item { id: first_id + at, food: foods[at], came_from })
+}
+
+// How many of a basic ingredient are in the fridge, including those inside dishes.
+pub spec fn stock(fridge: Fridge, basic: Food) -> Int {
+  fridge.shelves.sum(shelf => amount_among(shelf, basic)) + amount_among(fridge.drawer, basic)
+}
+
+pub fn tips_to_the_right(level: Int) -> Bool { level % 2 == 0 }
+
+// Turns a shelf's order from left-to-right into wall-to-edge, or back again.
+pub fn from_wall(items: [Item], level: Int) -> List<Item> {
+  claim result.size == items.size
+  claim every basic: Food { amount_among(result, basic) == amount_among(items, basic) }
+
+  if tips_to_the_right(level) { items } else { items.reversed() }
+}
+
+pub fn Fridge.has_dish_at(self, spot: Spot) -> Bool {
+  @shelves[spot.level].get(spot.at) is some(item) and item.food.is_dish()
+}
+
+// Runs a recipe backward. The pieces shove what's beside them toward the edge.
+pub fn Fridge.uncook(edit self, spot: Spot) {
+  require @has_dish_at(spot)
+  claim every basic: Food { stock(self, basic) == stock(old self, basic) }
+
+  crowded = taken_apart(@shelves[spot.level], spot.at, @next_id)
+  @next_id += crowded.size
+  var falling = List<Item>()
+  for level in 0..shelf_count {
+    shelf = if level == spot.level { crowded } else { @shelves[level] }
+    @shelves[level] = shoved(shelf, level, edit falling)
+  }
+
+  @drawer = falling + @drawer
+}
+
+// The shelf with one dish replaced by its pieces, which may be more than it has room for.
+fn taken_apart(shelf: [Item], at: Size, first_id: Int) -> List<Item> {
+  proved require at < shelf.size and shelf[at].food.is_dish()
+  claim every basic: Food { amount_among(result, basic) == amount_among(shelf, basic) }
+
+  dish = shelf[at].food
+  pieces = numbered(dish.recipe, first_id, came_from: dish)
+  prove every basic: Food { amount_among(pieces, basic) == amount_in(dish, basic) } by {
+    parts_add_up(pieces, dish, basic)
+  }
+
+  shelf[..at] + pieces + shelf[at + 1..]
+}
+
+// What stays on a shelf after `falling` lands by its wall. Whatever goes over the edge is left in
+// `falling`, for the shelf below.
+fn shoved(shelf: [Item], level: Int, edit falling: List<Item>) -> List<Item> {
+  claim result.size == min(shelf.size + old falling.size, shelf_width)
+  claim every basic: Food {
+    amount_among(result, basic) + amount_among(falling, basic)
+      == amount_among(shelf, basic) + amount_among(old falling, basic)
+  }
+
+  line = falling + from_wall(shelf, level)
+  room = min(line.size, shelf_width)
+  falling = line[room..]
+  from_wall(line[..room], level)
+}
