@@ -104,3 +104,56 @@ fn shoved(shelf: [Item], level: Int, edit falling: List<Item>) -> List<Item> {
   falling = line[room..]
   from_wall(line[..room], level)
 }
+
+// What cooks next behind the shut door. The shelves take their turns from the top.
+pub fn Fridge.next_cooking(self) -> Cooking? {
+  claim if result is some(next) { winning_run(@shelves[next.level]) == next.run }
+  claim if result is none {
+    every shelf in @shelves {
+      every run: Run { not can_cook(shelf, run) }
+    }
+  }
+
+  for level, shelf in @shelves {
+    if winning_run(shelf) is some(run) { return Cooking { level, run } }
+  }
+
+  none
+}
+
+// Cooks one dish, or returns none if there's nothing left to cook.
+pub fn Fridge.cook_next(edit self) -> Cooking? {
+  claim result == (old self).next_cooking()
+  claim every basic: Food { stock(self, basic) == stock(old self, basic) }
+
+  next = try @next_cooking()
+  @shelves[next.level] = cooked(@shelves[next.level], next.run)
+  next
+}
+
+// Cooks until nothing more can, since a new dish may make up a recipe with its own neighbors.
+// That ends the move, so any pieces that are left may re-form on the next.
+pub fn Fridge.shut_door(edit self) {
+  claim terminates
+  claim every basic: Food { stock(self, basic) == stock(old self, basic) }
+  claim every shelf in @shelves {
+    every item in shelf { item.came_from is none }
+  }
+
+  while @cook_next() is not none {
+    decreases @shelves.sum(shelf => shelf.size)
+  }
+
+  prove every shelf in @shelves {
+    every run: Run { not can_cook(shelf, run) }
+  }
+
+  for level in 0..shelf_count { @shelves[level] = settled(@shelves[level]) }
+  @drawer = settled(@drawer)
+}
+
+fn settled(items: [Item]) -> List<Item> {
+  claim every basic: Food { amount_among(result, basic) == amount_among(items, basic) }
+
+  items.map(item => Item { id: item.id, food: item.food })
+}

@@ -33,3 +33,35 @@ test "in a full fridge, one shove reaches the drawer" {
     == "tomato milk egg egg egg / egg egg egg egg berry / cheese egg egg egg egg"
   expect names_of(fridge.drawer) == "flour"
 }
+
+fn after_move(sketch: Str, level: Level, at: Size) -> Fridge {
+  var fridge = uncooked(sketch, level, at)
+  fridge.shut_door()
+  fridge
+}
+
+test "shutting the door cooks on every shelf, including what has just fallen" {
+  fridge = after_move("cheese pancake pickles berry / mustard milk / egg", 0, 1)
+  expect sketch_of(fridge) == "omelet milk flour pickles / mustard shake / egg"
+}
+
+test "a new dish goes on to cook with its neighbors" {
+  expect sketch_of(after_move("tomato flour omelet / egg / egg", 0, 2))
+    == "spaghetti cheese / egg / egg"
+}
+
+test "the end of one shelf is no neighbor to the next" {
+  expect fridge_of("pickles egg / pickles cheese / tomato").next_cooking() is none
+}
+
+test "a dish's pieces stay apart for that move, and re-form on the next" {
+  var fridge = after_move("pancake / berry / berry", 0, 0)
+  expect sketch_of(fridge) == "egg milk flour / berry / berry"
+  fridge.shut_door()
+  expect sketch_of(fridge) == "pancake / berry / berry"
+}
+
+test "nothing cooks in the drawer" {
+  fridge = after_move("berry / berry / pancake pickles mustard egg cheese", 2, 0)
+  expect names_of(fridge.drawer) == "egg cheese"
+}
