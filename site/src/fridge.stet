@@ -56,6 +56,17 @@ pub fn from_wall(items: [Item], level: Int) -> List<Item> {
   if tips_to_the_right(level) { items } else { items.reversed() }
 }
 
+// Every item, in the order that a shove travels: along each shelf, and at last into the drawer.
+pub fn Fridge.items(self) -> List<Item> {
+  var items = List<Item>()
+  for level, shelf in @shelves { items += from_wall(shelf, level) }
+  items + @drawer
+}
+
+pub fn Fridge.foods(self) -> List<List<Food>> {
+  @shelves.map(shelf => shelf.map(item => item.food))
+}
+
 pub fn Fridge.has_dish_at(self, spot: Spot) -> Bool {
   @shelves[spot.level].get(spot.at) is some(item) and item.food.is_dish()
 }
