@@ -71,6 +71,19 @@ pub fn Fridge.has_dish_at(self, spot: Spot) -> Bool {
   @shelves[spot.level].get(spot.at) is some(item) and item.food.is_dish()
 }
 
+pub fn Fridge.item_at(self, spot: Spot) -> Item { @shelves[spot.level][spot.at] }
+
+pub fn Fridge.dish_spots(self) -> List<Spot> {
+  var spots = List<Spot>()
+  for level, shelf in @shelves {
+    for at, item in shelf {
+      if item.food.is_dish() { spots.push(Spot { level, at }) }
+    }
+  }
+
+  spots
+}
+
 // Runs a recipe backward. The pieces shove what's beside them toward the edge.
 pub fn Fridge.uncook(edit self, spot: Spot) {
   require @has_dish_at(spot)

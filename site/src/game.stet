@@ -1,0 +1,89 @@
+// One attempt at one puzzle. A move is an opening of the door, in which one dish may come apart.
+import ./cooking { Item }
+import ./food { Food }
+import ./fridge { Fridge, Spot, stock }
+
+// `par` is the fewest openings in which the dinner can be made.
+pub data Puzzle { fridge: Fridge, dinner: List<Food>, par: Int }
+
+// Whether all of a dinner is on the shelves at once. What's in the drawer doesn't count.
+pub fn has_dinner(fridge: Fridge, dinner: [Food]) -> Bool {
+  claim result == every dish in dinner {
+    any shelf in fridge.shelves {
+      any item in shelf { item.food == dish }
+    }
+  }
+
+  dinner.all(dish => fridge.shelves.any(shelf => shelf.any(item => item.food == dish)))
+}
+
+// `as_opened` is the fridge as this opening found it, and `choice` is where a dish has since been
+// taken apart. `openings` counts those that have ended.
+pub type Game {
+  pub readonly puzzle: Puzzle,
+  pub readonly as_opened: Fridge,
+  pub readonly fridge: Fridge,
+  pub readonly choice: Spot? = none,
+  pub readonly openings: Int = 0,
+}
+  // Whatever the player does, the count of each basic ingredient stays what it was at the start.
+  claim every basic: Food { stock(@fridge, basic) == stock(@puzzle.fridge, basic) }
+  claim every basic: Food { stock(@as_opened, basic) == stock(@puzzle.fridge, basic) }
+  claim if @choice is some(spot) { @as_opened.has_dish_at(spot) } else { @fridge == @as_opened }
+
+pub fn Game.new(puzzle: Puzzle) -> Game {
+  Game { puzzle, as_opened: puzzle.fridge, fridge: puzzle.fridge }
+}
+
+// A dinner counts only once the door has shut on it.
+pub fn Game.is_won(self) -> Bool { has_dinner(@as_opened, @puzzle.dinner) }
+
+pub fn Game.dish_taken(self) -> Item? { @choice.map(spot => @as_opened.item_at(spot)) }
+
+// Any dish that was there when the door opened can be chosen, but a piece of one has to wait.
+pub fn Game.can_uncook(self, id: Int) -> Bool { not @is_won() and @spot_of_dish(id) is not none }
+
+fn Game.spot_of_dish(self, id: Int) -> Spot? {
+  @as_opened.dish_spots().first_where(spot => @as_opened.item_at(spot).id == id)
+}
+
+// Takes a dish apart, after putting back any other that this opening has taken apart.
+pub fn Game.uncook(edit self, id: Int) -> Bool {
+  claim @openings == old @openings and @as_opened == old @as_opened
+  claim result or identical(self, old self)
+
+  if @is_won() { return false }
+  spot = @spot_of_dish(id) else return false
+  @fridge = @as_opened
+  @fridge.uncook(spot)
+  @choice = spot
+  true
+}
+
+pub fn Game.put_back(edit self) {
+  @fridge = @as_opened
+  @choice = none
+}
+
+// An opening is never spent on a move that would do nothing.
+pub fn Game.can_shut(self) -> Bool {
+  not @is_won() and (@choice is not none or @fridge.next_cooking() is not none)
+}
+
+pub fn Game.shut_door(edit self) -> Bool {
+  claim result == (old self).can_shut()
+  claim if result { @openings == old @openings + 1 } else { identical(self, old self) }
+
+  if not @can_shut() { return false }
+  @fridge.shut_door()
+  @as_opened = @fridge
+  @choice = none
+  @openings += 1
+  true
+}
+
+pub const most_stars = 3
+
+pub fn stars_for(openings: Int, par: Int) -> Int {
+  if openings <= par { 3 } else if openings <= par + 2 { 2 } else { 1 }
+}

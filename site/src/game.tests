@@ -1,0 +1,47 @@
+import ./sketches { fridge_of, sketch_of }
+
+fn game_of(sketch: Str, dinner: [Food]) -> Game {
+  Game(Puzzle { fridge: fridge_of(sketch), dinner, par: 1 })
+}
+
+fn id_of(game: Game, food: Food) -> Int {
+  game.fridge.items().first_where(item => item.food == food)?.id else panic("it isn't there")
+}
+
+test "one opening takes a dish apart and cooks the dinner, and then the game is over" {
+  var game = game_of("cheese pancake / soup / egg", [:omelet])
+  expect game.uncook(id_of(game, :pancake)) and not game.is_won()
+  expect game.shut_door() and game.is_won() and game.openings == 1
+  expect not game.uncook(id_of(game, :soup)) and not game.shut_door()
+}
+
+test "choosing a second dish puts the first one back, even if the first had shoved it" {
+  var game = game_of("pancake pickles pickles soup / egg / egg", [:cake])
+  expect game.uncook(id_of(game, :pancake))
+  expect game.uncook(id_of(game, :soup))
+  expect sketch_of(game.fridge) == "pancake pickles pickles tomato milk / egg / egg"
+}
+
+test "a basic ingredient can't be taken apart, and nor can a piece until the next opening" {
+  var game = game_of("spaghetti / egg / egg", [:cake])
+  expect not game.uncook(id_of(game, :egg))
+  expect game.uncook(id_of(game, :spaghetti))
+  expect not game.uncook(id_of(game, :pasta))
+  expect game.shut_door()
+  expect game.uncook(id_of(game, :pasta))
+}
+
+test "the door shuts on an untouched fridge only if something will cook" {
+  var game = game_of("pancake / egg / egg", [:cake])
+  expect not game.shut_door()
+  expect game.uncook(id_of(game, :pancake)) and game.shut_door()
+  expect game.shut_door() and game.openings == 2
+}
+
+test "a dinner needs all of its dishes, and one in the drawer doesn't count" {
+  var game = game_of("egg / egg / cheese pancake pickles soup", [:omelet, :soup])
+  expect game.uncook(id_of(game, :pancake)) and game.shut_door()
+  expect has_dinner(game.fridge, [:omelet]) and not game.is_won()
+}
+
+expect [3, 4, 5, 6].map(openings => stars_for(openings, 3)) == [3, 2, 2, 1]
