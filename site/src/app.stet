@@ -1,5 +1,5 @@
 import ./art/picture { Picture }
-import ./food { Food }
+import ./rules/food { Food }
 
 view Page() {
   <main class="row">

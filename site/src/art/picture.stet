@@ -1,4 +1,4 @@
-import ../food { Food }
+import ../rules/food { Food }
 import ./dishes
 import ./ingredients
 
