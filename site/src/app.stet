@@ -1,10 +1,12 @@
-import ./art/picture { Picture }
-import ./rules/food { Food }
+import ./views/controls { Controls }
+import ./views/fridge_view { FridgeView }
 
 view Page() {
-  <main class="row">
-    for food in Food.all {
-      <figure style.width="9rem"><Picture food={food}/><figcaption>{food.name}</figcaption></figure>
-    }
+  <main class="kitchen light">
+    <div class="noticeboard">
+      <header class="masthead"><h1>"The " <em>"Un"</em> "cooking Fridge"</h1></header>
+    </div>
+    <FridgeView/>
+    <Controls/>
   </main>
 }

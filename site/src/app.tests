@@ -1,3 +1,25 @@
 import test_tabs { css, open_tab }
+import ./player { make_move, shelf, shut_door, take_apart }
 
-test "every food has a picture" with test_tabs { expect open_tab("/").count(css(".picture")) == 20 }
+with test_tabs
+
+test "a pancake comes apart, tips two jars down a shelf, and cooks when the door shuts" {
+  tab = open_tab("/")
+  expect shelf(tab, "top shelf") == "pickles cheese pancake mustard pickles"
+  expect tab.texts(css(".gauge")) == ["Opening 1", "Par 1"]
+  take_apart(tab, "pancake, top shelf")
+  expect shelf(tab, "top shelf") == "pickles cheese egg milk flour"
+  expect shelf(tab, "middle shelf") == "milk mustard pickles mustard"
+  shut_door(tab)
+  expect shelf(tab, "top shelf") == "pickles omelet milk flour"
+}
+
+test "Undo puts a dish back, before the door has shut or after" {
+  tab = open_tab("/")
+  take_apart(tab, "pancake, top shelf")
+  if each(false, true) { shut_door(tab) }
+  tab.click(each("Undo", "Restart"))
+  expect shelf(tab, "top shelf") == "pickles cheese pancake mustard pickles"
+  expect shelf(tab, "middle shelf") == "milk mustard"
+  expect tab.is_disabled("Undo") and tab.is_disabled("Shut the door")
+}

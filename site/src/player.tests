@@ -1,0 +1,36 @@
+// What the page tests do with a tab, and read from it.
+import test_tabs { BrowserTab, css, wait }
+
+// A shelf's items from left to right, going by where they're drawn.
+pub fn shelf(tab: BrowserTab, which: Str) -> Text {
+  var drawn = List<(Int, Text)>()
+  for number in 1..=tab.count(css(".thing")) {
+    thing = css(".thing:nth-of-type({number})")
+    label = tab.attribute(thing, "aria-label") else panic("a thing has no label")
+    if label.strip_suffix(", {which}") is some(name) {
+      drawn.push((style_number(tab.attribute(thing, "style"), "--x"), name))
+    }
+  }
+
+  drawn.sorted().map(((_, name)) => name).join(" ")
+}
+
+pub fn style_number(style: Text?, name: Str) -> Int {
+  rest = (style else "").cut_text("{name}:").1 else panic("the style isn't set")
+  rest.cut(';').0.trim().to_int() else panic("the style isn't a number")
+}
+
+pub fn take_apart(tab: BrowserTab, dish: Str) {
+  tab.click(dish)
+  wait(2s)
+}
+
+pub fn shut_door(tab: BrowserTab) {
+  tab.click("Shut the door")
+  wait(10s)
+}
+
+pub fn make_move(tab: BrowserTab, dish: Str) {
+  take_apart(tab, dish)
+  shut_door(tab)
+}

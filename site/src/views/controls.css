@@ -1,0 +1,13 @@
+.controls { grid-area: controls; display: flex; gap: 0.5rem; }
+.main { flex: 1; }
+
+@media (max-width: 30rem) {
+  .key:not(.main) { flex-direction: column; gap: 0; padding: 0.2rem 0.6rem; font-size: 0.75rem; }
+}
+
+/* The buttons lie on the kitchen's floor, which spreads to the edges of the window. */
+@media (width >= 67rem) {
+  .controls {
+    border-image: linear-gradient(#0b262c 0.6rem, #123138 0, #0c2227 12rem) fill 0 / 0 / 3rem 100vw 100vh;
+  }
+}

@@ -1,0 +1,22 @@
+import icons { Icon }
+import ../play
+
+// These buttons are never truly disabled, since that would take the keyboard's focus from them.
+pub view Controls() {
+  <div class="controls">
+    <button class="key" aria-disabled={not play.can_take_back} on.click={play.take_back()}>
+      <Icon name={icons.undo_2}/>"Undo"
+    </button>
+    <button class="key" aria-disabled={not play.can_take_back} on.click={play.start_over()}>
+      <Icon name={icons.rotate_ccw}/>"Restart"
+    </button>
+    <button
+      class="key main"
+      id="go-on"
+      aria-disabled={not play.game.can_shut()}
+      on.click={play.shut_door()}
+    >
+      "Shut the door"
+    </button>
+  </div>
+}

@@ -1,0 +1,56 @@
+// The fridge and what's in it. Lengths are in the picture's own units, which the styles scale.
+import ../art/cabinet { Cabinet }
+import ../art/picture { Picture }
+import ../play
+import ../scene { Prop }
+
+pub view FridgeView() {
+  <section class="fridge" aria-label="The fridge">
+    <Cabinet/>
+    <Dashboard/>
+    <div class="contents">
+      for prop in play.scene.props key prop.item.id {
+        <Thing prop={prop} corner={play.scene.corner_of(prop)}/>
+      }
+    </div>
+    <p class="drawer">"The drawer of no return"</p>
+  </section>
+}
+
+view Dashboard() {
+  // The opening that's under way counts, since the door is open.
+  live opening = play.game.openings + (if play.game.is_won() { 0 } else { 1 })
+
+  <div class="dashboard">
+    <p class="gauge" id="opening">"Opening " <b>"{@opening}"</b></p>
+    <span class="make" aria-hidden="true">"Uncook-o-Matic"</span>
+    <p class="gauge" id="par">"Par " <b>"{play.game.puzzle.par}"</b></p>
+  </div>
+}
+
+table whereabouts(level: Int) -> Str {
+  0    => "top shelf"
+  1    => "middle shelf"
+  2    => "bottom shelf"
+  else => "drawer"
+}
+
+view Thing(prop: Prop, corner: (Int, Int)) {
+  food = prop.item.food
+  can_uncook = play.game.can_uncook(prop.item.id)
+
+  <button
+    class="thing plain"
+    class.dish={can_uncook}
+    class.piece={prop.item.came_from is not none}
+    class.lost={prop.is_in_drawer()}
+    style.--x="{corner.0}"
+    style.--y="{corner.1}"
+    aria-label="{food.label}, {whereabouts(prop.level())}"
+    tabindex={if can_uncook { 0 } else { -1 }}
+    on.click={play.pick(prop.item)}
+  >
+    <span class="figure" key={food}><Picture food={food}/></span>
+    <span class="name">{food.label}</span>
+  </button>
+}
