@@ -103,3 +103,7 @@ p { margin: 0; }
     padding: 0.6rem 0.6rem 1.5rem;
   }
 }
+
+@media (prefers-reduced-motion: reduce) {
+  *, ::before, ::after { animation: none !important; transition: none !important; }
+}

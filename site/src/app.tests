@@ -1,4 +1,4 @@
-import test_tabs { css, open_tab }
+import test_tabs { css, open_tab, wait }
 import ./player { make_move, shelf, shut_door, take_apart }
 
 with test_tabs
@@ -22,4 +22,25 @@ test "Undo puts a dish back, before the door has shut or after" {
   expect shelf(tab, "top shelf") == "pickles cheese pancake mustard pickles"
   expect shelf(tab, "middle shelf") == "milk mustard"
   expect tab.is_disabled("Undo") and tab.is_disabled("Shut the door")
+}
+
+test "the door stays shut while things cook, and then opens again" {
+  tab = open_tab("/")
+  take_apart(tab, "pancake, top shelf")
+  tab.click("Shut the door")
+  wait(600ms)
+  expect tab.count(css(".shut")) == 1 and tab.count(css(".simmering")) == 2
+  wait(2s)
+  expect tab.count(css(".shut")) == 0 and tab.count(css(".simmering")) == 0
+}
+
+test "Undo in the middle of an animation stops it for good" {
+  tab = open_tab("/")
+  tab.click("pancake, top shelf")
+  if each(false, true) { tab.click("Shut the door") }
+  wait(100ms)
+  tab.click("Undo")
+  wait(each(0s, 500ms, 5s))
+  expect shelf(tab, "top shelf") == "pickles cheese pancake mustard pickles"
+  expect tab.count(css(".shut")) == 0
 }

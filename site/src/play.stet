@@ -3,33 +3,64 @@ import extra/undo
 import ./rules/cooking { Item }
 import ./rules/game { Game, Puzzle }
 import ./rules/nights { all_nights }
-import ./scene { scene_of }
+import ./scene { Scene, scene_of }
+import ./staging { Beat, cooking_beats, spreading_beats }
 
 pub var game = Game(all_nights[0].puzzle())
 
 // The game as each earlier opening found it.
 var history = undo.History<Game>.new()
 
-pub live scene = scene_of(@game.fridge)
+// A move changes the game at once, and its animation only catches up. So the animation can be cut
+// short at any beat, and nothing is lost.
+var passing_scene: Scene? = none
+
+pub live scene = @passing_scene else scene_of(@game.fridge)
 pub live can_take_back = @game.choice is not none or @history.can_undo()
+pub live can_shut = @game.can_shut() and not @scene.is_shut
+
+action perform(beats: List<Beat>) {
+  restart if running
+
+  for beat in beats {
+    @passing_scene = beat.scene
+    await sleep(beat.cue.length)
+  }
+
+  @passing_scene = none
+}
+
+fn cut_short() {
+  perform.stop()
+  @passing_scene = none
+}
 
 pub fn begin(puzzle: Puzzle) {
+  cut_short()
   @game = Game(puzzle)
   @history.clear()
 }
 
 pub fn start_over() { begin(copy @game.puzzle) }
 
-pub fn pick(item: Item) { _ = @game.uncook(item.id) }
+pub fn pick(item: Item) {
+  if @scene.is_shut or not @game.uncook(item.id) { return }
+  perform(spreading_beats(@game.as_opened, item, @game.fridge))
+
+  // The dish's own button has gone, and shutting the door is what comes next.
+  Window.focus("go-on")
+}
 
 pub fn shut_door() {
   var before = @game
-  if not @game.shut_door() { return }
+  if @scene.is_shut or not @game.shut_door() { return }
+  perform(cooking_beats(before.fridge))
   before.put_back()
   @history.record(before)
 }
 
 // Puts back the dish that's been taken apart, or else goes back one opening.
 pub fn take_back() {
+  cut_short()
   if @game.choice is none { @history.undo(edit @game) } else { @game.put_back() }
 }

@@ -12,15 +12,17 @@ const drawer_floor = 676
 // Places are numbered along the way that a shove travels. Those from this one on are in the drawer.
 const first_drawer_place = shelf_count * shelf_width
 
-pub data Prop { item: Item, place: Int }
+pub type Heat = cold | simmering | melting
+
+pub data Prop { item: Item, place: Int, heat: Heat = :cold }
 
 pub fn Prop.is_in_drawer(self) -> Bool { @place >= first_drawer_place }
 
 pub fn Prop.level(self) -> Int { min(@place / shelf_width, shelf_count) }
 
-pub data Scene { props: List<Prop> }
+pub data Scene { props: List<Prop>, is_shut: Bool = false }
 
-pub fn scene_of(fridge: Fridge) -> Scene {
+pub fn scene_of(fridge: Fridge, is_shut: Bool = false) -> Scene {
   var props = List<Prop>()
   for level, shelf in fridge.shelves {
     for steps, item in from_wall(shelf, level) {
@@ -29,7 +31,7 @@ pub fn scene_of(fridge: Fridge) -> Scene {
   }
 
   for steps, item in fridge.drawer { props.push(Prop { item, place: first_drawer_place + steps }) }
-  Scene { props }
+  Scene { props, is_shut }
 }
 
 // The height of a shelf's surface, from the top of the picture.

@@ -145,6 +145,10 @@ pub fn Fridge.next_cooking(self) -> Cooking? {
   none
 }
 
+pub fn Fridge.parts_of(self, cooking: Cooking) -> List<Item> {
+  @shelves[cooking.level][cooking.run.from..cooking.run.to]
+}
+
 // Cooks one dish, or returns none if there's nothing left to cook.
 pub fn Fridge.cook_next(edit self) -> Cooking? {
   claim result == (old self).next_cooking()

@@ -13,7 +13,7 @@ pub view Controls() {
     <button
       class="key main"
       id="go-on"
-      aria-disabled={not play.game.can_shut()}
+      aria-disabled={not play.can_shut}
       on.click={play.shut_door()}
     >
       "Shut the door"

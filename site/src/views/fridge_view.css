@@ -59,7 +59,13 @@
   transition: left 190ms ease-out, top 220ms cubic-bezier(0.6, 0, 0.9, 0.6) 70ms;
 }
 
-.figure { display: block; transform-origin: 50% 96%; transition: scale 200ms, translate 150ms; }
+.figure {
+  display: block;
+  transform-origin: 50% 96%;
+  transition: scale 200ms, translate 150ms, filter 250ms;
+  animation: appear 380ms ease-out;
+}
+
 .lost .figure { scale: 0.68; }
 .lost .name { visibility: hidden; }
 
@@ -94,4 +100,66 @@
   letter-spacing: 0.14em;
   text-transform: uppercase;
   pointer-events: none;
+}
+
+/* The door has a window, to settle what really goes on in there once the light is off. */
+.door {
+  position: absolute;
+  inset: 9.4% 0.4% 2.6%;
+  border: calc(28 * var(--unit)) solid var(--coral);
+  border-top-width: calc(14 * var(--unit));
+  border-radius: calc(26 * var(--unit));
+  background: linear-gradient(115deg, #bfe9ff1a 22%, #ffffff30 0 31%, #bfe9ff1a 0 35%, #ffffff26 0 38%, #bfe9ff1a 0);
+  box-shadow: 0 0 0 calc(3 * var(--unit)) var(--ink), inset 0 0 0 calc(4 * var(--unit)) var(--ink);
+  transform: perspective(calc(9000 * var(--unit))) rotateY(-92.4deg);
+  transform-origin: left;
+  transition: transform 450ms ease-out;
+  animation: swing-open 900ms ease-in-out;
+  pointer-events: none;
+}
+
+.door::after {
+  content: "";
+  position: absolute;
+  inset: 32% calc(-22 * var(--unit)) 38% auto;
+  width: calc(18 * var(--unit));
+  border: calc(3 * var(--unit)) solid var(--ink);
+  border-radius: 1rem;
+  background: linear-gradient(90deg, #fff, #aebbc0);
+}
+
+.darkness {
+  position: absolute;
+  inset: 10.3% 4.3% 5.7%;
+  border-radius: calc(20 * var(--unit));
+  background: #101d42;
+  opacity: 0;
+  transition: opacity 120ms;
+}
+
+.shut .door { transform: perspective(calc(9000 * var(--unit))) rotateY(0); transition: transform 320ms ease-in; }
+.shut .darkness { opacity: 0.85; transition-delay: 260ms; }
+.shut .drawer { opacity: 0.25; transition: opacity 120ms 260ms; }
+.shut .name { opacity: 0; transition: opacity 120ms 260ms; }
+
+.simmering .figure, .melting .figure {
+  filter: drop-shadow(0 0 calc(6 * var(--unit)) #ffe08a) drop-shadow(0 0 calc(18 * var(--unit)) #ff8a1e);
+}
+
+.simmering { animation: rattle 130ms infinite alternate; }
+.melting .figure { scale: 0.5; }
+
+@keyframes appear {
+  from { transform: scale(0.4); }
+  50% { transform: scale(1.1, 1.25); }
+  75% { transform: scale(1.06, 0.92); }
+}
+
+@keyframes rattle {
+  from { rotate: -5deg; }
+  to { rotate: 5deg; translate: 0 -3%; }
+}
+
+@keyframes swing-open {
+  from, 30% { transform: perspective(calc(9000 * var(--unit))) rotateY(0); }
 }

@@ -5,8 +5,9 @@ import ../play
 import ../scene { Prop }
 
 pub view FridgeView() {
-  <section class="fridge" aria-label="The fridge">
+  <section class="fridge" class.shut={play.scene.is_shut} aria-label="The fridge">
     <Cabinet/>
+    <div class="darkness"></div>
     <Dashboard/>
     <div class="contents">
       for prop in play.scene.props key prop.item.id {
@@ -14,12 +15,13 @@ pub view FridgeView() {
       }
     </div>
     <p class="drawer">"The drawer of no return"</p>
+    <div class="door"></div>
   </section>
 }
 
 view Dashboard() {
-  // The opening that's under way counts, since the door is open.
-  live opening = play.game.openings + (if play.game.is_won() { 0 } else { 1 })
+  // An opening counts from the moment that the door swings open on an unfinished dinner.
+  live opening = play.game.openings + (if play.game.is_won() or play.scene.is_shut { 0 } else { 1 })
 
   <div class="dashboard">
     <p class="gauge" id="opening">"Opening " <b>"{@opening}"</b></p>
@@ -40,7 +42,7 @@ view Thing(prop: Prop, corner: (Int, Int)) {
   can_uncook = play.game.can_uncook(prop.item.id)
 
   <button
-    class="thing plain"
+    class="thing plain {prop.heat.name}"
     class.dish={can_uncook}
     class.piece={prop.item.came_from is not none}
     class.lost={prop.is_in_drawer()}
