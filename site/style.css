@@ -48,7 +48,7 @@ body {
 
 p { margin: 0; }
 .noticeboard { position: relative; grid-area: notices; display: grid; gap: 1.1rem; }
-.masthead { grid-area: masthead; display: grid; gap: 0.7rem; color: var(--paper); }
+.masthead { display: grid; gap: 0.7rem; color: var(--paper); }
 .masthead h1 { font: 700 1.9rem / 1.1 var(--font-heading); }
 .masthead em { color: var(--butter); }
 .picture { display: block; width: 100%; overflow: visible; }
@@ -57,6 +57,14 @@ p { margin: 0; }
   border-radius: 4px;
   background: var(--paper);
   box-shadow: 0 0.4rem 1rem #0005;
+}
+
+.eyebrow {
+  margin: 0;
+  color: var(--ketchup);
+  font: 700 0.72rem / 1.4 var(--font-sans);
+  letter-spacing: 0.1em;
+  text-transform: uppercase;
 }
 
 /* A key is a chunky button, like those on an old appliance. */
@@ -79,10 +87,6 @@ p { margin: 0; }
 .key:focus-visible { outline: 3px solid #6aa7ff; outline-offset: 2px; }
 .key[aria-disabled="true"] { opacity: 0.45; translate: none; filter: none; cursor: default; }
 
-@media (width >= 67rem) {
-  .noticeboard > * { grid-area: auto; }
-}
-
 /* With less room, the notices go above the fridge, and at last everything is in one column. */
 @media (width < 67rem) {
   .kitchen {
@@ -93,7 +97,7 @@ p { margin: 0; }
   }
 
   .noticeboard { display: contents; }
-  .masthead { grid-template-columns: 1fr auto; align-items: center; }
+  .masthead { grid-area: masthead; grid-template-columns: 1fr auto; align-items: center; }
   .masthead h1 { font-size: clamp(1rem, 4.3vw, 1.7rem); }
 }
 

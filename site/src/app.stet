@@ -1,3 +1,5 @@
+import ./tonight
+import ./views/order { Order }
 import ./views/controls { Controls }
 import ./views/fridge_view { FridgeView }
 
@@ -5,8 +7,9 @@ view Page() {
   <main class="kitchen light">
     <div class="noticeboard">
       <header class="masthead"><h1>"The " <em>"Un"</em> "cooking Fridge"</h1></header>
+      <Order/>
     </div>
-    <FridgeView/>
+    <FridgeView key={tonight.evening.fragment()}/>
     <Controls/>
   </main>
 }

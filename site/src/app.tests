@@ -44,3 +44,36 @@ test "Undo in the middle of an animation stops it for good" {
   expect shelf(tab, "top shelf") == "pickles cheese pancake mustard pickles"
   expect tab.count(css(".shut")) == 0
 }
+
+test "the note asks for tonight's dinner, and ticks each dish while it's on a shelf" {
+  tab = open_tab("/#night-7")
+  expect tab.is_visible("Sunday, week 1") and tab.is_visible("Two courses")
+  expect tab.texts(css(".course")) == ["pasta", "pancake"]
+  make_move(tab, "spaghetti, top shelf")
+  expect tab.texts(css(".course.ready")) == ["pasta"]
+  expect tab.texts(css(".gauge")) == ["Opening 2", "Par 3"]
+  take_apart(tab, "pasta, top shelf")
+  expect tab.count(css(".course.ready")) == 0
+}
+
+test "a second press, or a click through the shut door, makes no second move" {
+  tab = open_tab("/#night-6")
+  take_apart(tab, "bread, top shelf")
+  tab.press("enter")
+  tab.press("enter")
+  tab.click("pasta, middle shelf")
+  wait(10s)
+  expect tab.texts(css("#opening")) == ["Opening 2"]
+  expect shelf(tab, "top shelf") == "flour mustard flour flour pickles"
+  expect shelf(tab, "middle shelf") == "egg egg pasta shake"
+}
+
+test "going to another night in the middle of a move leaves nothing of it behind" {
+  tab = open_tab("/#night-1")
+  take_apart(tab, "pancake, top shelf")
+  tab.click("Shut the door")
+  tab.visit("/#night-2")
+  wait(each(0s, 5s))
+  expect shelf(tab, "top shelf") == "mustard salad pickles cheese berry"
+  expect tab.is_disabled("Undo")
+}
