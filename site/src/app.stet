@@ -1,4 +1,6 @@
+import widgets/tooltips
 import ./tonight
+import ./views/cookbook { Cookbook }
 import ./views/order { Order }
 import ./views/controls { Controls }
 import ./views/fridge_view { FridgeView }
@@ -11,5 +13,7 @@ view Page() {
     </div>
     <FridgeView key={tonight.evening.fragment()}/>
     <Controls/>
+    <Cookbook/>
+    <tooltips.Tooltips/>
   </main>
 }

@@ -77,3 +77,19 @@ test "going to another night in the middle of a move leaves nothing of it behind
   expect shelf(tab, "top shelf") == "mustard salad pickles cheese berry"
   expect tab.is_disabled("Undo")
 }
+
+test "the cookbook has the recipes that tonight's fridge could make, in words and pictures" {
+  tab = open_tab("/#night-2")
+  expect tab.texts(css(".recipe"))
+    == ["salad is cheese + tomato", "soup is tomato + milk", "shake is milk + berry"]
+  expect tab.texts(css(".wanted b")) == ["shake"]
+  expect tab.attribute(css(".wanted .part:last-child .picture"), "data-food") == "berry"
+  tab.hover("milk, middle shelf")
+  expect tab.texts(css(".marked b")) == ["soup", "shake"]
+}
+
+test "the stocktake is the same before, during and after a move" {
+  tab = open_tab("/")
+  counts: List<Text> = ["1 egg", "3 milk", "2 flour", "1 cheese", "3 pickles", "2 mustard"]
+  always(() => tab.texts(css(".stock li")) == counts, () => make_move(tab, "pancake, top shelf"))
+}

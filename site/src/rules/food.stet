@@ -27,6 +27,8 @@ pub table Food | label: Str  | recipe: [Food] {
 
 pub fn Food.is_dish(self) -> Bool { not @recipe.is_empty() }
 
+pub fn Food.recipe_text(self) -> Text { @recipe.map(part => part.label).join(" + ") }
+
 // How many of a basic ingredient a food holds, however deeply its recipes nest.
 pub spec fn amount_in(food: Food, basic: Food) -> Int {
   claim if not food.is_dish() {

@@ -3,6 +3,7 @@ import ../art/cabinet { Cabinet }
 import ../art/picture { Picture }
 import ../play
 import ../scene { Prop }
+import ./cookbook
 
 pub view FridgeView() {
   <section class="fridge" class.shut={play.scene.is_shut} aria-label="The fridge">
@@ -50,7 +51,13 @@ view Thing(prop: Prop, corner: (Int, Int)) {
     style.--y="{corner.1}"
     aria-label="{food.label}, {whereabouts(prop.level())}"
     tabindex={if can_uncook { 0 } else { -1 }}
+    data-tip={if can_uncook { "Uncook into {food.recipe_text()}" }}
+    data-tip-side="top"
     on.click={play.pick(prop.item)}
+    on.pointerenter={cookbook.look_up(prop.item.id)}
+    on.pointerleave={cookbook.look_up(none)}
+    on.focus={cookbook.look_up(prop.item.id)}
+    on.blur={cookbook.look_up(none)}
   >
     <span class="figure" key={food}><Picture food={food}/></span>
     <span class="name">{food.label}</span>

@@ -1,0 +1,50 @@
+import ../art/picture { Picture }
+import ../play
+import ../rules/food { Food }
+import ../rules/pantry { possible_dishes, stocktake }
+
+// The item in the fridge that the pointer or the focus is on.
+var item_in_question: Int? = none
+
+live food_in_question =
+  play.scene.props.first_where(prop => prop.item.id == @item_in_question)?.item.food
+
+// Marks the recipes that have to do with an item.
+pub fn look_up(id: Int?) { @item_in_question = id }
+
+pub view Cookbook() {
+  live dishes = possible_dishes(play.game.puzzle.fridge)
+
+  <section class="cookbook paper" class.packed={@dishes.size > 8} aria-labelledby="cookbook-title">
+    <h2 id="cookbook-title">"Tonight's cookbook"</h2>
+    <p class="preface">"Neighbors cook in any order. A dish comes apart in the order shown."</p>
+    <ul class="recipes">
+      for dish in @dishes { <Recipe dish={dish}/> }
+    </ul>
+    <Stocktake/>
+  </section>
+}
+
+view Recipe(dish: Food) {
+  is_marked = @food_in_question is some(food) and (food == dish or dish.recipe.has(food))
+
+  <li class="recipe" class.marked={is_marked} class.wanted={play.game.puzzle.dinner.has(dish)}>
+    <span class="plate"><Picture food={dish}/></span>
+    <b>{dish.label}</b>
+    <span class="sr-only">" is {dish.recipe_text()}"</span>
+    for at, part in dish.recipe key at {
+      <span class="part" data-tip={part.label}><Picture food={part}/></span>
+    }
+  </li>
+}
+
+view Stocktake() {
+  <h3 class="eyebrow">"In there somewhere"</h3>
+  <ul class="stock">
+    for basic, count in stocktake(play.game.fridge) {
+      <li data-tip="{basic.label} × {count}, counting any inside dishes">
+        <Picture food={basic}/>"{count}"<span class="sr-only">" {basic.label}"</span>
+      </li>
+    }
+  </ul>
+}
