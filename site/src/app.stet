@@ -1,5 +1,6 @@
 import widgets/tooltips
 import ./tonight
+import ./views/commentary { Commentary }
 import ./views/cookbook { Cookbook }
 import ./views/order { Order }
 import ./views/controls { Controls }
@@ -10,6 +11,7 @@ view Page() {
     <div class="noticeboard">
       <header class="masthead"><h1>"The " <em>"Un"</em> "cooking Fridge"</h1></header>
       <Order/>
+      <Commentary/>
     </div>
     <FridgeView key={tonight.evening.fragment()}/>
     <Controls/>

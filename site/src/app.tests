@@ -1,5 +1,5 @@
 import test_tabs { css, open_tab, wait }
-import ./player { make_move, shelf, shut_door, take_apart }
+import ./player { make_move, shelf, shut_door, style_number, take_apart }
 
 with test_tabs
 
@@ -92,4 +92,28 @@ test "the stocktake is the same before, during and after a move" {
   tab = open_tab("/")
   counts: List<Text> = ["1 egg", "3 milk", "2 flour", "1 cheese", "3 pickles", "2 mustard"]
   always(() => tab.texts(css(".stock li")) == counts, () => make_move(tab, "pancake, top shelf"))
+}
+
+test "before the door shuts, the page says what will cook, and rings it" {
+  tab = open_tab("/#night-3")
+  take_apart(tab, "soup, middle shelf")
+  expect tab.texts(css(".step")) == ["Nothing will cook."] and tab.count(css(".bracket")) == 0
+  shut_door(tab)
+  expect tab.is_visible("If these stay together")
+  expect tab.texts(css(".step")) == ["tomato + milk → soup"]
+  take_apart(tab, "pasta, top shelf")
+  expect tab.texts(css(".step")) == ["milk + flour + egg → pancake"]
+  expect tab.texts(css(".reason"))
+    == ["It beats soup by being longer.", "It beats pasta by being longer."]
+  expect tab.attribute(css(".bracket .picture"), "data-food") == "pancake"
+  ring = tab.attribute(css(".bracket"), "style")
+  expect ["--x", "--y", "--width"].map(name => style_number(ring, name)) == [330, 386, 288]
+}
+
+test "the page says when a recipe wins by being leftmost" {
+  tab = open_tab("/#night-4")
+  make_move(tab, "soup, middle shelf")
+  take_apart(tab, "omelet, middle shelf")
+  expect tab.texts(css(".reason")) == ["It beats soup by being further left."]
+  expect tab.is_visible("Lost to the drawer: cheese.") and shelf(tab, "drawer") == "cheese"
 }

@@ -1,6 +1,7 @@
 // The game that's being played, and what the player can do to it.
 import extra/undo
 import ./rules/cooking { Item }
+import ./rules/forecast { forecast_for }
 import ./rules/game { Game, Puzzle }
 import ./rules/nights { all_nights }
 import ./scene { Scene, scene_of }
@@ -16,6 +17,8 @@ var history = undo.History<Game>.new()
 var passing_scene: Scene? = none
 
 pub live scene = @passing_scene else scene_of(@game.fridge)
+pub live is_at_rest = @passing_scene is none
+pub live forecast = forecast_for(@game.fridge)
 pub live can_take_back = @game.choice is not none or @history.can_undo()
 pub live can_shut = @game.can_shut() and not @scene.is_shut
 

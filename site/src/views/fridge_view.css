@@ -79,6 +79,9 @@
   text-align: center;
 }
 
+/* The pieces of the dish that was just taken apart have a touch of frost. */
+.piece .figure { filter: drop-shadow(0 0 calc(5 * var(--unit)) #35b6ff); }
+
 .dish { cursor: pointer; }
 .dish .name { color: #1f4a8c; font-weight: 700; }
 

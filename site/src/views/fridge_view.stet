@@ -3,6 +3,7 @@ import ../art/cabinet { Cabinet }
 import ../art/picture { Picture }
 import ../play
 import ../scene { Prop }
+import ./brackets { Brackets }
 import ./cookbook
 
 pub view FridgeView() {
@@ -10,6 +11,7 @@ pub view FridgeView() {
     <Cabinet/>
     <div class="darkness"></div>
     <Dashboard/>
+    if play.is_at_rest and not play.game.is_won() { <Brackets/> }
     <div class="contents">
       for prop in play.scene.props key prop.item.id {
         <Thing prop={prop} corner={play.scene.corner_of(prop)}/>

@@ -1,0 +1,50 @@
+// Says in words what the fridge has just done, and what it's about to do.
+import ../play
+import ../rules/food { Food }
+import ../rules/forecast { Step }
+
+pub view Commentary() {
+  <section class="commentary" role="status">
+    if play.scene.is_shut {
+      <p>"The light goes out…"</p>
+    } else if play.game.is_won() {
+      <p>"That's dinner made."</p>
+    } else if play.game.dish_taken() is some(dish) {
+      <AfterUncooking dish={dish.food}/>
+    } else {
+      <p>"Pick a dish on " <b>"blue china"</b> " to uncook it. You get one for each opening."</p>
+      if not play.forecast.steps.is_empty() { <Steps heading="If these stay together"/> }
+    }
+  </section>
+}
+
+view AfterUncooking(dish: Food) {
+  drawer = play.game.fridge.drawer
+  lost = drawer[..drawer.size - play.game.as_opened.drawer.size]
+
+  <p>"The {dish.label} came apart. Those same pieces can't re-form it this time."</p>
+  if not lost.is_empty() {
+    <p>"Lost to the drawer: {lost.map(item => item.food.label).join(", ")}."</p>
+  }
+  <Steps heading="When the door shuts"/>
+}
+
+view Steps(heading: Str) {
+  <h3 class="eyebrow">{heading}</h3>
+  <ul>
+    for at, step in play.forecast.steps key at {
+      <li>
+        <p class="step">
+          "{step.parts.map(part => part.label).join(" + ")} → " <b>{step.dish.label}</b>
+        </p>
+        for rival in step.beaten { <p class="reason">{why_it_wins(step, rival)}</p> }
+      </li>
+    }
+    if play.forecast.steps.is_empty() { <li class="step">"Nothing will cook."</li> }
+  </ul>
+}
+
+fn why_it_wins(step: Step, rival: Food) -> Text {
+  reason = if step.parts.size > rival.recipe.size { "longer" } else { "further left" }
+  "It beats {rival.label} by being {reason}."
+}
