@@ -47,17 +47,34 @@ body {
 }
 
 p { margin: 0; }
-.noticeboard { position: relative; grid-area: notices; display: grid; gap: 1.1rem; }
-.masthead { display: grid; gap: 0.7rem; color: var(--paper); }
-.masthead h1 { font: 700 1.9rem / 1.1 var(--font-heading); }
-.masthead em { color: var(--butter); }
 .picture { display: block; width: 100%; overflow: visible; }
+
+/* This takes up no height, so that a long commentary never nudges the fridge. */
+.noticeboard {
+  position: relative;
+  grid-area: notices;
+  display: grid;
+  grid-auto-rows: max-content;
+  gap: 1.1rem;
+  height: 0;
+}
 
 .paper {
   border-radius: 4px;
   background: var(--paper);
   box-shadow: 0 0.4rem 1rem #0005;
 }
+
+dialog.paper {
+  max-width: calc(100vw - 1.2rem);
+  border: 3px solid var(--ink);
+  border-radius: 1.2rem;
+  color: var(--ink);
+}
+
+dialog.paper[open] { display: grid; gap: 0.8rem; }
+dialog.paper > * { margin: 0; }
+dialog.paper h2 { font: 700 1.6rem / 1.2 var(--font-heading); }
 
 .eyebrow {
   margin: 0;
@@ -97,8 +114,6 @@ p { margin: 0; }
   }
 
   .noticeboard { display: contents; }
-  .masthead { grid-area: masthead; grid-template-columns: 1fr auto; align-items: center; }
-  .masthead h1 { font-size: clamp(1rem, 4.3vw, 1.7rem); }
 }
 
 @media (width < 47rem) {

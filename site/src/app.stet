@@ -1,4 +1,7 @@
 import widgets/tooltips
+import ./play
+import ./views/masthead { Masthead }
+import ./views/served { Served }
 import ./tonight
 import ./views/commentary { Commentary }
 import ./views/cookbook { Cookbook }
@@ -9,13 +12,14 @@ import ./views/fridge_view { FridgeView }
 view Page() {
   <main class="kitchen light">
     <div class="noticeboard">
-      <header class="masthead"><h1>"The " <em>"Un"</em> "cooking Fridge"</h1></header>
+      <Masthead/>
       <Order/>
       <Commentary/>
     </div>
     <FridgeView key={tonight.evening.fragment()}/>
     <Controls/>
     <Cookbook/>
+    if play.is_served { <Served/> }
     <tooltips.Tooltips/>
   </main>
 }

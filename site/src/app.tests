@@ -17,7 +17,11 @@ test "a pancake comes apart, tips two jars down a shelf, and cooks when the door
 test "Undo puts a dish back, before the door has shut or after" {
   tab = open_tab("/")
   take_apart(tab, "pancake, top shelf")
-  if each(false, true) { shut_door(tab) }
+  if each(false, true) {
+    shut_door(tab)
+    tab.press("escape")  // That move made dinner, so its dialog is in the way.
+  }
+
   tab.click(each("Undo", "Restart"))
   expect shelf(tab, "top shelf") == "pickles cheese pancake mustard pickles"
   expect shelf(tab, "middle shelf") == "milk mustard"

@@ -36,3 +36,9 @@ pub fn Evening.night(self) -> Night {
     :planned(number) => all_nights[number - 1]
   }
 }
+
+pub fn Evening.next(self) -> Evening {
+  match self {
+    :planned(number) => :planned(NightNumber.of(number + 1) else 1)
+  }
+}

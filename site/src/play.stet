@@ -18,6 +18,7 @@ var passing_scene: Scene? = none
 
 pub live scene = @passing_scene else scene_of(@game.fridge)
 pub live is_at_rest = @passing_scene is none
+pub live is_served = @game.is_won() and @is_at_rest
 pub live forecast = forecast_for(@game.fridge)
 pub live can_take_back = @game.choice is not none or @history.can_undo()
 pub live can_shut = @game.can_shut() and not @scene.is_shut

@@ -1,5 +1,6 @@
 import icons { Icon }
 import ../play
+import ../tonight
 
 // These buttons are never truly disabled, since that would take the keyboard's focus from them.
 pub view Controls() {
@@ -13,10 +14,10 @@ pub view Controls() {
     <button
       class="key main"
       id="go-on"
-      aria-disabled={not play.can_shut}
-      on.click={play.shut_door()}
+      aria-disabled={not play.can_shut and not play.is_served}
+      on.click={if play.is_served { tonight.move_on() } else { play.shut_door() }}
     >
-      "Shut the door"
+      if play.is_served { "Next dinner" } else { "Shut the door" }
     </button>
   </div>
 }

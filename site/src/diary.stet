@@ -1,0 +1,31 @@
+// The player's best result for each evening, which the browser keeps.
+import json { Json }
+import storage
+import ./evenings { Evening }
+import ./rules/game { stars_for }
+import ./rules/nights { all_nights }
+
+// The keys are the evenings' fragments, such as "night-3".
+data Diary { fewest_openings: Map<Text, Int> = Map() }
+Diary is Json
+
+live diary = storage.slot("uncooking-fridge.diary", Diary {})
+
+// The stars that each planned night has earned, in order.
+pub live stars = List.filled_by(all_nights.size, at => {
+  openings = fewest_openings(:planned(at + 1)) else return 0
+  stars_for(openings, all_nights[at].par)
+})
+
+pub live first_unserved = Evening.planned((@stars.find(0) else 0) + 1)
+
+pub fn fewest_openings(evening: Evening) -> Int? {
+  @diary.value.fewest_openings.get(evening.fragment())
+}
+
+pub fn record(evening: Evening, openings: Int) {
+  @diary.change(it => {
+    edit fewest = it.fewest_openings.get_or_insert(evening.fragment(), openings)
+    fewest = min(fewest, openings)
+  })
+}

@@ -1,0 +1,58 @@
+import test_tabs { BrowserTab, css, open_tab, wait }
+import ./player { make_move, shelf, take_apart }
+
+with test_tabs
+
+fn stars_shown(tab: BrowserTab) -> Int { tab.count(css(".award .earned")) }
+
+test "dinner is served at par for three stars, and tomorrow has a fresh fridge" {
+  tab = open_tab("/")
+  make_move(tab, "pancake, top shelf")
+  expect tab.is_visible("1 opening. Nobody could do it in fewer.") and stars_shown(tab) == 3
+  expect tab.attribute(css(".helping .picture"), "data-food") == "omelet"
+  tab.click("On to tomorrow")
+  expect tab.is_visible("Tuesday, week 1") and stars_shown(tab) == 0
+  expect shelf(tab, "top shelf") == "mustard salad pickles cheese berry"
+  tab.back()
+  expect shelf(tab, "top shelf") == "pickles cheese pancake mustard pickles"
+}
+
+test "someone who closes the dialog can still move on" {
+  tab = open_tab("/")
+  make_move(tab, "pancake, top shelf")
+  tab.press("escape")
+  tab.click("Next dinner")
+  expect tab.is_visible("Tuesday, week 1")
+}
+
+test "the meal plan keeps a night's best result, and not its latest" {
+  tab = open_tab("/#night-2")
+  make_move(tab, "salad, top shelf")
+  tab.click("Cook it again")
+  make_move(tab, "soup, middle shelf")
+  make_move(tab, "salad, top shelf")
+  expect tab.is_visible("2 openings. It can be done in 1.") and stars_shown(tab) == 2
+  tab.reload()
+  tab.click("Meal plan")
+  expect tab.is_visible("3 of 63 stars") and tab.count(css(".day")) == 21
+  expect tab.count(css(".day[aria-current=true] .earned")) == 3
+  tab.click("Tuesday, week 2: Whose birthday?, 0 stars")
+  expect tab.texts(css(".course")) == ["cake"] and tab.count(css(".day")) == 0
+}
+
+test "a dinner counts even if the tab closes mid-animation, and the next visit goes on from there" {
+  tab = open_tab("/")
+  take_apart(tab, "pancake, top shelf")
+  tab.click("Shut the door")
+  wait(100ms)
+  tab.close()
+  expect open_tab(each("/", "/#night-99")).is_visible("Tuesday, week 1")
+}
+
+test "a diary that can't be read is no obstacle" {
+  tab = open_tab("/")
+  tab.store(:local, "uncooking-fridge.diary", "spilled milk")
+  tab.reload()
+  make_move(tab, "pancake, top shelf")
+  expect stars_shown(tab) == 3
+}
