@@ -4,6 +4,7 @@ import ./rules/cooking { Item }
 import ./rules/forecast { forecast_for }
 import ./rules/game { Game, Puzzle }
 import ./rules/nights { all_nights }
+import ./rules/solver { Hint, hint_for }
 import ./scene { Scene, scene_of }
 import ./staging { Beat, cooking_beats, spreading_beats }
 
@@ -16,16 +17,21 @@ var history = undo.History<Game>.new()
 // short at any beat, and nothing is lost.
 var passing_scene: Scene? = none
 
+// A hint lasts until the game next changes.
+pub var hint: Hint? = none
+
 pub live scene = @passing_scene else scene_of(@game.fridge)
 pub live is_at_rest = @passing_scene is none
 pub live is_served = @game.is_won() and @is_at_rest
 pub live forecast = forecast_for(@game.fridge)
 pub live can_take_back = @game.choice is not none or @history.can_undo()
 pub live can_shut = @game.can_shut() and not @scene.is_shut
+pub live can_hint = not @game.is_won() and not @scene.is_shut
 
 action perform(beats: List<Beat>) {
   restart if running
 
+  @hint = none
   for beat in beats {
     @passing_scene = beat.scene
     await sleep(beat.cue.length)
@@ -36,6 +42,7 @@ action perform(beats: List<Beat>) {
 
 fn cut_short() {
   perform.stop()
+  @hint = none
   @passing_scene = none
 }
 
@@ -67,4 +74,12 @@ pub fn shut_door() {
 pub fn take_back() {
   cut_short()
   if @game.choice is none { @history.undo(edit @game) } else { @game.put_back() }
+}
+
+// A hint is about the whole opening, so any dish that's been taken apart goes back first.
+pub fn ask_for_hint() {
+  if not @can_hint { return }
+  cut_short()
+  @game.put_back()
+  @hint = hint_for(@game.fridge, @game.puzzle.dinner)
 }

@@ -1,4 +1,5 @@
 // Looks through everything that a fridge can become, one opening deeper at a time.
+import ./cooking { Item }
 import ./food { Food }
 import ./fridge { Fridge, Spot }
 import ./game { has_dinner }
@@ -48,4 +49,15 @@ pub fn solve(fridge: Fridge, dinner: [Food]) -> List<Move>? {
   }
 
   none
+}
+
+// `openings` is how many the dinner still needs, counting this one.
+pub type Hint = uncook(dish: Item, openings: Int) | just_shut(openings: Int) | hopeless
+
+pub fn hint_for(fridge: Fridge, dinner: [Food]) -> Hint? {
+  moves = solve(fridge, dinner) else return Hint.hopeless
+  match try moves.first() {
+    :uncook(spot) => Hint.uncook(fridge.item_at(spot), moves.size)
+    :just_shut => Hint.just_shut(moves.size)
+  }
 }

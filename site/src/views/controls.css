@@ -1,7 +1,7 @@
-.controls { grid-area: controls; display: flex; gap: 0.5rem; }
+.controls { grid-area: controls; display: flex; gap: 0.5rem; container-type: inline-size; }
 .main { flex: 1; }
 
-@media (max-width: 30rem) {
+@container (width < 31rem) {
   .key:not(.main) { flex-direction: column; gap: 0; padding: 0.2rem 0.6rem; font-size: 0.75rem; }
 }
 

@@ -11,6 +11,9 @@ pub view Controls() {
     <button class="key" aria-disabled={not play.can_take_back} on.click={play.start_over()}>
       <Icon name={icons.rotate_ccw}/>"Restart"
     </button>
+    <button class="key" aria-disabled={not play.can_hint} on.click={play.ask_for_hint()}>
+      <Icon name={icons.lightbulb}/>"Hint"
+    </button>
     <button
       class="key main"
       id="go-on"

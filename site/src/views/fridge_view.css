@@ -85,6 +85,15 @@
 .dish { cursor: pointer; }
 .dish .name { color: #1f4a8c; font-weight: 700; }
 
+.hinted::before {
+  content: "";
+  position: absolute;
+  inset: -26% 32% 96%;
+  background: var(--ketchup);
+  clip-path: polygon(28% 0, 72% 0, 72% 45%, 100% 45%, 50% 100%, 0 45%, 28% 45%);
+  animation: point 450ms infinite alternate ease-in-out;
+}
+
 @media (hover: hover) {
   .dish:hover .figure { translate: 0 -5%; scale: 1.05; }
 }
@@ -156,6 +165,10 @@
   from { transform: scale(0.4); }
   50% { transform: scale(1.1, 1.25); }
   75% { transform: scale(1.06, 0.92); }
+}
+
+@keyframes point {
+  to { translate: 0 25%; }
 }
 
 @keyframes rattle {

@@ -43,15 +43,18 @@ table whereabouts(level: Int) -> Str {
 view Thing(prop: Prop, corner: (Int, Int)) {
   food = prop.item.food
   can_uncook = play.game.can_uncook(prop.item.id)
+  is_hinted = play.hint is some(:uncook(dish, _)) and dish.id == prop.item.id
 
   <button
     class="thing plain {prop.heat.name}"
     class.dish={can_uncook}
+    class.hinted={is_hinted}
     class.piece={prop.item.came_from is not none}
     class.lost={prop.is_in_drawer()}
     style.--x="{corner.0}"
     style.--y="{corner.1}"
     aria-label="{food.label}, {whereabouts(prop.level())}"
+    aria-description={if is_hinted { "Under the arrow" }}
     tabindex={if can_uncook { 0 } else { -1 }}
     data-tip={if can_uncook { "Uncook into {food.recipe_text()}" }}
     data-tip-side="top"

@@ -1,0 +1,46 @@
+import test_tabs { css, open_tab, wait }
+import ../player { make_move, shelf, shut_door, take_apart }
+import ../rules/nights { all_nights }
+
+with test_tabs
+
+test "following the hints serves every night's dinner at par" {
+  set_time_limit(5m)
+  number = each(1..=all_nights.size)
+  tab = open_tab("/#night-{number}")
+  for _ in 0..all_nights[number - 1].par {
+    tab.click("Hint")
+    if tab.count(css(".hinted")) > 0 { tab.click(css(".hinted")) }
+    shut_door(tab)
+  }
+
+  expect tab.count(css(".award .earned")) == 3
+}
+
+test "a hint puts back a wrong choice, points at the right one, and goes once that's taken" {
+  tab = open_tab("/#night-3")
+  take_apart(tab, "bread, top shelf")
+  tab.click("Hint")
+  expect shelf(tab, "top shelf") == "mustard egg tomato bread pasta"
+  expect tab.is_visible("Try the soup under the arrow. Dinner takes 1 more after this opening.")
+  expect tab.attribute(css(".hinted"), "aria-label") == "soup, middle shelf"
+  make_move(tab, "soup, middle shelf")
+  expect tab.count(css(".hinted, .advice")) == 0
+}
+
+test "a hint says when dinner can no longer be made" {
+  tab = open_tab("/#night-3")
+  make_move(tab, "soup, middle shelf")
+  make_move(tab, "bread, top shelf")
+  tab.click("Hint")
+  expect tab.is_visible("Dinner can't be made from here. Undo, or restart.")
+}
+
+test "Undo goes back one opening at a time" {
+  tab = open_tab("/#night-7")
+  make_move(tab, "spaghetti, top shelf")
+  make_move(tab, "pasta, top shelf")
+  tab.click("Undo")
+  expect shelf(tab, "top shelf") == "mustard flour milk pasta tomato"
+  expect tab.texts(css("#opening")) == ["Opening 2"]
+}
