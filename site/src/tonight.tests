@@ -1,5 +1,5 @@
 import test_tabs { BrowserTab, css, open_tab, wait }
-import ./player { make_move, shelf, take_apart }
+import ./player { make_move, shelf, shut_door, take_apart }
 
 with test_tabs
 
@@ -55,4 +55,21 @@ test "a diary that can't be read is no obstacle" {
   tab.reload()
   make_move(tab, "pancake, top shelf")
   expect stars_shown(tab) == 3
+}
+
+test "a potluck's address gives a friend the same fridge, and leads on to another potluck" {
+  tab = open_tab("/")
+  tab.click("Meal plan")
+  tab.click("Potluck")
+  friend = open_tab(tab.address(), browser: "phone")
+  expect tab.address().starts_with("/#potluck-") and friend.screen() == tab.screen()
+  while stars_shown(tab) == 0 {
+    tab.click("Hint")
+    if tab.count(css(".hinted")) > 0 { tab.click(css(".hinted")) }
+    shut_door(tab)
+  }
+
+  expect stars_shown(tab) == 3
+  tab.click("On to tomorrow")
+  expect tab.address().starts_with("/#potluck-") and tab.address() != friend.address()
 }

@@ -20,6 +20,8 @@ header { display: flex; flex-wrap: wrap; align-items: center; gap: 0.3rem 1rem; 
 .day[aria-current="true"] { border-color: var(--ink); background: #fff0bf; color: var(--ink); }
 .menu { display: flex; align-items: end; justify-content: center; height: 3rem; }
 .menu span { flex: 0 1 3rem; min-width: 0; }
+.potluck { display: flex; align-items: center; gap: 1rem; color: var(--faded-ink); font-size: 0.9rem; }
+.potluck button { flex: none; }
 
 @media (max-width: 36rem) {
   .week { grid-template-columns: repeat(4, minmax(0, 1fr)); }

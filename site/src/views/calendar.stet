@@ -1,8 +1,9 @@
 // Every planned night, with its dinner and the stars that it has earned.
+import icons { Icon }
 import widgets/dialog
 import ../art/picture { Picture }
 import ../diary
-import ../evenings { Evening, NightNumber, weekdays }
+import ../evenings { Evening, NightNumber, random_potluck, weekdays }
 import ../rules/game { most_stars }
 import ../tonight
 import ./stars { Stars }
@@ -26,6 +27,20 @@ pub view Calendar(on.close) {
         </div>
       </section>
     }
+    <div class="potluck">
+      <button
+        class="key main"
+        on.click={
+          tonight.go_to(random_potluck())
+          on.close()
+        }
+      >
+        <Icon name={icons.dices}/>"Potluck"
+      </button>
+      <p>
+        "A random fridge that can always be solved. Send its address to a friend, and they get the same one."
+      </p>
+    </div>
   </dialog.Dialog>
 }
 
