@@ -27,6 +27,8 @@ pub table Food | label: Str  | recipe: [Food] {
 
 pub fn Food.is_dish(self) -> Bool { not @recipe.is_empty() }
 
+pub const all_dishes: List<Food> = Food.all.filter(food => food.is_dish())
+
 pub fn Food.recipe_text(self) -> Text { @recipe.map(part => part.label).join(" + ") }
 
 // How many of a basic ingredient a food holds, however deeply its recipes nest.
@@ -63,7 +65,7 @@ fn are_same_foods(these: [Food], those: [Food]) -> Bool {
   claim result == is_permutation(these, those)
 
   these.size == those.size
-    and these.all(food => tally(these, food) == tally(those, food))
+    and these.all(food => those.has(food))
     and those.all(food => tally(these, food) == tally(those, food))
 }
 
@@ -73,6 +75,10 @@ fn tally(foods: [Food], food: Food) -> Int {
   foods.count(other => other == food)
 }
 
+// The solver spends most of its time matching recipes, so each food has a short list to try.
+const dishes_using: List<List<Food>> =
+  Food.all.map(part => all_dishes.filter(dish => dish.recipe.has(part)))
+
 // The dish that these foods cook into, if they're exactly its parts.
 pub fn dish_made_of(foods: [Food]) -> Food? {
   claim if result is some(dish) { dish.is_made_of(foods) }
@@ -80,5 +86,6 @@ pub fn dish_made_of(foods: [Food]) -> Food? {
     every dish: Food { not dish.is_made_of(foods) }
   }
 
-  Food.all.first_where(dish => dish.is_made_of(foods))
+  first = try foods.first()
+  dishes_using[Int(first)].first_where(dish => dish.is_made_of(foods))
 }

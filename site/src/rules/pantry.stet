@@ -1,5 +1,5 @@
 // What a fridge holds in all, and which recipes that's enough for.
-import ./food { Food }
+import ./food { Food, all_dishes }
 import ./fridge { Fridge }
 
 fn basics_of(food: Food) -> List<Food> {
@@ -19,7 +19,7 @@ pub fn stocktake(fridge: Fridge) -> Map<Food, Int> {
 // The counts never change, so no other dish can ever turn up in this fridge.
 pub fn possible_dishes(fridge: Fridge) -> List<Food> {
   counts = stocktake(fridge)
-  Food.all.filter(food => food.is_dish() and is_enough(counts, basics_of(food)))
+  all_dishes.filter(dish => is_enough(counts, basics_of(dish)))
 }
 
 fn is_enough(counts: Map<Food, Int>, needed: [Food]) -> Bool {
