@@ -1,4 +1,5 @@
 import widgets/tooltips
+import ./keys
 import ./play
 import ./views/masthead { Masthead }
 import ./views/served { Served }
@@ -10,7 +11,7 @@ import ./views/controls { Controls }
 import ./views/fridge_view { FridgeView }
 
 view Page() {
-  <main class="kitchen light">
+  <main class="kitchen light" on.keydown={keys.press(event)}>
     <div class="noticeboard">
       <Masthead/>
       <Order/>

@@ -121,3 +121,28 @@ test "the page says when a recipe wins by being leftmost" {
   expect tab.texts(css(".reason")) == ["It beats soup by being further left."]
   expect tab.is_visible("Lost to the drawer: cheese.") and shelf(tab, "drawer") == "cheese"
 }
+
+test "the keys shut the door, undo, hint and restart" {
+  tab = open_tab("/#night-3")
+  tab.press_in("soup, middle shelf", "enter")
+  expect tab.is_focused("Shut the door")
+  tab.press("s")
+  wait(5s)
+  tab.press_in("pasta, top shelf", "space")
+  tab.press("z")
+  expect shelf(tab, "middle shelf") == "pickles pickles tomato milk flour"
+  tab.press("h")
+  expect tab.is_visible("Try the pasta under the arrow. That makes dinner.")
+  tab.press("r")
+  expect shelf(tab, "middle shelf") == "pickles pickles soup flour"
+}
+
+test "reading the rules leaves the game as it was" {
+  tab = open_tab("/")
+  take_apart(tab, "pancake, top shelf")
+  tab.click("Rules")
+  expect tab.is_visible("How to play")
+  tab.press("r")
+  tab.click("Close")
+  expect shelf(tab, "top shelf") == "pickles cheese egg milk flour"
+}
