@@ -146,3 +146,11 @@ test "reading the rules leaves the game as it was" {
   tab.click("Close")
   expect shelf(tab, "top shelf") == "pickles cheese egg milk flour"
 }
+
+test "the sound stays off once it's been turned off" {
+  tab = open_tab("/")
+  expect tab.attribute("Sound", "aria-pressed") == "true"
+  tab.click("Sound")
+  tab.reload()
+  expect tab.attribute("Sound", "aria-pressed") == "false"
+}

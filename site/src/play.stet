@@ -6,6 +6,7 @@ import ./rules/game { Game, Puzzle }
 import ./rules/nights { all_nights }
 import ./rules/solver { Hint, hint_for }
 import ./scene { Scene, scene_of }
+import ./sound
 import ./staging { Beat, cooking_beats, spreading_beats }
 
 pub var game = Game(all_nights[0].puzzle())
@@ -34,6 +35,7 @@ action perform(beats: List<Beat>) {
   @hint = none
   for beat in beats {
     @passing_scene = beat.scene
+    sound.play_cue(beat.cue)
     await sleep(beat.cue.length)
   }
 

@@ -1,4 +1,5 @@
 import icons { Icon }
+import ../sound
 import ./calendar { Calendar }
 import ./help { Help }
 
@@ -14,6 +15,14 @@ pub view Masthead() {
       </button>
       <button aria-label="Rules" on.click={@shows_help = true}>
         <Icon name={icons.circle_question_mark}/><span class="caption">"Rules"</span>
+      </button>
+      <button
+        aria-label="Sound"
+        aria-pressed={sound.is_on}
+        data-tip="Sound"
+        on.click={sound.toggle()}
+      >
+        <Icon name={if sound.is_on { icons.volume_2 } else { icons.volume_x }}/>
       </button>
     </nav>
   </header>

@@ -3,6 +3,7 @@ import widgets/dialog
 import ../art/picture { Picture }
 import ../play
 import ../rules/game { Game, stars_for }
+import ../sound
 import ../tonight
 import ./stars { Stars }
 
@@ -13,6 +14,7 @@ pub view Served() {
   task lay_the_table {
     await sleep(700ms)
     @is_open = true
+    sound.ring_dinner_bell()
   }
 
   if @is_open {
