@@ -1,10 +1,10 @@
 import test_tabs { css, open_tab, wait }
-import ./player { make_move, shelf, shut_door, style_number, take_apart }
+import ./player { make_move, open_kitchen, shelf, shut_door, style_number, take_apart }
 
 with test_tabs
 
 test "a pancake comes apart, tips two jars down a shelf, and cooks when the door shuts" {
-  tab = open_tab("/")
+  tab = open_kitchen("/")
   expect shelf(tab, "top shelf") == "pickles cheese pancake mustard pickles"
   expect tab.texts(css(".gauge")) == ["Opening 1", "Par 1"]
   take_apart(tab, "pancake, top shelf")
@@ -15,7 +15,7 @@ test "a pancake comes apart, tips two jars down a shelf, and cooks when the door
 }
 
 test "Undo puts a dish back, before the door has shut or after" {
-  tab = open_tab("/")
+  tab = open_kitchen("/")
   take_apart(tab, "pancake, top shelf")
   if each(false, true) {
     shut_door(tab)
@@ -29,7 +29,7 @@ test "Undo puts a dish back, before the door has shut or after" {
 }
 
 test "the door stays shut while things cook, and then opens again" {
-  tab = open_tab("/")
+  tab = open_kitchen("/")
   take_apart(tab, "pancake, top shelf")
   tab.click("Shut the door")
   wait(600ms)
@@ -39,7 +39,7 @@ test "the door stays shut while things cook, and then opens again" {
 }
 
 test "Undo in the middle of an animation stops it for good" {
-  tab = open_tab("/")
+  tab = open_kitchen("/")
   tab.click("pancake, top shelf")
   if each(false, true) { tab.click("Shut the door") }
   wait(100ms)
@@ -50,7 +50,7 @@ test "Undo in the middle of an animation stops it for good" {
 }
 
 test "the note asks for tonight's dinner, and ticks each dish while it's on a shelf" {
-  tab = open_tab("/#night-7")
+  tab = open_kitchen("/#night-7")
   expect tab.is_visible("Sunday, week 1") and tab.is_visible("Two courses")
   expect tab.texts(css(".course")) == ["pasta", "pancake"]
   make_move(tab, "spaghetti, top shelf")
@@ -61,7 +61,7 @@ test "the note asks for tonight's dinner, and ticks each dish while it's on a sh
 }
 
 test "a second press, or a click through the shut door, makes no second move" {
-  tab = open_tab("/#night-6")
+  tab = open_kitchen("/#night-6")
   take_apart(tab, "bread, top shelf")
   tab.press("enter")
   tab.press("enter")
@@ -73,7 +73,7 @@ test "a second press, or a click through the shut door, makes no second move" {
 }
 
 test "going to another night in the middle of a move leaves nothing of it behind" {
-  tab = open_tab("/#night-1")
+  tab = open_kitchen("/#night-1")
   take_apart(tab, "pancake, top shelf")
   tab.click("Shut the door")
   tab.visit("/#night-2")
@@ -83,7 +83,7 @@ test "going to another night in the middle of a move leaves nothing of it behind
 }
 
 test "the cookbook has the recipes that tonight's fridge could make, in words and pictures" {
-  tab = open_tab("/#night-2")
+  tab = open_kitchen("/#night-2")
   expect tab.texts(css(".recipe"))
     == ["salad is cheese + tomato", "soup is tomato + milk", "shake is milk + berry"]
   expect tab.texts(css(".wanted b")) == ["shake"]
@@ -93,13 +93,13 @@ test "the cookbook has the recipes that tonight's fridge could make, in words an
 }
 
 test "the stocktake is the same before, during and after a move" {
-  tab = open_tab("/")
+  tab = open_kitchen("/")
   counts: List<Text> = ["1 egg", "3 milk", "2 flour", "1 cheese", "3 pickles", "2 mustard"]
   always(() => tab.texts(css(".stock li")) == counts, () => make_move(tab, "pancake, top shelf"))
 }
 
 test "before the door shuts, the page says what will cook, and rings it" {
-  tab = open_tab("/#night-3")
+  tab = open_kitchen("/#night-3")
   take_apart(tab, "soup, middle shelf")
   expect tab.texts(css(".step")) == ["Nothing will cook."] and tab.count(css(".bracket")) == 0
   shut_door(tab)
@@ -115,7 +115,7 @@ test "before the door shuts, the page says what will cook, and rings it" {
 }
 
 test "the page says when a recipe wins by being leftmost" {
-  tab = open_tab("/#night-4")
+  tab = open_kitchen("/#night-4")
   make_move(tab, "soup, middle shelf")
   take_apart(tab, "omelet, middle shelf")
   expect tab.texts(css(".reason")) == ["It beats soup by being further left."]
@@ -123,7 +123,7 @@ test "the page says when a recipe wins by being leftmost" {
 }
 
 test "the keys shut the door, undo, hint and restart" {
-  tab = open_tab("/#night-3")
+  tab = open_kitchen("/#night-3")
   tab.press_in("soup, middle shelf", "enter")
   expect tab.is_focused("Shut the door")
   tab.press("s")
@@ -138,7 +138,7 @@ test "the keys shut the door, undo, hint and restart" {
 }
 
 test "reading the rules leaves the game as it was" {
-  tab = open_tab("/")
+  tab = open_kitchen("/")
   take_apart(tab, "pancake, top shelf")
   tab.click("Rules")
   expect tab.is_visible("How to play")
@@ -153,4 +153,21 @@ test "the sound stays off once it's been turned off" {
   tab.click("Sound")
   tab.reload()
   expect tab.attribute("Sound", "aria-pressed") == "false"
+}
+
+test "dinner can be made on a phone, with the sound on" {
+  set_time_limit(120s)
+  tab = open_tab("/")
+  tab.resize(360, 740)
+  make_move(tab, "pancake, top shelf")
+  tab.click("On to tomorrow")
+  tab.visit("/#night-21")
+  expect not tab.overflows_horizontally(css("html"))
+  button = tab.bounding_box("Shut the door")
+  expect button.x + button.width <= 360.0 and button.y + button.height <= 740.0
+}
+
+test "the page survives being poked at random" {
+  set_time_limit(120s)
+  open_kitchen(each("/#night-1", "/#night-12", "/#night-21")).run_random_steps(60)
 }

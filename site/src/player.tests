@@ -1,5 +1,13 @@
 // What the page tests do with a tab, and read from it.
-import test_tabs { BrowserTab, css, wait }
+import test_tabs { BrowserTab, css, open_tab, wait }
+
+// The simulated browser has no audio, so a test with the sound on would move to Chromium, which is
+// several times slower.
+pub fn open_kitchen(address: Str) -> BrowserTab {
+  tab = open_tab(address)
+  tab.click("Sound")
+  tab
+}
 
 // A shelf's items from left to right, going by where they're drawn.
 pub fn shelf(tab: BrowserTab, which: Str) -> Text {

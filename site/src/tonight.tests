@@ -1,12 +1,12 @@
 import test_tabs { BrowserTab, css, open_tab, wait }
-import ./player { make_move, shelf, shut_door, take_apart }
+import ./player { make_move, open_kitchen, shelf, shut_door, take_apart }
 
 with test_tabs
 
 fn stars_shown(tab: BrowserTab) -> Int { tab.count(css(".award .earned")) }
 
 test "dinner is served at par for three stars, and tomorrow has a fresh fridge" {
-  tab = open_tab("/")
+  tab = open_kitchen("/")
   make_move(tab, "pancake, top shelf")
   expect tab.is_visible("1 opening. Nobody could do it in fewer.") and stars_shown(tab) == 3
   expect tab.attribute(css(".helping .picture"), "data-food") == "omelet"
@@ -18,7 +18,7 @@ test "dinner is served at par for three stars, and tomorrow has a fresh fridge" 
 }
 
 test "someone who closes the dialog can still move on" {
-  tab = open_tab("/")
+  tab = open_kitchen("/")
   make_move(tab, "pancake, top shelf")
   tab.press("escape")
   tab.click("Next dinner")
@@ -26,7 +26,7 @@ test "someone who closes the dialog can still move on" {
 }
 
 test "the meal plan keeps a night's best result, and not its latest" {
-  tab = open_tab("/#night-2")
+  tab = open_kitchen("/#night-2")
   make_move(tab, "salad, top shelf")
   tab.click("Cook it again")
   make_move(tab, "soup, middle shelf")
@@ -41,7 +41,7 @@ test "the meal plan keeps a night's best result, and not its latest" {
 }
 
 test "a dinner counts even if the tab closes mid-animation, and the next visit goes on from there" {
-  tab = open_tab("/")
+  tab = open_kitchen("/")
   take_apart(tab, "pancake, top shelf")
   tab.click("Shut the door")
   wait(100ms)
@@ -50,7 +50,7 @@ test "a dinner counts even if the tab closes mid-animation, and the next visit g
 }
 
 test "a diary that can't be read is no obstacle" {
-  tab = open_tab("/")
+  tab = open_kitchen("/")
   tab.store(:local, "uncooking-fridge.diary", "spilled milk")
   tab.reload()
   make_move(tab, "pancake, top shelf")
@@ -58,10 +58,11 @@ test "a diary that can't be read is no obstacle" {
 }
 
 test "a potluck's address gives a friend the same fridge, and leads on to another potluck" {
-  tab = open_tab("/")
+  tab = open_kitchen("/")
   tab.click("Meal plan")
   tab.click("Potluck")
   friend = open_tab(tab.address(), browser: "phone")
+  friend.click("Sound")
   expect tab.address().starts_with("/#potluck-") and friend.screen() == tab.screen()
   while stars_shown(tab) == 0 {
     tab.click("Hint")

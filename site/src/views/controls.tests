@@ -1,5 +1,5 @@
 import test_tabs { css, open_tab, wait }
-import ../player { make_move, shelf, shut_door, take_apart }
+import ../player { make_move, open_kitchen, shelf, shut_door, take_apart }
 import ../rules/nights { all_nights }
 
 with test_tabs
@@ -7,7 +7,7 @@ with test_tabs
 test "following the hints serves every night's dinner at par" {
   set_time_limit(5m)
   number = each(1..=all_nights.size)
-  tab = open_tab("/#night-{number}")
+  tab = open_kitchen("/#night-{number}")
   for _ in 0..all_nights[number - 1].par {
     tab.click("Hint")
     if tab.count(css(".hinted")) > 0 { tab.click(css(".hinted")) }
@@ -18,7 +18,7 @@ test "following the hints serves every night's dinner at par" {
 }
 
 test "a hint puts back a wrong choice, points at the right one, and goes once that's taken" {
-  tab = open_tab("/#night-3")
+  tab = open_kitchen("/#night-3")
   take_apart(tab, "bread, top shelf")
   tab.click("Hint")
   expect shelf(tab, "top shelf") == "mustard egg tomato bread pasta"
@@ -29,7 +29,7 @@ test "a hint puts back a wrong choice, points at the right one, and goes once th
 }
 
 test "a hint says when dinner can no longer be made" {
-  tab = open_tab("/#night-3")
+  tab = open_kitchen("/#night-3")
   make_move(tab, "soup, middle shelf")
   make_move(tab, "bread, top shelf")
   tab.click("Hint")
@@ -37,7 +37,7 @@ test "a hint says when dinner can no longer be made" {
 }
 
 test "Undo goes back one opening at a time" {
-  tab = open_tab("/#night-7")
+  tab = open_kitchen("/#night-7")
   make_move(tab, "spaghetti, top shelf")
   make_move(tab, "pasta, top shelf")
   tab.click("Undo")
