@@ -171,3 +171,16 @@ test "the page survives being poked at random" {
   set_time_limit(120s)
   open_kitchen(each("/#night-1", "/#night-12", "/#night-21")).run_random_steps(60)
 }
+
+test "a dish wears a tag of its pieces, unless it has only just come out of another" {
+  tab = open_kitchen("/#night-7")
+  tag = "[aria-label='spaghetti, top shelf'] .tag"
+  expect tab.attribute(css("{tag} > :first-child .picture"), "data-food") == "pasta"
+  expect tab.attribute(css("{tag} > :last-child .picture"), "data-food") == "tomato"
+  expect tab.count(css(".tag")) == 3
+  take_apart(tab, "spaghetti, top shelf")
+  take_apart(tab, "pasta, top shelf")
+  expect shelf(tab, "top shelf") == "mustard flour milk pasta tomato"
+    and tab.count(css(".tag")) == 2
+  expect tab.is_visible("The pasta can't be uncooked during the same opening.")
+}

@@ -48,7 +48,10 @@ view AfterUncooking(dish: Food) {
   drawer = play.game.fridge.drawer
   lost = drawer[..drawer.size - play.game.as_opened.drawer.size]
 
-  <p>"The {dish.label} came apart. Those same pieces can't re-form it this time."</p>
+  <p>"The {dish.label} came apart. Those same pieces can't remake it this time."</p>
+  for part in dish.recipe if part.is_dish() {
+    <p>"The {part.label} can't be uncooked during the same opening."</p>
+  }
   if not lost.is_empty() {
     <p>"Lost to the drawer: {lost.map(item => item.food.label).join(", ")}."</p>
   }

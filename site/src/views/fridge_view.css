@@ -85,6 +85,21 @@
 .dish { cursor: pointer; }
 .dish .name { color: #1f4a8c; font-weight: 700; }
 
+.tag {
+  position: absolute;
+  bottom: 99%;
+  left: 50%;
+  display: flex;
+  max-width: 100%;
+  padding: 0 calc(3 * var(--unit)) calc(3 * var(--unit));
+  border: 1px solid #a9c4ea;
+  border-radius: calc(12 * var(--unit));
+  background: #fffd;
+  translate: -50% 0;
+}
+
+.tag span { width: calc(29 * var(--unit)); min-width: 0; }
+
 .hinted::before {
   content: "";
   position: absolute;
@@ -152,6 +167,7 @@
 .shut .door { transform: perspective(calc(9000 * var(--unit))) rotateY(0); transition: transform 320ms ease-in; }
 .shut .darkness { opacity: 0.85; transition-delay: 260ms; }
 .shut .drawer { opacity: 0.25; transition: opacity 120ms 260ms; }
+.shut .tag { display: none; }
 .shut .name { opacity: 0; transition: opacity 120ms 260ms; }
 
 .simmering .figure, .melting .figure {

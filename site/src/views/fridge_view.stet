@@ -5,6 +5,7 @@ import ../play
 import ../scene { Prop }
 import ./brackets { Brackets }
 import ./cookbook
+import ../rules/food
 
 pub view FridgeView() {
   <section class="fridge" class.shut={play.scene.is_shut} aria-label="The fridge">
@@ -66,5 +67,16 @@ view Thing(prop: Prop, corner: (Int, Int)) {
   >
     <span class="figure" key={food}><Picture food={food}/></span>
     <span class="name">{food.label}</span>
+    // A bracket or a hint's arrow needs the room that the tag would take.
+    if can_uncook and not is_hinted and not play.forecast.will_cook(prop.item) {
+      <Tag dish={food}/>
+    }
   </button>
+}
+
+// Shows what's inside a dish, so that a player can plan without turning to the cookbook.
+view Tag(dish: food.Food) {
+  <span class="tag">
+    for at, part in dish.recipe key at { <span><Picture food={part}/></span> }
+  </span>
 }
