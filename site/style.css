@@ -109,10 +109,11 @@ dialog.paper h2 { font: 700 1.6rem / 1.2 var(--font-heading); }
   .kitchen {
     grid-template:
       "masthead masthead" "order book" "fridge book" "controls book" "commentary book" 1fr
-      / minmax(0, 32rem) 17.5rem;
+      / minmax(0, clamp(24rem, (100dvh - 21rem) * 660 / 740, 38rem)) 17.5rem;
     gap: 0.75rem 1.5rem;
   }
 
+  body { align-content: start; }
   .noticeboard { display: contents; }
 }
 

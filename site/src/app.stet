@@ -1,14 +1,14 @@
 import widgets/tooltips
 import ./keys
 import ./play
-import ./views/masthead { Masthead }
-import ./views/served { Served }
 import ./tonight
 import ./views/commentary { Commentary }
-import ./views/cookbook { Cookbook }
-import ./views/order { Order }
 import ./views/controls { Controls }
+import ./views/cookbook { Cookbook }
 import ./views/fridge_view { FridgeView }
+import ./views/masthead { Masthead }
+import ./views/order { Order }
+import ./views/served { Served }
 
 view Page() {
   <main class="kitchen light" on.keydown={keys.press(event)}>

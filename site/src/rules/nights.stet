@@ -232,7 +232,7 @@ pub const all_nights: List<Night> = [
   },
   Night {
     title: "The Sunday feast",
-    note: "Everyone is coming, and we shop tomorrow. Use it all.",
+    note: "Everyone is coming, and we don't shop until tomorrow.",
     dinner: [:pancake, :soup, :spaghetti],
     par: 8,
     shelves: [

@@ -1,6 +1,7 @@
 .calendar { width: 50rem; }
 header { display: flex; flex-wrap: wrap; align-items: center; gap: 0.3rem 1rem; }
-.total { flex: 1; color: var(--faded-ink); white-space: nowrap; }
+h2 { flex: 1; white-space: nowrap; }
+.total { color: var(--faded-ink); white-space: nowrap; }
 .week { display: grid; grid-template-columns: repeat(7, minmax(0, 1fr)); gap: 0.4rem; margin-top: 0.4rem; }
 
 .day {
@@ -24,5 +25,6 @@ header { display: flex; flex-wrap: wrap; align-items: center; gap: 0.3rem 1rem; 
 .potluck button { flex: none; }
 
 @media (max-width: 36rem) {
+  .total { flex-basis: 100%; order: 1; }
   .week { grid-template-columns: repeat(4, minmax(0, 1fr)); }
 }

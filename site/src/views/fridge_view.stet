@@ -2,10 +2,10 @@
 import ../art/cabinet { Cabinet }
 import ../art/picture { Picture }
 import ../play
+import ../rules/food { Food }
 import ../scene { Prop }
 import ./brackets { Brackets }
 import ./cookbook
-import ../rules/food
 
 pub view FridgeView() {
   <section class="fridge" class.shut={play.scene.is_shut} aria-label="The fridge">
@@ -75,7 +75,7 @@ view Thing(prop: Prop, corner: (Int, Int)) {
 }
 
 // Shows what's inside a dish, so that a player can plan without turning to the cookbook.
-view Tag(dish: food.Food) {
+view Tag(dish: Food) {
   <span class="tag">
     for at, part in dish.recipe key at { <span><Picture food={part}/></span> }
   </span>

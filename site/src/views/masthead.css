@@ -1,5 +1,5 @@
 .masthead { display: grid; gap: 0.7rem; color: var(--paper); }
-h1 { font: 700 1.9rem / 1.1 var(--font-heading); }
+h1 { margin: 0; font: 700 1.9rem / 1.1 var(--font-heading); }
 em { color: var(--butter); }
 nav { display: flex; gap: 0.35rem; }
 
