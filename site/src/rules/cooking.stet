@@ -63,6 +63,8 @@ pub fn winning_run(items: [Item]) -> Run? {
 pub fn cooked(items: [Item], run: Run) -> List<Item> {
   proved require can_cook(items, run)
   claim result.size < items.size
+  claim result[run.from].food == run.dish
+  claim result[..run.from] == items[..run.from] and result[run.from + 1..] == items[run.to..]
   claim every basic: Food { amount_among(result, basic) == amount_among(items, basic) }
 
   dish = Item { id: items[run.from].id, food: run.dish }

@@ -11,7 +11,9 @@ pub data Batch { ids: List<Int>, dishes: List<Food> }
 
 pub data Forecast { steps: List<Step> = [], batches: List<Batch> = [] }
 
-pub fn Forecast.will_cook(self, item: Item) -> Bool { @batches.any(batch => batch.ids.has(item.id)) }
+pub fn Forecast.will_cook(self, item: Item) -> Bool {
+  @batches.any(batch => batch.ids.has(item.id))
+}
 
 pub fn forecast_for(take fridge: Fridge) -> Forecast {
   var forecast = Forecast {}

@@ -2,7 +2,7 @@
 //
 // The shelves zigzag like a marble run. The top one is open at its right end, the next at its left,
 // and so on down to the drawer. Items rest against the wall at the other end, with no gaps.
-import ./cooking { Item, Run, amount_among, can_cook, cooked, parts_add_up, winning_run }
+import ./cooking { Item, Run, amount_among, can_cook, can_make, cooked, parts_add_up, winning_run }
 import ./food { Food, amount_in }
 
 pub const shelf_count = 3
@@ -105,6 +105,9 @@ fn taken_apart(shelf: [Item], at: Size, first_id: Int) -> List<Item> {
   proved require at < shelf.size and shelf[at].food.is_dish()
   claim every basic: Food { amount_among(result, basic) == amount_among(shelf, basic) }
 
+  // The pieces never snap straight back into their dish.
+  claim not can_make(result[at..at + shelf[at].food.recipe.size], shelf[at].food)
+
   dish = shelf[at].food
   pieces = numbered(dish.recipe, first_id, came_from: dish)
   prove every basic: Food { amount_among(pieces, basic) == amount_in(dish, basic) } by {
@@ -160,22 +163,26 @@ pub fn Fridge.cook_next(edit self) -> Cooking? {
 }
 
 // Cooks until nothing more can, since a new dish may make up a recipe with its own neighbors.
-// That ends the move, so any pieces that are left may re-form on the next.
-pub fn Fridge.shut_door(edit self) {
+fn Fridge.cook_all(edit self) {
   claim terminates
   claim every basic: Food { stock(self, basic) == stock(old self, basic) }
   claim every shelf in @shelves {
-    every item in shelf { item.came_from is none }
+    every run: Run { not can_cook(shelf, run) }
   }
 
   while @cook_next() is not none {
     decreases @shelves.sum(shelf => shelf.size)
   }
+}
 
-  prove every shelf in @shelves {
-    every run: Run { not can_cook(shelf, run) }
+// The cooking ends the move, so any pieces that are left may re-form on the next.
+pub fn Fridge.shut_door(edit self) {
+  claim every basic: Food { stock(self, basic) == stock(old self, basic) }
+  claim every shelf in @shelves {
+    every item in shelf { item.came_from is none }
   }
 
+  @cook_all()
   for level in 0..shelf_count { @shelves[level] = settled(@shelves[level]) }
   @drawer = settled(@drawer)
 }
