@@ -184,3 +184,13 @@ test "a dish wears a tag of its pieces, unless it has only just come out of anot
     and tab.count(css(".tag")) == 2
   expect tab.is_visible("The pasta can't be uncooked during the same opening.")
 }
+
+test "a dish loses its tick when it falls into the drawer" {
+  tab = open_kitchen("/#night-20")
+  make_move(tab, "spaghetti, middle shelf")
+  make_move(tab, "pasta, bottom shelf")
+  make_move(tab, "cake, middle shelf")
+  expect tab.texts(css(".course.ready")) == ["omelet"]
+  take_apart(tab, "pizza, bottom shelf")
+  expect tab.count("omelet, drawer") == 1 and tab.count(css(".course.ready")) == 0
+}
