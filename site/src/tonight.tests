@@ -74,3 +74,13 @@ test "a potluck's address gives a friend the same fridge, and leads on to anothe
   tab.click("On to tomorrow")
   expect tab.address().starts_with("/#potluck-") and tab.address() != friend.address()
 }
+
+// rules/potluck.tests pins more of them, but only a page test runs the JavaScript that players get.
+test "a potluck's address shows what it always has" {
+  tab = open_kitchen("/#potluck-4321")
+  expect tab.is_visible("Potluck no. 4321") and tab.texts(css("#par")) == ["Par 3"]
+  expect tab.texts(css(".course")) == ["pancake", "pasta"]
+  expect shelf(tab, "top shelf") == "milk cheese pickles sandwich milk"
+  expect shelf(tab, "middle shelf") == "berry spaghetti cheese mustard"
+  expect shelf(tab, "bottom shelf") == "soup macaroni omelet"
+}
