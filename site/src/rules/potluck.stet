@@ -16,7 +16,12 @@ pub fn potluck_night(number: Int) -> Night {
     fridge = Fridge(shelves)
     if fridge.next_cooking() is not none { continue }
     pars = par_for_each_dinner(fridge) else continue
-    dinner = rng.choice(pars.keys().filter(pair => 3 <= pars[pair] <= 5)) else continue
+    dinners = pars.keys().filter(pair => 3 <= pars[pair] <= 5)
+    if dinners.is_empty() { continue }
+
+    // Shared links rely on this draw. Stet promises that `below`, `sample` and `shuffle` stay the
+    // same from one release to the next, but doesn't say that of `choice`.
+    dinner = dinners[rng.below(dinners.size)]
     note = "Everybody brought something, and nobody brought this."
     return Night { title: "Whatever's in there", note, dinner, par: pars[dinner], shelves }
   }
