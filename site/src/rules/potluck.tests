@@ -1,5 +1,6 @@
 import codec
 import sha256
+import ./plain { fewest_openings }
 import ./sketches { sketch_of }
 import ./solver { solve }
 
@@ -9,6 +10,12 @@ test "a potluck asks for two new dishes, which take its par and no fewer" {
   expect 3 <= puzzle.par <= 5 and Set.of(puzzle.dinner).size == 2
   expect solve(puzzle.fridge, puzzle.dinner)?.size == puzzle.par
   expect not puzzle.fridge.items().any(item => puzzle.dinner.has(item.food))
+}
+
+test "a plain search agrees with any potluck's par" (seed: u32) {
+  set_time_limit(5m)
+  night = potluck_night(Int(seed) % 99_999 + 1)
+  expect fewest_openings(night.shelves, night.dinner) == night.par
 }
 
 // All that a potluck's address decides.
