@@ -27,6 +27,58 @@ pub spec fn can_cook(items: [Item], run: Run) -> Bool {
   run.from < run.to <= items.size and can_make(items[run.from..run.to], run.dish)
 }
 
+// A run wins if nothing that could cook is longer, or as long and further left.
+pub spec fn wins(items: [Item], run: Run) -> Bool {
+  can_cook(items, run) and every rival: Run {
+    if can_cook(items, rival) {
+      run.size() > rival.size() or (run.size() == rival.size() and run.from <= rival.from)
+    }
+  }
+}
+
+// The run that wins, found by trying them all.
+pub spec fn winner(items: [Item]) -> Run? {
+  opaque
+
+  claim if result is some(run) { wins(items, run) }
+  claim if result is none {
+    every run: Run { not wins(items, run) }
+  }
+
+  for to in 0..min(items.size, Size.largest()) + 1 {
+    invariant every run: Run {
+      if run.to < to { not wins(items, run) }
+    }
+
+    for from in 0..to {
+      invariant every run: Run {
+        if run.to == to and run.from < from { not wins(items, run) }
+      }
+
+      if Food.all.first_where(it => wins(items, Run { from, to, dish: it })) is some(dish) {
+        return Run { from, to, dish }
+      }
+    }
+  }
+
+  none
+}
+
+// The shelf with a run's dish in place of its parts. The dish is new, so it has no mark.
+pub spec fn with_dish(items: [Item], run: Run) -> [Item] {
+  require run.from < run.to <= items.size
+
+  items[..run.from] + [Item { id: items[run.from].id, food: run.dish }] + items[run.to..]
+}
+
+// What a shelf comes to if its winner cooks, again and again, until there's none.
+pub spec fn fully_cooked(items: [Item]) -> [Item] {
+  decreases items.size
+
+  run = winner(items) else return items
+  fully_cooked(with_dish(items, run))
+}
+
 pub fn dish_from(neighbors: [Item]) -> Food? {
   claim if result is some(dish) { can_make(neighbors, dish) }
   claim if result is none {
@@ -40,14 +92,12 @@ pub fn dish_from(neighbors: [Item]) -> Food? {
 
 // The run that cooks first. When recipes compete, the longest wins, and then the leftmost.
 pub fn winning_run(items: [Item]) -> Run? {
-  claim if result is some(winner) { can_cook(items, winner) }
-  claim every rival: Run {
-    if can_cook(items, rival) {
-      result is some(winner)
-        and (winner.size() > rival.size()
-          or (winner.size() == rival.size() and winner.from <= rival.from))
-    }
+  claim if result is some(run) { wins(items, run) }
+  claim if result is none {
+    every run: Run { not can_cook(items, run) }
   }
+
+  claim result == winner(items)
 
   for size in reverse 1..=items.size {
     for from in 0..=items.size - size {
@@ -63,6 +113,7 @@ pub fn winning_run(items: [Item]) -> Run? {
 pub fn cooked(items: [Item], run: Run) -> List<Item> {
   proved require can_cook(items, run)
   claim result.size < items.size
+  claim result == with_dish(items, run)
   claim result[run.from].food == run.dish
   claim result[..run.from] == items[..run.from] and result[run.from + 1..] == items[run.to..]
   claim every basic: Food { amount_among(result, basic) == amount_among(items, basic) }

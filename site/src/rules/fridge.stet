@@ -2,7 +2,10 @@
 //
 // The shelves zigzag like a marble run. The top one is open at its right end, the next at its left,
 // and so on down to the drawer. Items rest against the wall at the other end, with no gaps.
-import ./cooking { Item, Run, amount_among, can_cook, can_make, cooked, parts_add_up, winning_run }
+import ./cooking {
+  Item, Run, amount_among, can_cook, can_make, cooked, fully_cooked, parts_add_up, winner,
+  winning_run, wins, with_dish,
+}
 import ./food { Food, amount_in }
 
 pub const shelf_count = 3
@@ -155,6 +158,17 @@ pub fn Fridge.parts_of(self, cooking: Cooking) -> List<Item> {
 // Cooks one dish, or returns none if there's nothing left to cook.
 pub fn Fridge.cook_next(edit self) -> Cooking? {
   claim result == (old self).next_cooking()
+
+  // The run that wins on its shelf turns into its dish, and nothing else changes.
+  claim if result is some(next) {
+    shelf = (old @shelves)[next.level]
+    wins(shelf, next.run)
+      and @shelves == (old @shelves).with_item_at(next.level, with_dish(shelf, next.run))
+  } else {
+    @shelves == old @shelves
+  }
+
+  claim @drawer == old @drawer
   claim every basic: Food { stock(self, basic) == stock(old self, basic) }
 
   next = try @next_cooking()
@@ -165,18 +179,30 @@ pub fn Fridge.cook_next(edit self) -> Cooking? {
 // Cooks until nothing more can, since a new dish may make up a recipe with its own neighbors.
 fn Fridge.cook_all(edit self) {
   claim terminates
+  claim every level in 0..shelf_count { @shelves[level] == fully_cooked((old @shelves)[level]) }
+  claim @drawer == old @drawer
   claim every basic: Food { stock(self, basic) == stock(old self, basic) }
   claim every shelf in @shelves {
     every run: Run { not can_cook(shelf, run) }
   }
 
   while @cook_next() is not none {
+    invariant every level in 0..shelf_count {
+      fully_cooked(@shelves[level]) == fully_cooked((old @shelves)[level])
+    }
+
     decreases @shelves.sum(shelf => shelf.size)
   }
 }
 
 // The cooking ends the move, so any pieces that are left may re-form on the next.
 pub fn Fridge.shut_door(edit self) {
+  // Each shelf's winners cook in turn, and only then do the marks come off. The drawer never cooks.
+  claim every level in 0..shelf_count {
+    @shelves[level] == unmarked(fully_cooked((old @shelves)[level]))
+  }
+
+  claim @drawer == unmarked(old @drawer)
   claim every basic: Food { stock(self, basic) == stock(old self, basic) }
   claim every shelf in @shelves {
     every item in shelf { item.came_from is none }
@@ -187,7 +213,12 @@ pub fn Fridge.shut_door(edit self) {
   @drawer = settled(@drawer)
 }
 
+pub spec fn unmarked(items: [Item]) -> [Item] {
+  items.map(item => Item { ..item, came_from: none })
+}
+
 fn settled(items: [Item]) -> List<Item> {
+  claim result == unmarked(items)
   claim every basic: Food { amount_among(result, basic) == amount_among(items, basic) }
 
   items.map(item => Item { id: item.id, food: item.food })
