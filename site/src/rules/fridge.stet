@@ -24,7 +24,7 @@ pub data Cooking { level: Level, run: Run }
 pub type Fridge {
   pub readonly shelves: List<List<Item>>,
   pub readonly drawer: List<Item> = [],
-  next_id: Int = shelf_count * shelf_width,
+  next_id: Size = shelf_count * shelf_width,
 }
   claim @shelves.size == shelf_count
   claim every shelf in @shelves { shelf.size <= shelf_width }
@@ -87,15 +87,70 @@ pub fn Fridge.dish_spots(self) -> List<Spot> {
   spots
 }
 
+// What a dish comes apart into: its parts in the cookbook's order, marked, with new ids.
+pub spec fn pieces_of(dish: Food, first_id: Size) -> [Item] {
+  range_list(0, dish.recipe.size)
+    .map(at => Item { id: first_id + at, food: dish.recipe[at], came_from: dish })
+}
+
+pub spec fn Fridge.pieces_at(self, spot: Spot) -> [Item] {
+  require @has_dish_at(spot)
+
+  pieces_of(@shelves[spot.level][spot.at].food, @next_id)
+}
+
+pub spec fn with_pieces(shelves: [[Item]], spot: Spot, pieces: [Item]) -> [[Item]] {
+  require shelves.size == shelf_count and spot.at < shelves[spot.level].size
+
+  shelf = shelves[spot.level]
+  shelves.with_item_at(spot.level, shelf[..spot.at] + pieces + shelf[spot.at + 1..])
+}
+
+// Where things come to rest if these shelves are too crowded, and what falls into the drawer. This
+// spells out the zigzag for itself, so that a slip in `from_wall` can't change it too.
+pub spec fn at_rest(crowded: [[Item]]) -> ([[Item]], [Item]) {
+  require crowded.size == shelf_count
+
+  // Each of these runs from its shelf's wall to its edge.
+  top = crowded[0]
+  middle = tipped(top) + crowded[1].reversed()
+  bottom = tipped(middle) + crowded[2]
+  ([kept(top), kept(middle).reversed(), kept(bottom)], tipped(bottom))
+}
+
+spec fn kept(line: [Item]) -> [Item] { line[..min(line.size, 5)] }
+spec fn tipped(line: [Item]) -> [Item] { line[min(line.size, 5)..] }
+
+// Whether this is what `before` becomes when the dish at a spot comes apart.
+pub spec fn Fridge.is_uncooked_from(self, before: Fridge, spot: Spot) -> Bool {
+  require before.has_dish_at(spot)
+
+  (shelves, fallen) = at_rest(with_pieces(before.shelves, spot, before.pieces_at(spot)))
+  @shelves == shelves and @drawer == fallen + before.drawer
+}
+
 // Runs a recipe backward. The pieces shove what's beside them toward the edge.
 pub fn Fridge.uncook(edit self, spot: Spot) {
   require @has_dish_at(spot)
+  claim @is_uncooked_from(old self, spot)
   claim every basic: Food { stock(self, basic) == stock(old self, basic) }
 
   crowded = taken_apart(@shelves[spot.level], spot.at, @next_id)
   @next_id += crowded.size
   var falling = List<Item>()
+  spec rows = with_pieces(old @shelves, spot, (old self).pieces_at(spot))
+  spec middle = tipped(rows[0]) + rows[1].reversed()
+  spec bottom = tipped(middle) + rows[2]
+  prove rows == (old @shelves).with_item_at(spot.level, crowded)
   for level in 0..shelf_count {
+    invariant @shelves.size == shelf_count
+    invariant every below in level..shelf_count { @shelves[below] == (old @shelves)[below] }
+    invariant if level == 0 { falling.is_empty() }
+    invariant if level == 1 { falling == tipped(rows[0]) }
+    invariant if level == 2 { falling == tipped(middle) }
+    invariant if level == 3 { falling == tipped(bottom) }
+    invariant every above in 0..level { @shelves[above] == at_rest(rows).0[above] }
+
     shelf = if level == spot.level { crowded } else { @shelves[level] }
     @shelves[level] = shoved(shelf, level, edit falling)
   }
@@ -104,8 +159,9 @@ pub fn Fridge.uncook(edit self, spot: Spot) {
 }
 
 // The shelf with one dish replaced by its pieces, which may be more than it has room for.
-fn taken_apart(shelf: [Item], at: Size, first_id: Int) -> List<Item> {
+fn taken_apart(shelf: [Item], at: Size, first_id: Size) -> List<Item> {
   proved require at < shelf.size and shelf[at].food.is_dish()
+  claim result == shelf[..at] + pieces_of(shelf[at].food, first_id) + shelf[at + 1..]
   claim every basic: Food { amount_among(result, basic) == amount_among(shelf, basic) }
 
   // The pieces never snap straight back into their dish.
@@ -123,6 +179,9 @@ fn taken_apart(shelf: [Item], at: Size, first_id: Int) -> List<Item> {
 // What stays on a shelf after `falling` lands by its wall. Whatever goes over the edge is left in
 // `falling`, for the shelf below.
 fn shoved(shelf: [Item], level: Int, edit falling: List<Item>) -> List<Item> {
+  spec lined_up = old falling + if level % 2 == 0 { shelf } else { shelf.reversed() }
+  claim falling == tipped(lined_up)
+  claim result == if level % 2 == 0 { kept(lined_up) } else { kept(lined_up).reversed() }
   claim result.size == min(shelf.size + old falling.size, shelf_width)
   claim every basic: Food {
     amount_among(result, basic) + amount_among(falling, basic)
