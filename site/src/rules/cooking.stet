@@ -79,6 +79,35 @@ pub spec fn fully_cooked(items: [Item]) -> [Item] {
   fully_cooked(with_dish(items, run))
 }
 
+// Whether any step of that cooking makes this dish wholly from the pieces that have these ids. It
+// goes by who the pieces are, and not by their marks. A piece that has cooked is used up, though
+// its dish may carry on its id.
+pub spec fn re_forms(items: [Item], dish: Food, piece_ids: [Int]) -> Bool {
+  decreases items.size
+
+  run = winner(items) else return false
+  parts = items[run.from..run.to]
+  (run.dish == dish and parts.all(part => piece_ids.has(part.id)))
+    or re_forms(with_dish(items, run), dish, piece_ids.filter(id => id != parts[0].id))
+}
+
+pub proof fn marked_pieces_never_re_form(items: [Item], dish: Food, piece_ids: [Int]) {
+  require every item in items {
+    if piece_ids.has(item.id) { item.came_from == dish }
+  }
+
+  decreases items.size
+  claim not re_forms(items, dish, piece_ids)
+
+  if winner(items) is some(run) {
+    marked_pieces_never_re_form(
+      with_dish(items, run),
+      dish,
+      piece_ids.filter(id => id != items[run.from].id),
+    )
+  }
+}
+
 pub fn dish_from(neighbors: [Item]) -> Food? {
   claim if result is some(dish) { can_make(neighbors, dish) }
   claim if result is none {

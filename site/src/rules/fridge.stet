@@ -3,8 +3,8 @@
 // The shelves zigzag like a marble run. The top one is open at its right end, the next at its left,
 // and so on down to the drawer. Items rest against the wall at the other end, with no gaps.
 import ./cooking {
-  Item, Run, amount_among, can_cook, can_make, cooked, fully_cooked, parts_add_up, winner,
-  winning_run, wins, with_dish,
+  Item, Run, amount_among, can_cook, can_make, cooked, fully_cooked, marked_pieces_never_re_form,
+  parts_add_up, re_forms, winner, winning_run, wins, with_dish,
 }
 import ./food { Food, amount_in }
 
@@ -28,6 +28,10 @@ pub type Fridge {
 }
   claim @shelves.size == shelf_count
   claim every shelf in @shelves { shelf.size <= shelf_width }
+  // A new piece can't be mistaken for anything that's already on a shelf.
+  claim every shelf in @shelves {
+    every item in shelf { item.id < @next_id }
+  }
 
 pub fn Fridge.new(foods: [List<Food>]) -> Fridge {
   require foods.size == shelf_count and foods.all(row => row.size <= shelf_width)
@@ -77,9 +81,20 @@ pub fn Fridge.has_dish_at(self, spot: Spot) -> Bool {
 pub fn Fridge.item_at(self, spot: Spot) -> Item { @shelves[spot.level][spot.at] }
 
 pub fn Fridge.dish_spots(self) -> List<Spot> {
+  claim every spot: Spot { result.has(spot) == @has_dish_at(spot) }
+
   var spots = List<Spot>()
   for level, shelf in @shelves {
+    invariant every spot: Spot {
+      spots.has(spot) == (spot.level < level and @has_dish_at(spot))
+    }
+
     for at, item in shelf {
+      invariant every spot: Spot {
+        spots.has(spot)
+          == ((spot.level < level or (spot.level == level and spot.at < at)) and @has_dish_at(spot))
+      }
+
       if item.food.is_dish() { spots.push(Spot { level, at }) }
     }
   }
@@ -142,6 +157,10 @@ pub fn Fridge.uncook(edit self, spot: Spot) {
   spec middle = tipped(rows[0]) + rows[1].reversed()
   spec bottom = tipped(middle) + rows[2]
   prove rows == (old @shelves).with_item_at(spot.level, crowded)
+  prove every row in rows {
+    every item in row { item.id < @next_id }
+  }
+
   for level in 0..shelf_count {
     invariant @shelves.size == shelf_count
     invariant every below in level..shelf_count { @shelves[below] == (old @shelves)[below] }
@@ -150,12 +169,46 @@ pub fn Fridge.uncook(edit self, spot: Spot) {
     invariant if level == 2 { falling == tipped(middle) }
     invariant if level == 3 { falling == tipped(bottom) }
     invariant every above in 0..level { @shelves[above] == at_rest(rows).0[above] }
+    invariant every basic: Food {
+      @shelves.sum(shelf => amount_among(shelf, basic)) + amount_among(falling, basic)
+        == (old @shelves).sum(shelf => amount_among(shelf, basic))
+    }
 
     shelf = if level == spot.level { crowded } else { @shelves[level] }
     @shelves[level] = shoved(shelf, level, edit falling)
   }
 
+  proof shoving_makes_nothing(rows)
   @drawer = falling + @drawer
+}
+
+proof fn shoving_makes_nothing(crowded: [[Item]]) {
+  require crowded.size == shelf_count
+  claim every shelf in at_rest(crowded).0 {
+    every item in shelf { crowded.any(row => row.has(item)) }
+  }
+}
+
+// Wherever the shove leaves a dish's pieces, the cooking that follows never re-forms it from them.
+pub proof fn pieces_stay_apart(before: Fridge, spot: Spot, after: Fridge) {
+  require before.has_dish_at(spot) and after.is_uncooked_from(before, spot)
+
+  spec dish = before.shelves[spot.level][spot.at].food
+  spec ids = before.pieces_at(spot).map(piece => piece.id)
+  claim every shelf in after.shelves { not re_forms(shelf, dish, ids) }
+
+  rows = with_pieces(before.shelves, spot, before.pieces_at(spot))
+  prove every row in rows {
+    every item in row { item.id < before.next_id or item.came_from == dish }
+  }
+
+  prove every row in after.shelves {
+    every item in row { item.id < before.next_id or item.came_from == dish }
+  }
+
+  prove every shelf in after.shelves { not re_forms(shelf, dish, ids) } by {
+    marked_pieces_never_re_form(shelf, dish, ids)
+  }
 }
 
 // The shelf with one dish replaced by its pieces, which may be more than it has room for.

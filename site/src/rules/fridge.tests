@@ -1,3 +1,4 @@
+import ./food { all_dishes }
 import ./sketches { fridge_of, names_of, sketch_of }
 
 fn uncooked(sketch: Str, level: Level, at: Size) -> Fridge {
@@ -59,6 +60,17 @@ test "a dish's pieces stay apart for that move, and re-form on the next" {
   expect sketch_of(fridge) == "egg milk flour / berry / berry"
   fridge.shut_door()
   expect sketch_of(fridge) == "pancake / berry / berry"
+}
+
+test "no dish snaps back, wherever it stands and however its pieces tip" {
+  dish = all_dishes[each(0..all_dishes.size)]
+  spot = Spot { level: each(0..3), at: each(0..5) }
+  var foods = List.filled(3, List.filled(5, Food.pickles))
+  foods[spot.level][spot.at] = dish
+  var fridge = Fridge(foods)
+  fridge.uncook(spot)
+  fridge.shut_door()
+  expect not fridge.items().any(item => item.food == dish)
 }
 
 test "nothing cooks in the drawer" {

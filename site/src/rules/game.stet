@@ -1,7 +1,7 @@
 // One attempt at one puzzle. A move is an opening of the door, in which one dish may come apart.
-import ./cooking { Item }
+import ./cooking { Item, fully_cooked, re_forms }
 import ./food { Food }
-import ./fridge { Fridge, Spot, stock }
+import ./fridge { Fridge, Spot, pieces_stay_apart, stock, unmarked }
 
 // `par` is the fewest openings in which the dinner can be made.
 pub data Puzzle { fridge: Fridge, dinner: List<Food>, par: Int }
@@ -29,7 +29,18 @@ pub type Game {
   // Whatever the player does, the count of each basic ingredient stays what it was at the start.
   claim every basic: Food { stock(@fridge, basic) == stock(@puzzle.fridge, basic) }
   claim every basic: Food { stock(@as_opened, basic) == stock(@puzzle.fridge, basic) }
-  claim if @choice is some(spot) { @as_opened.has_dish_at(spot) } else { @fridge == @as_opened }
+  // Until the door shuts, nothing happens to the fridge but that one dish's coming apart.
+  claim if @choice is some(spot) {
+    @as_opened.has_dish_at(spot) and @fridge.is_uncooked_from(@as_opened, spot)
+  } else {
+    @fridge == @as_opened
+  }
+  // At no step of the cooking that follows does that dish re-form from the same pieces.
+  claim if @choice is some(spot) {
+    dish = @as_opened.shelves[spot.level][spot.at].food
+    piece_ids = @as_opened.pieces_at(spot).map(piece => piece.id)
+    every shelf in @fridge.shelves { not re_forms(shelf, dish, piece_ids) }
+  }
 
 pub fn Game.new(puzzle: Puzzle) -> Game {
   Game { puzzle, as_opened: puzzle.fridge, fridge: puzzle.fridge }
@@ -51,11 +62,20 @@ fn Game.spot_of_dish(self, id: Int) -> Spot? {
 pub fn Game.uncook(edit self, id: Int) -> Bool {
   claim @openings == old @openings and @as_opened == old @as_opened
   claim result or identical(self, old self)
+  claim result
+    == (not (old self).is_won() and any spot: Spot {
+      @as_opened.has_dish_at(spot) and @as_opened.shelves[spot.level][spot.at].id == id
+    })
+
+  claim if result {
+    @choice is some(spot) and @as_opened.shelves[spot.level][spot.at].id == id
+  }
 
   if @is_won() { return false }
   spot = @spot_of_dish(id) else return false
   @fridge = @as_opened
   @fridge.uncook(spot)
+  proof pieces_stay_apart(@as_opened, spot, @fridge)
   @choice = spot
   true
 }
@@ -73,6 +93,9 @@ pub fn Game.can_shut(self) -> Bool {
 pub fn Game.shut_door(edit self) -> Bool {
   claim result == (old self).can_shut()
   claim if result { @openings == old @openings + 1 } else { identical(self, old self) }
+  claim if result {
+    @fridge.shelves == (old @fridge).shelves.map(shelf => unmarked(fully_cooked(shelf)))
+  }
 
   if not @can_shut() { return false }
   @fridge.shut_door()
