@@ -33,6 +33,7 @@ pub fn Food.recipe_text(self) -> Text { @recipe.map(part => part.label).join(" +
 
 // How many of a basic ingredient a food holds, however deeply its recipes nest.
 pub spec fn amount_in(food: Food, basic: Food) -> Int {
+  claim result >= 0
   claim if not food.is_dish() {
     result == if food == basic { 1 } else { 0 }
   }
@@ -69,7 +70,7 @@ fn are_same_foods(these: [Food], those: [Food]) -> Bool {
     and those.all(food => tally(these, food) == tally(those, food))
 }
 
-fn tally(foods: [Food], food: Food) -> Int {
+pub fn tally(foods: [Food], food: Food) -> Int {
   claim result == foods.count_of(food)
 
   foods.count(other => other == food)

@@ -65,8 +65,17 @@ pub fn from_wall(items: [Item], level: Int) -> List<Item> {
 
 // Every item, in the order that a shove travels: along each shelf, and at last into the drawer.
 pub fn Fridge.items(self) -> List<Item> {
+  claim every basic: Food { amount_among(result, basic) == stock(self, basic) }
+
   var items = List<Item>()
-  for level, shelf in @shelves { items += from_wall(shelf, level) }
+  for level, shelf in @shelves {
+    invariant every basic: Food {
+      amount_among(items, basic) == @shelves[..level].sum(row => amount_among(row, basic))
+    }
+
+    items += from_wall(shelf, level)
+  }
+
   items + @drawer
 }
 
