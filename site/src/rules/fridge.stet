@@ -87,6 +87,11 @@ pub fn Fridge.has_dish_at(self, spot: Spot) -> Bool {
   @shelves[spot.level].get(spot.at) is some(item) and item.food.is_dish()
 }
 
+// This is true between moves.
+pub fn Fridge.has_no_marks(self) -> Bool {
+  @shelves.all(shelf => shelf.all(item => item.came_from is none))
+}
+
 pub fn Fridge.item_at(self, spot: Spot) -> Item { @shelves[spot.level][spot.at] }
 
 pub fn Fridge.dish_spots(self) -> List<Spot> {

@@ -2,9 +2,10 @@
 import ./cooking { Item, fully_cooked, re_forms }
 import ./food { Food }
 import ./fridge { Fridge, Spot, pieces_stay_apart, stock, unmarked }
+import ./moves { Move, after_move, layout_of, only_foods_matter }
 
 // `par` is the fewest openings in which the dinner can be made.
-pub data Puzzle { fridge: Fridge, dinner: List<Food>, par: Int }
+pub data Puzzle { fridge: Fridge, dinner: List<Food>, par: Int } where fridge.has_no_marks()
 
 // Whether all of a dinner is on the shelves at once. What's in the drawer doesn't count.
 pub fn has_dinner(fridge: Fridge, dinner: [Food]) -> Bool {
@@ -29,6 +30,7 @@ pub type Game {
   // Whatever the player does, the count of each basic ingredient stays what it was at the start.
   claim every basic: Food { stock(@fridge, basic) == stock(@puzzle.fridge, basic) }
   claim every basic: Food { stock(@as_opened, basic) == stock(@puzzle.fridge, basic) }
+  claim @as_opened.has_no_marks()
   // Until the door shuts, nothing happens to the fridge but that one dish's coming apart.
   claim if @choice is some(spot) {
     @as_opened.has_dish_at(spot) and @fridge.is_uncooked_from(@as_opened, spot)
@@ -97,8 +99,15 @@ pub fn Game.shut_door(edit self) -> Bool {
     @fridge.shelves == (old @fridge).shelves.map(shelf => unmarked(fully_cooked(shelf)))
   }
 
+  spec move = if old @choice is some(spot) { Move.uncook(spot) } else { Move.just_shut }
+  claim if result {
+    @choice is none
+      and layout_of(@as_opened.shelves) == after_move(layout_of((old @as_opened).shelves), move)
+  }
+
   if not @can_shut() { return false }
   @fridge.shut_door()
+  proof only_foods_matter(@as_opened, move, old @fridge, @fridge)
   @as_opened = @fridge
   @choice = none
   @openings += 1

@@ -3,8 +3,7 @@ import ./cooking { Item }
 import ./food { Food }
 import ./fridge { Fridge, Spot }
 import ./game { has_dinner }
-
-pub type Move = uncook(Spot) | just_shut
+import ./moves { Move }
 
 // A fridge, and one of the shortest ways to it.
 pub data Route { fridge: Fridge, moves: List<Move> = [] }

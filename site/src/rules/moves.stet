@@ -1,0 +1,109 @@
+// What moves do to the foods on the shelves, which is all that a dinner or a par depends on. The
+// game and the solver are each proved to follow this, so what the solver finds holds for a player.
+import ./cooking { Item, Run, can_cook, can_make, fully_cooked, winner, wins, with_dish }
+import ./food { Food }
+import ./fridge { Fridge, Spot, at_rest, pieces_of, shelf_count, unmarked, with_pieces }
+
+pub type Move = uncook(Spot) | just_shut
+
+pub spec fn layout_of(shelves: [[Item]]) -> [[Food]] {
+  shelves.map(shelf => shelf.map(item => item.food))
+}
+
+spec fn shelves_of(layout: [[Food]]) -> [[Item]] {
+  layout.map(row => row.map(food => Item { id: 0, food }))
+}
+
+// Picking a spot that has no dish is the same as just shutting the door.
+pub spec fn after_move(layout: [[Food]], move: Move) -> [[Food]] {
+  opaque
+
+  layout_of(opened(layout, move).map(shelf => fully_cooked(shelf)))
+}
+
+spec fn opened(layout: [[Food]], move: Move) -> [[Item]] {
+  if layout.size == shelf_count
+      and move is :uncook(spot)
+      and layout[spot.level].get(spot.at) is some(dish)
+      and dish.is_dish() {
+    at_rest(with_pieces(shelves_of(layout), spot, nameless(pieces_of(dish, 0)))).0
+  } else {
+    shelves_of(layout)
+  }
+}
+
+// A real move does that, whatever ids its items have and whatever is in the drawer.
+pub proof fn only_foods_matter(before: Fridge, move: Move, open: Fridge, after: Fridge) {
+  require before.has_no_marks()
+  require match move {
+    :uncook(spot) => before.has_dish_at(spot) and open.is_uncooked_from(before, spot)
+    :just_shut => open.shelves == before.shelves
+  }
+
+  require every level in 0..shelf_count {
+    after.shelves[level] == unmarked(fully_cooked(open.shelves[level]))
+  }
+
+  claim layout_of(after.shelves) == after_move(layout_of(before.shelves), move)
+
+  layout = layout_of(before.shelves)
+  prove every level in 0..shelf_count {
+    shelves_of(layout)[level] == nameless(before.shelves[level])
+  }
+
+  if move is :uncook(spot) {
+    dish = before.shelves[spot.level][spot.at].food
+    prove layout[spot.level].get(spot.at) == dish
+    prove nameless(pieces_of(dish, 0)) == nameless(before.pieces_at(spot))
+    shoving_ignores_ids(
+      with_pieces(before.shelves, spot, before.pieces_at(spot)),
+      with_pieces(shelves_of(layout), spot, nameless(pieces_of(dish, 0))),
+    )
+  }
+
+  prove every level in 0..shelf_count {
+    opened(layout, move)[level] == nameless(open.shelves[level])
+  }
+
+  unfold after_move(layout, move)
+  prove every level in 0..shelf_count {
+    layout_of(after.shelves)[level] == after_move(layout, move)[level]
+  } by {
+    cooking_ignores_ids(open.shelves[level])
+  }
+}
+
+spec fn nameless(items: [Item]) -> [Item] { items.map(item => Item { ..item, id: 0 }) }
+
+proof fn shoving_ignores_ids(rows: [[Item]], others: [[Item]]) {
+  require rows.size == shelf_count and others.size == shelf_count
+  require every level in 0..shelf_count { others[level] == nameless(rows[level]) }
+  claim at_rest(others).0[0] == nameless(at_rest(rows).0[0])
+  claim at_rest(others).0[1] == nameless(at_rest(rows).0[1])
+  claim at_rest(others).0[2] == nameless(at_rest(rows).0[2])
+}
+
+proof fn cooking_ignores_ids(items: [Item]) {
+  decreases items.size
+  claim fully_cooked(nameless(items)) == nameless(fully_cooked(items))
+
+  winner_ignores_ids(items)
+  if winner(items) is some(run) {
+    prove with_dish(nameless(items), run) == nameless(with_dish(items, run))
+    cooking_ignores_ids(with_dish(items, run))
+  }
+}
+
+proof fn winner_ignores_ids(items: [Item]) {
+  claim winner(nameless(items)) == winner(items)
+
+  prove every run: Run { can_cook(nameless(items), run) == can_cook(items, run) } by {
+    if run.from < run.to <= items.size {
+      parts = items[run.from..run.to]
+      prove nameless(items)[run.from..run.to] == nameless(parts)
+      prove nameless(parts).map(item => item.food) == parts.map(item => item.food)
+    }
+  }
+
+  prove every run: Run { wins(nameless(items), run) == wins(items, run) }
+}
