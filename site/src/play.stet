@@ -83,5 +83,5 @@ pub fn ask_for_hint() {
   if not @can_hint { return }
   cut_short()
   @game.put_back()
-  @hint = hint_for(@game.fridge, @game.puzzle.dinner)
+  @hint = hint_for(@game.as_opened, @game.puzzle.dinner)
 }

@@ -2,7 +2,7 @@
 import ./cooking { Item, fully_cooked, re_forms }
 import ./food { Food }
 import ./fridge { Fridge, Spot, pieces_stay_apart, stock, unmarked }
-import ./moves { Move, after_move, layout_of, only_foods_matter }
+import ./moves { Move, after_move, layout_of, only_foods_matter, serves }
 
 // `par` is the fewest openings in which the dinner can be made.
 pub data Puzzle { fridge: Fridge, dinner: List<Food>, par: Int } where fridge.has_no_marks()
@@ -14,6 +14,8 @@ pub fn has_dinner(fridge: Fridge, dinner: [Food]) -> Bool {
       any item in shelf { item.food == dish }
     }
   }
+
+  claim result == serves(layout_of(fridge.shelves), dinner)
 
   dinner.all(dish => fridge.shelves.any(shelf => shelf.any(item => item.food == dish)))
 }

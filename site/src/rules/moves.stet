@@ -14,6 +14,12 @@ spec fn shelves_of(layout: [[Food]]) -> [[Item]] {
   layout.map(row => row.map(food => Item { id: 0, food }))
 }
 
+pub spec fn dish_at(layout: [[Food]], spot: Spot) -> Food? {
+  if layout.size != shelf_count { return none }
+  food = try layout[spot.level].get(spot.at)
+  if food.is_dish() { food } else { none }
+}
+
 // Picking a spot that has no dish is the same as just shutting the door.
 pub spec fn after_move(layout: [[Food]], move: Move) -> [[Food]] {
   opaque
@@ -22,17 +28,40 @@ pub spec fn after_move(layout: [[Food]], move: Move) -> [[Food]] {
 }
 
 spec fn opened(layout: [[Food]], move: Move) -> [[Item]] {
-  if layout.size == shelf_count
-      and move is :uncook(spot)
-      and layout[spot.level].get(spot.at) is some(dish)
-      and dish.is_dish() {
+  if move is :uncook(spot) and dish_at(layout, spot) is some(dish) {
     at_rest(with_pieces(shelves_of(layout), spot, nameless(pieces_of(dish, 0)))).0
   } else {
     shelves_of(layout)
   }
 }
 
-// A real move does that, whatever ids its items have and whatever is in the drawer.
+pub spec fn after_moves(start: [[Food]], moves: [Move]) -> [[Food]] {
+  last = moves.last() else return start
+  after_move(after_moves(start, moves[..moves.size - 1]), last)
+}
+
+pub spec fn serves(layout: [[Food]], dinner: [Food]) -> Bool {
+  every dish in dinner {
+    any row in layout { row.has(dish) }
+  }
+}
+
+pub spec fn makes_dinner(start: [[Food]], moves: [Move], dinner: [Food]) -> Bool {
+  serves(after_moves(start, moves), dinner)
+}
+
+pub spec fn is_shortest(start: [[Food]], moves: [Move], dinner: [Food]) -> Bool {
+  makes_dinner(start, moves, dinner) and every other: List<Move> {
+    if makes_dinner(start, other, dinner) { moves.size <= other.size }
+  }
+}
+
+pub spec fn is_hopeless(start: [[Food]], dinner: [Food]) -> Bool {
+  every moves: List<Move> { not makes_dinner(start, moves, dinner) }
+}
+
+// A real move does what `after_move` says, whatever ids its items have and whatever is in the
+// drawer.
 pub proof fn only_foods_matter(before: Fridge, move: Move, open: Fridge, after: Fridge) {
   require before.has_no_marks()
   require match move {

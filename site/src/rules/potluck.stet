@@ -38,6 +38,8 @@ fn random_shelves(edit rng: Rng) -> List<List<Food>> {
 
 // The fewest openings for each pair of new dishes, or none if the fridge has too many outcomes.
 fn par_for_each_dinner(fridge: Fridge) -> Map<List<Food>, Int>? {
+  proved require fridge.has_no_marks()
+
   leftovers = dishes_in(fridge)
   var soonest = Map<List<Food>, Int>()
   var search = Search(fridge), openings = 0, outcomes = 0
