@@ -35,6 +35,8 @@ pub type Fridge {
 
 pub fn Fridge.new(foods: [List<Food>]) -> Fridge {
   require foods.size == shelf_count and foods.all(row => row.size <= shelf_width)
+  claim result.shelves.map(shelf => shelf.map(item => item.food)) == foods
+  claim result.has_no_marks() and result.drawer.is_empty()
 
   Fridge {
     shelves: List.filled_by(shelf_count, level => numbered(foods[level], level * shelf_width)),

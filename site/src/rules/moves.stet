@@ -56,6 +56,10 @@ pub spec fn is_shortest(start: [[Food]], moves: [Move], dinner: [Food]) -> Bool 
   }
 }
 
+pub spec fn is_par(start: [[Food]], dinner: [Food], openings: Int) -> Bool {
+  any moves: List<Move> { is_shortest(start, moves, dinner) and moves.size == openings }
+}
+
 pub spec fn is_hopeless(start: [[Food]], dinner: [Food]) -> Bool {
   every moves: List<Move> { not makes_dinner(start, moves, dinner) }
 }

@@ -92,7 +92,7 @@ pub fn Search.deepen(edit self) {
 
 // The search has met whatever as many moves as its depth lead to. Once its frontier is empty, it
 // has met whatever any number of them do.
-pub proof fn nothing_is_missed(search: Search) {
+proof fn nothing_is_missed(search: Search) {
   claim every moves: List<Move> {
     if moves.size <= search.depth or search.frontier.is_empty() {
       (search.passed + layouts_of(search.frontier)).has(after_moves(search.start, moves))
@@ -100,6 +100,14 @@ pub proof fn nothing_is_missed(search: Search) {
   } by {
     has_met(search, moves)
   }
+}
+
+pub proof fn first_found_is_shortest(search: Search, route: Route, dinner: [Food]) {
+  require search.frontier.has(route) and serves(route.layout(), dinner)
+  require every layout in search.passed { not serves(layout, dinner) }
+  claim is_shortest(search.start, route.moves, dinner)
+
+  nothing_is_missed(search)
 }
 
 proof fn has_met(search: Search, moves: [Move]) {
