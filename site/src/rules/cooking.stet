@@ -79,6 +79,14 @@ pub spec fn fully_cooked(items: [Item]) -> [Item] {
   fully_cooked(with_dish(items, run))
 }
 
+// The parts and the dish of each step of that cooking.
+pub spec fn steps_on(items: [Item]) -> [([Food], Food)] {
+  decreases items.size
+
+  run = winner(items) else return []
+  [(items[run.from..run.to].map(item => item.food), run.dish)] + steps_on(with_dish(items, run))
+}
+
 // Whether any step of that cooking makes this dish wholly from the pieces that have these ids. It
 // goes by who the pieces are, and not by their marks. A piece that has cooked is used up, though
 // its dish may carry on its id.

@@ -1,5 +1,5 @@
 // What will cook when the door shuts, and why, so that the page can say so beforehand.
-import ./cooking { Item, Run, dish_from }
+import ./cooking { Item, Run, dish_from, steps_on }
 import ./food { Food }
 import ./fridge { Fridge }
 
@@ -15,9 +15,21 @@ pub fn Forecast.will_cook(self, item: Item) -> Bool {
   @batches.any(batch => batch.ids.has(item.id))
 }
 
+spec fn Forecast.told(self) -> [([Food], Food)] { @steps.map(step => (step.parts, step.dish)) }
+
+spec fn steps_in(fridge: Fridge) -> [([Food], Food)] {
+  steps_on(fridge.shelves[0]) + steps_on(fridge.shelves[1]) + steps_on(fridge.shelves[2])
+}
+
 pub fn forecast_for(take fridge: Fridge) -> Forecast {
+  // Its steps are just those that shutting the door will take, from the top shelf down.
+  claim result.told() == steps_in(fridge)
+
+  spec all_steps = steps_in(fridge)
   var forecast = Forecast {}
   while fridge.next_cooking() is some(next) {
+    invariant forecast.told() + steps_in(fridge) == all_steps
+
     parts = fridge.parts_of(next)
     beaten = rivals_of(next.run, fridge.shelves[next.level])
     forecast.steps.push(Step { parts: parts.map(item => item.food), dish: next.run.dish, beaten })

@@ -266,6 +266,10 @@ fn shoved(shelf: [Item], level: Int, edit falling: List<Item>) -> List<Item> {
 // What cooks next behind the shut door. The shelves take their turns from the top.
 pub fn Fridge.next_cooking(self) -> Cooking? {
   claim if result is some(next) { winning_run(@shelves[next.level]) == next.run }
+  claim if result is some(next) {
+    every above in 0..next.level { winner(@shelves[above]) is none }
+  }
+
   claim if result is none {
     every shelf in @shelves {
       every run: Run { not can_cook(shelf, run) }

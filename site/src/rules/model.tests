@@ -1,25 +1,50 @@
-// Compares the fridge with the plain one, on random games.
+// Plays random games on the fridge and on the plain one, side by side.
 import random
+import ./food { Food }
 import ./fridge { Fridge, Spot }
-import ./plain { Model, random_foods }
+import ./plain { Model }
 
-test "the fridge plays as the plain one does, and no two items share an id" (seed: u32) {
+// One opening. `open` is the fridge just before the door shuts, once any dish has come apart.
+pub data Turn {
+  before: Fridge,
+  choice: Spot?,
+  open: Fridge,
+  after: Fridge,
+  plain_open: Model,
+  plain_after: Model,
+}
+
+pub fn random_game(seed: u32) -> List<Turn> {
   var rng = random.new(seed)
-  foods = random_foods(edit rng)
-  var fridge = Fridge(foods), model = Model(foods)
+  foods = List.filled_by(
+    3,
+    _ => List.filled_by(min(rng.below(9), 5), _ => Food.all[rng.below(Food.all.size)]),
+  )
+  var fridge = Fridge(foods), model = Model(foods), turns = List<Turn>()
   for _ in 0..8 {
+    before = copy fridge
     spot = Spot { level: rng.below(3), at: rng.below(5) }
-    if fridge.has_dish_at(spot) {
+    choice = if fridge.has_dish_at(spot) { some(spot) } else { none }
+    if choice is not none {
       fridge.uncook(spot)
       model.uncook(spot.level, spot.at)
     }
 
-    expect fridge.foods() == model.foods()
-    items = fridge.items()
-    expect Set.of(items.map(item => item.id)).size == items.size
+    (open, plain_open) = (copy fridge, copy model)
     fridge.shut_door()
     model.shut_door()
-    expect fridge.foods() == model.foods()
-    expect fridge.drawer.map(item => item.food) == model.drawer
+    turns.push(Turn { before, choice, open, after: fridge, plain_open, plain_after: model })
+  }
+
+  turns
+}
+
+test "the fridge plays as the plain one does, and no two items share an id" (seed: u32) {
+  for turn in random_game(seed) {
+    items = turn.open.items()
+    expect Set.of(items.map(item => item.id)).size == items.size
+    expect turn.open.foods() == turn.plain_open.foods()
+    expect turn.after.foods() == turn.plain_after.foods()
+    expect turn.after.drawer.map(item => item.food) == turn.plain_after.drawer
   }
 }

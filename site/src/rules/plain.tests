@@ -1,15 +1,21 @@
 // A slow, plain game that's written straight from the rules, for tests to compare the real one
 // with. It shares only the table of foods. It tips a single item at a time, and knows a dish's
 // pieces by who they are and not by a mark on them.
-import random { Rng }
 import ./food { Food }
 
-data Thing { food: Food, serial: Int = 0 }
+// If a thing cooked when the door last shut, it has taken the place of `width` things, by way of
+// these `dishes`.
+pub data Thing { food: Food, serial: Int = 0, width: Int = 1, dishes: List<Food> = [] }
 
-// `pieces` has the serial numbers of what has come out of a dish since the door opened.
+// One dish's cooking. `rivals` has the other dishes that could have had some of its parts.
+pub data Event { level: Int, from: Int, parts: List<Food>, dish: Food, rivals: Set<Food> }
+
+// `events` has what cooked when the door last shut. `pieces` has the serial numbers of what has
+// come out of a dish since then.
 pub type Model {
-  shelves: List<List<Thing>>,
+  pub readonly shelves: List<List<Thing>>,
   pub readonly drawer: List<Food> = [],
+  pub readonly events: List<Event> = [],
   pieces: List<Int> = [],
   made: Int = 0,
 }
@@ -46,11 +52,13 @@ pub fn Model.uncook(edit self, level: Int, at: Int) {
 }
 
 pub fn Model.shut_door(edit self) {
-  for edit shelf in @shelves { cook(edit shelf, @pieces) }
+  @events = []
+  for level in 0..3 { cook(edit @shelves[level], level, @pieces, edit @events) }
   @pieces = []
 }
 
-fn cook(edit shelf: List<Thing>, pieces: [Int]) {
+fn cook(edit shelf: List<Thing>, level: Int, pieces: [Int], edit events: List<Event>) {
+  shelf = shelf.map(thing => Thing { food: thing.food, serial: thing.serial })
   loop {
     var options = List<(Int, Food)>()
     for dish in Food.all.filter(food => food.recipe.size > 0) {
@@ -65,8 +73,15 @@ fn cook(edit shelf: List<Thing>, pieces: [Int]) {
     }
 
     (start, winner) = options.min_by(((from, dish)) => (-dish.recipe.size, from)) else return
-    shelf.remove_range(start, start + winner.recipe.size)
-    shelf.insert(start, Thing { food: winner })
+    end = start + winner.recipe.size
+    parts = copy shelf[start..end]
+    overlapping = options.filter(((from, dish)) => from < end and start < from + dish.recipe.size)
+    rivals = Set.of(overlapping.map(((_, dish)) => dish).filter(dish => dish != winner))
+    events.push(Event { level, from: start, parts: parts.map(it => it.food), dish: winner, rivals })
+
+    dishes = parts.flat_map(part => part.dishes) + [winner]
+    shelf.remove_range(start, end)
+    shelf.insert(start, Thing { food: winner, width: parts.sum(part => part.width), dishes })
   }
 }
 
@@ -104,12 +119,4 @@ pub fn fewest_openings(start: List<List<Food>>, dinner: [Food]) -> Int? {
     reached = further
     openings += 1
   }
-}
-
-// Any foods at all, on shelves that are often full.
-pub fn random_foods(edit rng: Rng) -> List<List<Food>> {
-  List.filled_by(
-    3,
-    _ => List.filled_by(min(rng.below(9), 5), _ => Food.all[rng.below(Food.all.size)]),
-  )
 }
