@@ -9,18 +9,26 @@ pub fn open_kitchen(address: Str) -> BrowserTab {
   tab
 }
 
+pub data Drawn { name: Text, x: Int, y: Int, target: Text }
+
 // A shelf's items from left to right, going by where they're drawn.
-pub fn shelf(tab: BrowserTab, which: Str) -> Text {
-  var drawn = List<(Int, Text)>()
+pub fn drawn_on(tab: BrowserTab, which: Str) -> List<Drawn> {
+  var drawn = List<Drawn>()
   for number in 1..=tab.count(css(".thing")) {
     thing = css(".thing:nth-of-type({number})")
     label = tab.attribute(thing, "aria-label") else panic("a thing has no label")
     if label.strip_suffix(", {which}") is some(name) {
-      drawn.push((style_number(tab.attribute(thing, "style"), "--x"), name))
+      style = tab.attribute(thing, "style")
+      (x, y) = (style_number(style, "--x"), style_number(style, "--y"))
+      drawn.push(Drawn { name, x, y, target: thing })
     }
   }
 
-  drawn.sorted().map(((_, name)) => name).join(" ")
+  drawn.sorted_by(it => it.x)
+}
+
+pub fn shelf(tab: BrowserTab, which: Str) -> Text {
+  drawn_on(tab, which).map(it => it.name).join(" ")
 }
 
 pub fn style_number(style: Text?, name: Str) -> Int {

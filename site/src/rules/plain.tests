@@ -85,6 +85,11 @@ fn cook(edit shelf: List<Thing>, level: Int, pieces: [Int], edit events: List<Ev
   }
 }
 
+// The basic ingredients that are left once every dish has come apart as far as it can.
+pub fn raw(foods: [Food]) -> List<Food> {
+  foods.flat_map(food => if food.recipe.is_empty() { [food] } else { raw(food.recipe) })
+}
+
 // What the shelves can hold after one more opening.
 fn outcomes(foods: [List<Food>]) -> List<List<List<Food>>> {
   var models: List<Model> = [Model(foods)]

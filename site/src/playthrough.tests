@@ -1,0 +1,123 @@
+// Plays on the page at random, and after each step compares what it shows with the plain fridge. No
+// claim covers the views, so this is what ties them to the rules.
+import random
+import test_tabs { BrowserTab, css }
+import ./evenings { Evening }
+import ./player { drawn_on, open_kitchen, shut_door, style_number, take_apart }
+import ./rules/food { Food }
+import ./rules/plain { Model, raw }
+
+with test_tabs
+
+const shelf_names: List<Text> = ["top shelf", "middle shelf", "bottom shelf"]
+
+fn once_shut(take model: Model) -> Model {
+  model.shut_door()
+  model
+}
+
+// The shelves hold what the model's do, and each ring is around just the things that will be one
+// dish.
+fn check_shelves(tab: BrowserTab, model: Model) {
+  var rings = List<(Int, Int, Int, Text)>()
+  for level, name in shelf_names {
+    drawn = drawn_on(tab, name)
+    expect drawn.map(it => it.name) == model.foods()[level].map(food => "{food.label}")
+    var from = 0
+    for thing in once_shut(model).shelves[level] {
+      if thing.width > 1 {
+        rings.push((drawn[from].x, drawn[from].y, 96 * thing.width, thing.food.label))
+      }
+
+      from += thing.width
+    }
+  }
+
+  var shown = List<(Int, Int, Int, Text)>()
+  for at, dish in tab.texts(css(".bracket b")) {
+    style = tab.attribute(css(":nth-child({at + 1} of .bracket)"), "style")
+    shown.push(
+      (style_number(style, "--x"), style_number(style, "--y"), style_number(style, "--width"), dish)
+    )
+  }
+
+  expect shown.sorted() == rings.sorted()
+}
+
+fn check_commentary(tab: BrowserTab, model: Model, has_picked: Bool) {
+  var steps = List<Text>(), reasons = List<Text>()
+  for event in once_shut(model).events {
+    steps.push("{event.parts.map(part => part.label).join(" + ")} → {event.dish.label}")
+    for rival in event.rivals {
+      is_tie = rival.recipe.size == event.dish.recipe.size
+      reasons.push(
+        "It beats {rival.label} by being {if is_tie { "further left" } else { "longer" }}."
+      )
+    }
+  }
+
+  if steps.is_empty() and has_picked { steps.push("Nothing will cook.") }
+  expect tab.texts(css(".step")) == steps
+  expect tab.texts(css(".reason")).sorted() == reasons.sorted()
+}
+
+// The cookbook and its counts have to be right for the ingredients that the night began with.
+fn check_cookbook(tab: BrowserTab, basics: [Food]) {
+  counts = Food.all
+    .filter(food => basics.has(food))
+    .map(food => "{basics.count(it => it == food)} {food.label}")
+  expect tab.texts(css(".stock li")) == counts
+  dishes = Food.all.filter(dish => dish.recipe.size > 0 and can_take(raw([dish]), basics))
+  expect tab.texts(css(".recipe b")) == dishes.map(dish => "{dish.label}")
+}
+
+fn can_take(needed: [Food], take basics: List<Food>) -> Bool {
+  for food in needed { _ = basics.remove(basics.find(food) else return false) }
+  true
+}
+
+test "after any step of any night, the page shows what the plain fridge says" {
+  set_time_limit(5m)
+  number = each(1..=24)
+  evening = if number <= 21 { Evening.planned(number) } else { Evening.potluck(number) }
+  night = evening.night()
+  tab = open_kitchen("/#{evening.fragment()}")
+
+  // The last of `openings` is the fridge as this opening found it.
+  var rng = random.new(number), model = Model(night.shelves), has_picked = false
+  var openings: List<Model> = [model]
+  for _ in 0..10 {
+    var dishes = List<(Int, Int)>()
+    for level, row in model.foods() {
+      for at, food in row {
+        if food.recipe.size > 0 { dishes.push((level, at)) }
+      }
+    }
+
+    if rng.below(5) == 0 and (has_picked or openings.size > 1) {
+      tab.click("Undo")
+      if not has_picked { _ = openings.pop() }
+      (model, has_picked) = (openings[openings.size - 1], false)
+    } else if has_picked or (rng.below(3) == 0 and once_shut(model).events.size > 0) {
+      shut_door(tab)
+      (model, has_picked) = (once_shut(model), false)
+      openings.push(model)
+    } else if rng.choice(dishes) is some((level, at)) {
+      take_apart(tab, drawn_on(tab, shelf_names[level])[at].target)
+      model.uncook(level, at)
+      has_picked = true
+    }
+
+    check_cookbook(tab, night.shelves.flat_map(row => raw(row)))
+    ready = night.dinner.filter(dish => model.foods().any(row => row.has(dish)))
+    expect tab.texts(css(".course.ready")) == ready.map(dish => "{dish.label}")
+    if ready == night.dinner and not has_picked {
+      expect tab.has_text(css(".verdict"), "Nobody could") == (openings.size - 1 == night.par)
+      return
+    }
+
+    expect tab.texts(css(".gauge")) == ["Opening {openings.size}", "Par {night.par}"]
+    check_shelves(tab, model)
+    check_commentary(tab, model, has_picked)
+  }
+}
