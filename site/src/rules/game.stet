@@ -1,5 +1,5 @@
 // One attempt at one puzzle. A move is an opening of the door, in which one dish may come apart.
-import ./cooking { Item, fully_cooked, re_forms }
+import ./cooking { Item, fully_cooked, re_forms, winner }
 import ./food { Food }
 import ./fridge { Fridge, Spot, pieces_stay_apart, stock, unmarked }
 import ./moves { Move, after_move, layout_of, only_foods_matter, serves }
@@ -29,6 +29,7 @@ pub type Game {
   pub readonly choice: Spot? = none,
   pub readonly openings: Int = 0,
 }
+  claim every method { @puzzle == old @puzzle }
   // Whatever the player does, the count of each basic ingredient stays what it was at the start.
   claim every basic: Food { stock(@fridge, basic) == stock(@puzzle.fridge, basic) }
   claim every basic: Food { stock(@as_opened, basic) == stock(@puzzle.fridge, basic) }
@@ -85,12 +86,18 @@ pub fn Game.uncook(edit self, id: Int) -> Bool {
 }
 
 pub fn Game.put_back(edit self) {
+  claim @choice is none and @as_opened == old @as_opened and @openings == old @openings
+
   @fridge = @as_opened
   @choice = none
 }
 
 // An opening is never spent on a move that would do nothing.
 pub fn Game.can_shut(self) -> Bool {
+  spec is_over = serves(layout_of(@as_opened.shelves), @puzzle.dinner)
+  spec will_cook = any shelf in @fridge.shelves { winner(shelf) is not none }
+  claim result == (not is_over and (@choice is not none or will_cook))
+
   not @is_won() and (@choice is not none or @fridge.next_cooking() is not none)
 }
 
