@@ -101,10 +101,6 @@ pub fn Fridge.dish_spots(self) -> List<Spot> {
 
   var spots = List<Spot>()
   for level, shelf in @shelves {
-    invariant every spot: Spot {
-      spots.has(spot) == (spot.level < level and @has_dish_at(spot))
-    }
-
     for at, item in shelf {
       invariant every spot: Spot {
         spots.has(spot)
@@ -172,19 +168,18 @@ pub fn Fridge.uncook(edit self, spot: Spot) {
   spec rows = with_pieces(old @shelves, spot, (old self).pieces_at(spot))
   spec middle = tipped(rows[0]) + rows[1].reversed()
   spec bottom = tipped(middle) + rows[2]
-  prove rows == (old @shelves).with_item_at(spot.level, crowded)
   prove every row in rows {
     every item in row { item.id < @next_id }
   }
 
   for level in 0..shelf_count {
-    invariant @shelves.size == shelf_count
+    // The shelves above have come to rest, and the others haven't been touched.
+    invariant every above in 0..level { @shelves[above] == at_rest(rows).0[above] }
     invariant every below in level..shelf_count { @shelves[below] == (old @shelves)[below] }
     invariant if level == 0 { falling.is_empty() }
     invariant if level == 1 { falling == tipped(rows[0]) }
     invariant if level == 2 { falling == tipped(middle) }
     invariant if level == 3 { falling == tipped(bottom) }
-    invariant every above in 0..level { @shelves[above] == at_rest(rows).0[above] }
     invariant every basic: Food {
       @shelves.sum(shelf => amount_among(shelf, basic)) + amount_among(falling, basic)
         == (old @shelves).sum(shelf => amount_among(shelf, basic))
@@ -194,15 +189,7 @@ pub fn Fridge.uncook(edit self, spot: Spot) {
     @shelves[level] = shoved(shelf, level, edit falling)
   }
 
-  proof shoving_makes_nothing(rows)
   @drawer = falling + @drawer
-}
-
-proof fn shoving_makes_nothing(crowded: [[Item]]) {
-  require crowded.size == shelf_count
-  claim every shelf in at_rest(crowded).0 {
-    every item in shelf { crowded.any(row => row.has(item)) }
-  }
 }
 
 // Wherever the shove leaves a dish's pieces, the cooking that follows never re-forms it from them.
@@ -215,10 +202,6 @@ pub proof fn pieces_stay_apart(before: Fridge, spot: Spot, after: Fridge) {
 
   rows = with_pieces(before.shelves, spot, before.pieces_at(spot))
   prove every row in rows {
-    every item in row { item.id < before.next_id or item.came_from == dish }
-  }
-
-  prove every row in after.shelves {
     every item in row { item.id < before.next_id or item.came_from == dish }
   }
 

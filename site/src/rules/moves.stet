@@ -121,10 +121,7 @@ proof fn cooking_ignores_ids(items: [Item]) {
   claim fully_cooked(nameless(items)) == nameless(fully_cooked(items))
 
   winner_ignores_ids(items)
-  if winner(items) is some(run) {
-    prove with_dish(nameless(items), run) == nameless(with_dish(items, run))
-    cooking_ignores_ids(with_dish(items, run))
-  }
+  if winner(items) is some(run) { cooking_ignores_ids(with_dish(items, run)) }
 }
 
 proof fn winner_ignores_ids(items: [Item]) {

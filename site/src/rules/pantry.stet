@@ -9,11 +9,7 @@ fn basics_of(foods: [Food]) -> List<Food> {
   }
 
   var basics = List<Food>()
-  for at, food in foods {
-    invariant every basic: Food {
-      basics.count_of(basic) == foods[..at].sum(it => amount_in(it, basic))
-    }
-
+  for food in foods {
     if food.is_dish() {
       prove every basic: Food {
         amount_in(food, basic) == food.recipe.sum(part => amount_in(part, basic))
@@ -76,8 +72,6 @@ pub proof fn no_recipe_is_missing(start: Fridge, later: Fridge) {
   } by {
     prove every row in later.shelves { amount_among(row, basic) >= 0 }
     prove amount_in(item.food, basic) <= amount_among(shelf, basic)
-    prove amount_among(shelf, basic) <= later.shelves.sum(row => amount_among(row, basic))
-    prove amount_among(later.drawer, basic) >= 0
   }
 }
 

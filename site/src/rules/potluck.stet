@@ -54,21 +54,14 @@ fn par_for_each_dinner(fridge: Fridge) -> Map<List<Food>, Int>? {
   var soonest = Map<List<Food>, Int>()
   var search = Search(fridge), outcomes = 0
   while not search.frontier.is_empty() {
-    invariant search.start == start
-    invariant every dinner, par in soonest { is_par(start, dinner, par) }
+    // Every pair that fewer openings can make has been noted, so a new one is at its soonest.
     invariant every layout in search.passed { has_each_pair(soonest, layout, leftovers) }
 
     outcomes += search.frontier.size
     if outcomes > most_outcomes { return none }
     for at, route in search.frontier {
-      invariant every dinner, par in soonest { is_par(start, dinner, par) }
-      invariant every layout in search.passed + layouts_of(search.frontier[..at]) {
-        has_each_pair(soonest, layout, leftovers)
-      }
-
       pairs = new_pairs(route.fridge, leftovers)
       for done, pair in pairs {
-        invariant every dinner, par in soonest { is_par(start, dinner, par) }
         invariant every layout in search.passed + layouts_of(search.frontier[..at]) {
           has_each_pair(soonest, layout, leftovers)
         }
@@ -123,8 +116,6 @@ fn pairs_of(dishes: [Food]) -> List<List<Food>> {
 
   var pairs = List<List<Food>>()
   for at, first in dishes {
-    invariant every pair: List<Food> { pairs.has(pair) == is_pair_from(pair, dishes[..at], dishes) }
-
     for done, second in dishes {
       invariant every pair: List<Food> {
         pairs.has(pair)

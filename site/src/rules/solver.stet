@@ -97,8 +97,6 @@ proof fn nothing_is_missed(search: Search) {
     if moves.size <= search.depth or search.frontier.is_empty() {
       (search.passed + layouts_of(search.frontier)).has(after_moves(search.start, moves))
     }
-  } by {
-    has_met(search, moves)
   }
 }
 
@@ -106,18 +104,6 @@ pub proof fn first_found_is_shortest(search: Search, route: Route, dinner: [Food
   require search.frontier.has(route) and serves(route.layout(), dinner)
   require every layout in search.passed { not serves(layout, dinner) }
   claim is_shortest(search.start, route.moves, dinner)
-
-  nothing_is_missed(search)
-}
-
-proof fn has_met(search: Search, moves: [Move]) {
-  require moves.size <= search.depth or search.frontier.is_empty()
-  claim (search.passed + layouts_of(search.frontier)).has(after_moves(search.start, moves))
-
-  if not moves.is_empty() {
-    has_met(search, moves[..moves.size - 1])
-    prove search.passed.has(after_moves(search.start, moves[..moves.size - 1]))
-  }
 }
 
 fn moves_in(fridge: Fridge) -> List<Move> {
@@ -155,7 +141,6 @@ pub fn solve(fridge: Fridge, dinner: [Food]) -> List<Move>? {
 
   var search = Search(fridge)
   while not search.frontier.is_empty() {
-    invariant search.start == start
     invariant every layout in search.passed { not serves(layout, dinner) }
 
     if search.frontier.first_where(it => has_dinner(it.fridge, dinner)) is some(route) {
