@@ -48,6 +48,9 @@ pub type Game {
   }
 
 pub fn Game.new(puzzle: Puzzle) -> Game {
+  claim result.puzzle == puzzle and result.as_opened == puzzle.fridge
+  claim result.choice is none and result.openings == 0
+
   Game { puzzle, as_opened: puzzle.fridge, fridge: puzzle.fridge }
 }
 
@@ -108,6 +111,7 @@ pub fn Game.shut_door(edit self) -> Bool {
     @fridge.shelves == (old @fridge).shelves.map(shelf => unmarked(fully_cooked(shelf)))
   }
 
+  // The solver's claims are about this same `after_move`.
   spec move = if old @choice is some(spot) { Move.uncook(spot) } else { Move.just_shut }
   claim if result {
     @choice is none

@@ -1,11 +1,12 @@
 // What moves do to the foods on the shelves, which is all that a dinner or a par depends on. The
 // game and the solver are each proved to follow this, so what the solver finds holds for a player.
-import ./cooking { Item, Run, can_cook, can_make, fully_cooked, winner, wins, with_dish }
+import ./cooking { Item, Run, can_cook, fully_cooked, winner, wins, with_dish }
 import ./food { Food }
 import ./fridge { Fridge, Spot, at_rest, pieces_of, shelf_count, unmarked, with_pieces }
 
 pub type Move = uncook(Spot) | just_shut
 
+// A layout has each shelf's foods from left to right.
 pub spec fn layout_of(shelves: [[Item]]) -> [[Food]] {
   shelves.map(shelf => shelf.map(item => item.food))
 }
@@ -106,6 +107,7 @@ pub proof fn only_foods_matter(before: Fridge, move: Move, open: Fridge, after: 
   }
 }
 
+// The same items, with their ids rubbed out.
 spec fn nameless(items: [Item]) -> [Item] { items.map(item => Item { ..item, id: 0 }) }
 
 proof fn shoving_ignores_ids(rows: [[Item]], others: [[Item]]) {

@@ -4,7 +4,7 @@ import random { Rng }
 import ./food { Food, all_dishes }
 import ./fridge { Fridge }
 import ./game { has_dinner }
-import ./moves { is_par, is_shortest, layout_of, serves }
+import ./moves { is_par, layout_of, serves }
 import ./nights { Night }
 import ./solver { Search, first_found_is_shortest, layouts_of }
 

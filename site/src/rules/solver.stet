@@ -23,7 +23,8 @@ pub spec fn Route.is_from(self, start: [[Food]], depth: Int) -> Bool {
 pub spec fn layouts_of(routes: [Route]) -> [[[Food]]] { routes.map(route => route.layout()) }
 
 // `frontier` has each fridge that takes exactly as many openings as the search has gone deep.
-// `passed` has the layouts of all the earlier frontiers.
+// For the proof, `start` is the layout that it began with, and `passed` has those of all the
+// earlier frontiers.
 pub type Search {
   pub readonly frontier: List<Route>,
   seen: Set<List<List<Food>>>,

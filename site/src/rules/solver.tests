@@ -1,5 +1,4 @@
 import random
-import ./food { Food, all_dishes }
 import ./game { Game, Puzzle }
 import ./plain { fewest_openings }
 import ./potluck { potluck_night }
