@@ -1,6 +1,6 @@
 // Plays on the page at random, and after each step compares what it shows with the plain fridge. No
 // claim covers the views, so this is what ties them to the rules.
-import random
+import random { Rng }
 import test_tabs { BrowserTab, css }
 import ./evenings { Evening }
 import ./player { drawn_on, open_kitchen, shut_door, style_number, take_apart }
@@ -76,6 +76,22 @@ fn can_take(needed: [Food], take basics: List<Food>) -> Bool {
   true
 }
 
+// Recipes seldom compete by chance, so this favors the dishes that make them.
+fn dish_to_pick(model: Model, edit rng: Rng) -> (Int, Int)? {
+  var tickets = List<(Int, Int)>()
+  for level, row in model.foods() {
+    for at, food in row {
+      if food.recipe.is_empty() { continue }
+      var open = copy model
+      open.uncook(level, at)
+      rivals = once_shut(open).events.sum(event => event.rivals.size)
+      tickets.grow_by(1 + 5 * rivals, (level, at))
+    }
+  }
+
+  rng.choice(tickets)
+}
+
 test "after any step of any night, the page shows what the plain fridge says" {
   set_time_limit(5m)
   number = each(1..=24)
@@ -87,13 +103,6 @@ test "after any step of any night, the page shows what the plain fridge says" {
   var rng = random.new(number), model = Model(night.shelves), has_picked = false
   var openings: List<Model> = [model]
   for _ in 0..10 {
-    var dishes = List<(Int, Int)>()
-    for level, row in model.foods() {
-      for at, food in row {
-        if food.recipe.size > 0 { dishes.push((level, at)) }
-      }
-    }
-
     if rng.below(5) == 0 and (has_picked or openings.size > 1) {
       tab.click("Undo")
       if not has_picked { _ = openings.pop() }
@@ -102,7 +111,7 @@ test "after any step of any night, the page shows what the plain fridge says" {
       shut_door(tab)
       (model, has_picked) = (once_shut(model), false)
       openings.push(model)
-    } else if rng.choice(dishes) is some((level, at)) {
+    } else if dish_to_pick(model, edit rng) is some((level, at)) {
       take_apart(tab, drawn_on(tab, shelf_names[level])[at].target)
       model.uncook(level, at)
       has_picked = true

@@ -1,6 +1,6 @@
 import ./rules/food { Food }
 import ./rules/fridge { Spot }
-import ./rules/model { random_game }
+import ./rules/model { random_turns }
 import ./rules/sketches { fridge_of }
 
 test "a shove travels one place a beat, and reaches the next shelf only when something falls" {
@@ -44,7 +44,7 @@ fn shows(scene: Scene, foods: [List<Food>], drawer: [Food]) -> Bool {
 test "any shove starts from the fridge as it was, and goes a place at a time to the real result" (
   seed: u32,
 ) {
-  for turn in random_game(seed) {
+  for turn in random_turns(seed) {
     spot = turn.choice else continue
     dish = turn.before.item_at(spot)
     beats = spreading_beats(turn.before, dish, turn.open)
@@ -74,7 +74,7 @@ test "any shove starts from the fridge as it was, and goes a place at a time to 
 }
 
 test "any cooking is shown as the plain fridge does it, and ends on the real result" (seed: u32) {
-  for turn in random_game(seed) {
+  for turn in random_turns(seed) {
     beats = cooking_beats(turn.open)
     (events, drawer) = (turn.plain_after.events, turn.plain_after.drawer)
     var foods = turn.plain_open.foods()

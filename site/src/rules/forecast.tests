@@ -1,4 +1,4 @@
-import ./model { random_game }
+import ./model { random_turns }
 import ./sketches { fridge_of }
 
 test "a chain of dishes is two steps, but one batch" {
@@ -19,7 +19,7 @@ test "a recipe beats only those that overlap it" {
 test "the steps are those that the plain fridge goes on to take, against the same rivals" (
   seed: u32,
 ) {
-  for turn in random_game(seed) {
+  for turn in random_turns(seed) {
     expect forecast_for(turn.open).steps
         .map(step => (step.parts, step.dish, step.beaten.sorted_by(dish => Int(dish))))
       == turn.plain_after.events.map(
@@ -29,7 +29,7 @@ test "the steps are those that the plain fridge goes on to take, against the sam
 }
 
 test "each batch has just the items that end up in one of the plain fridge's dishes" (seed: u32) {
-  for turn in random_game(seed) {
+  for turn in random_turns(seed) {
     forecast = forecast_for(turn.open)
     var batches = List<Batch>()
     for level, shelf in turn.plain_after.shelves {

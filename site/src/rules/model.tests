@@ -1,6 +1,6 @@
 // Plays random games on the fridge and on the plain one, side by side.
-import random
-import ./food { Food }
+import random { Rng }
+import ./food { Food, all_dishes }
 import ./fridge { Fridge, Spot }
 import ./plain { Model }
 
@@ -14,11 +14,18 @@ pub data Turn {
   plain_after: Model,
 }
 
-pub fn random_game(seed: u32) -> List<Turn> {
+// The turns of two games. Recipes seldom compete among just any foods, so the second game is mostly
+// of ingredients that cook.
+pub fn random_turns(seed: u32) -> List<Turn> {
   var rng = random.new(seed)
+  parts = all_dishes.flat_map(dish => dish.recipe)
+  random_game(Food.all, edit rng) + random_game(parts + all_dishes, edit rng)
+}
+
+fn random_game(larder: [Food], edit rng: Rng) -> List<Turn> {
   foods = List.filled_by(
     3,
-    _ => List.filled_by(min(rng.below(9), 5), _ => Food.all[rng.below(Food.all.size)]),
+    _ => List.filled_by(min(rng.below(9), 5), _ => larder[rng.below(larder.size)]),
   )
   var fridge = Fridge(foods), model = Model(foods), turns = List<Turn>()
   for _ in 0..8 {
@@ -40,7 +47,7 @@ pub fn random_game(seed: u32) -> List<Turn> {
 }
 
 test "the fridge plays as the plain one does, and no two items share an id" (seed: u32) {
-  for turn in random_game(seed) {
+  for turn in random_turns(seed) {
     items = turn.open.items()
     expect Set.of(items.map(item => item.id)).size == items.size
     expect turn.open.foods() == turn.plain_open.foods()
