@@ -30,22 +30,39 @@ Where the brief is silent, this page decides:
 
 ## What's proved
 
-- No move changes the count of any basic ingredient in the fridge, and no shelf ever holds more than five things.
-- The neighbors that are chosen to cook on a shelf are exactly a recipe's parts. Nothing that could cook there is longer, or as long and further left. Their dish takes their place, and the rest of the shelf stays as it was.
-- Cooking always comes to an end, and only when nothing more can cook.
-- A dish's pieces are marked as it comes apart, and neighbors that all have that mark are never chosen to make that dish. The shelves have no marks once the move is over. That the marks last until then is only tested.
+The proofs are about the code in rules/, for any fridge. They take the table of recipes as given, and none says what the page draws.
+
+- **Counts.** No move changes the count of any basic ingredient, and no shelf ever holds more than five things. The count that's worked out for the cookbook is that same count.
+- **Uncooking.** Until dinner is made, any dish that was on a shelf when the door opened can be picked. Its parts take its place in the cookbook's order, and everything lands just where the zigzag sends it, down to the drawer.
+- **Cooking.** When the door shuts, the longest and then leftmost recipe on each shelf turns into its dish, again and again, and nothing else on the shelves or in the drawer changes. That always comes to an end, and only when nothing more can cook.
+- **No snapping back.** Wherever a dish's pieces land, no step of that move's cooking makes the dish from those same pieces. Nothing holds them back on the next move.
+- **Hints.** A hint's move begins one of the shortest ways to dinner, and its number of openings is right. A hint says that dinner can't be made only if no series of moves, however long, makes it.
+- **Potlucks.** Every potluck's dinner can be made in its par, which is from 3 to 5, and no fewer.
+- **The preview.** Its list of parts and dishes is exactly what will cook, in order from the top shelf down.
+- **The cookbook.** It has just the dishes that the fridge has enough ingredients for, so it has every dish that can turn up on a shelf that night.
+
+It isn't proved that the solver or the making of a potluck comes to an end, or how soon.
 
 ## What's only tested
 
-- Where shoved things land, and whole moves, are compared with a second, plain version of the rules on random games.
-- The solver. It checks the par of every planned night and of the first 100 potlucks, and a page test follows the hints through every planned night.
-- All that the page shows, including its own count of the ingredients, and Undo, interrupted animations, addresses and saved results. The sounds are run in a test, but nothing checks how they sound.
+Several tests compare the game with a plain version of the rules, in rules/plain.tests, which has its own search and shares only the table of recipes. That version also checks the proved moves, hints and potlucks on random games, in case a claim says the wrong thing.
+
+- The par of each of the 21 planned nights, by both the solver and the plain search.
+- That a potluck's address keeps its puzzle. 104 of the 99,999 are pinned, one of them on the page itself. A change to the recipes, the rules or the generator that alters those has broken people's links.
+- The preview's rings and its "It beats…" lines, and each beat of the animation, on random games.
+- That no two items share an id, which a click and a hint's arrow rely on, on random games.
+- All that the page shows. One test takes up to ten random steps on each planned night and three potlucks, and compares the shelves, the preview, the ticks, the counts and the cookbook with the plain version. Another follows the hints through every planned night. Fixed examples cover interrupted animations, addresses, stars and saved results.
+- The sounds are run in a test, but nothing checks how they sound.
+
+## What's checked as it runs
+
+A new fridge must have three shelves of at most five things, a puzzle can't start halfway through a move, and only a dish can be taken apart. Code that broke one of these would panic.
 
 ## The code
 
 | In site/src | What it has |
 |-|-|
-| rules/ | The foods, the fridge, a game, the solver and the puzzles, with no vars or views |
+| rules/ | The foods, the fridge, a game, the solver and the puzzles, with no vars or views. moves.stet defines "shortest", "par" and "hopeless" for the claims |
 | scene.stet, staging.stet | Where things stand, and the beats of a move's animation |
 | play.stet, tonight.stet, diary.stet | The state: the game, which evening it is, and the best results |
 | evenings.stet, keys.stet, sound.stet | Addresses, shortcuts and noises |
