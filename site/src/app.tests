@@ -194,3 +194,16 @@ test "a dish loses its tick when it falls into the drawer" {
   take_apart(tab, "pizza, bottom shelf")
   expect tab.count("omelet, drawer") == 1 and tab.count(css(".course.ready")) == 0
 }
+
+// These are a small phone, and a larger one on its side. Neither has room for the buttons as well.
+test "picking a dish leaves the page where it is, so that the player sees it come apart" {
+  set_time_limit(120s)
+  tab = open_kitchen("/")
+  (width, height) = each((375, 553), (844, 390))
+  tab.resize(width, height)
+  tab.hover("pancake, top shelf")
+  fridge = tab.bounding_box(css(".fridge"))
+  take_apart(tab, "pancake, top shelf")
+  expect tab.bounding_box(css(".fridge")) == fridge
+  expect tab.is_focused("Shut the door")
+}
