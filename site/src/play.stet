@@ -1,4 +1,5 @@
 // The game that's being played, and what the player can do to it.
+import browser
 import extra/undo
 import ./rules/cooking { Item }
 import ./rules/forecast { forecast_for }
@@ -60,8 +61,9 @@ pub fn pick(item: Item) {
   if @scene.is_shut or not @game.uncook(item.id) { return }
   perform(spreading_beats(@game.as_opened, item, @game.fridge))
 
-  // The dish's own button has gone, and shutting the door is what comes next.
-  Window.focus("go-on")
+  // The dish's own button has gone, and shutting the door is what comes next. In a short window,
+  // scrolling to that button would hide the move.
+  document.element("button#go-on").focus(prevent_scroll: true)
 }
 
 pub fn shut_door() {
