@@ -207,3 +207,12 @@ test "picking a dish leaves the page where it is, so that the player sees it com
   expect tab.bounding_box(css(".fridge")) == fridge
   expect tab.is_focused("Shut the door")
 }
+
+test "a berry that's about to be a shake doesn't offer to be uncooked through the shut door" {
+  tab = open_kitchen("/#night-6")
+  take_apart(tab, "bread, top shelf")
+  tab.click("Shut the door")
+  wait(600ms)
+  expect tab.count(css(".simmering")) == 2
+  expect tab.attribute("berry, middle shelf", "data-tip") is none
+}
