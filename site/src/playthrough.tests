@@ -1,11 +1,12 @@
 // Plays on the page at random, and after each step compares what it shows with the plain fridge. No
 // claim covers the views, so this is what ties them to the rules.
 import random { Rng }
-import test_tabs { BrowserTab, css }
+import test_tabs { BrowserTab, css, wait }
 import ./evenings { Evening }
-import ./player { drawn_on, open_kitchen, shut_door, style_number, take_apart }
+import ./player { drawn_on, open_kitchen, style_number, take_apart }
 import ./rules/food { Food }
 import ./rules/plain { Model, raw }
+import ./staging { Cue }
 
 with test_tabs
 
@@ -14,6 +15,10 @@ const shelf_names: List<Text> = ["top shelf", "middle shelf", "bottom shelf"]
 fn once_shut(take model: Model) -> Model {
   model.shut_door()
   model
+}
+
+fn dishes_of(model: Model) -> List<Food> {
+  model.foods().flat_map(row => row.filter(food => food.recipe.size > 0))
 }
 
 // The shelves hold what the model's do, and each ring is around just the things that will be one
@@ -42,6 +47,31 @@ fn check_shelves(tab: BrowserTab, model: Model) {
   }
 
   expect shown.sorted() == rings.sorted()
+}
+
+// The page offers to uncook these dishes and nothing else, whether by its look, a tooltip or Tab.
+fn check_offers(tab: BrowserTab, dishes: [Food]) {
+  for offer in [".dish", "[data-tip]", "[tabindex='0']"] {
+    expect tab.count(css(".thing{offer}")) == dishes.size
+  }
+
+  for dish in dishes {
+    tip = "Uncook into {dish.recipe.map(part => part.label).join(" + ")}"
+    offered = css(".dish[tabindex='0'][data-tip='{tip}'][aria-label^='{dish.label},']")
+    expect tab.count(offered) == dishes.count(it => it == dish)
+  }
+}
+
+// Nothing can be picked through the door, at any beat of the cooking.
+fn watch_the_cooking(tab: BrowserTab) {
+  tab.click("Shut the door")
+  expect tab.count(css(".shut")) == 1
+  while tab.count(css(".shut")) == 1 {
+    check_offers(tab, [])
+    wait(Cue.melt.length)  // That's the shortest beat.
+  }
+
+  wait(2s)
 }
 
 fn check_commentary(tab: BrowserTab, model: Model, has_picked: Bool) {
@@ -102,31 +132,36 @@ test "after any step of any night, the page shows what the plain fridge says" {
   // The last of `openings` is the fridge as this opening found it.
   var rng = random.new(number), model = Model(night.shelves), has_picked = false
   var openings: List<Model> = [model]
+  var choices = dishes_of(model)
   for _ in 0..10 {
     if rng.below(5) == 0 and (has_picked or openings.size > 1) {
       tab.click("Undo")
       if not has_picked { _ = openings.pop() }
       (model, has_picked) = (openings[openings.size - 1], false)
     } else if has_picked or (rng.below(3) == 0 and once_shut(model).events.size > 0) {
-      shut_door(tab)
+      watch_the_cooking(tab)
       (model, has_picked) = (once_shut(model), false)
       openings.push(model)
     } else if dish_to_pick(model, edit rng) is some((level, at)) {
       take_apart(tab, drawn_on(tab, shelf_names[level])[at].target)
+      _ = choices.remove(choices.find(model.foods()[level][at]) else panic("it's a dish"))
       model.uncook(level, at)
       has_picked = true
     }
 
+    if not has_picked { choices = dishes_of(model) }
     check_cookbook(tab, night.shelves.flat_map(row => raw(row)))
     ready = night.dinner.filter(dish => model.foods().any(row => row.has(dish)))
     expect tab.texts(css(".course.ready")) == ready.map(dish => "{dish.label}")
     if ready == night.dinner and not has_picked {
       expect tab.has_text(css(".verdict"), "Nobody could") == (openings.size - 1 == night.par)
+      check_offers(tab, [])
       return
     }
 
     expect tab.texts(css(".gauge")) == ["Opening {openings.size}", "Par {night.par}"]
     check_shelves(tab, model)
+    check_offers(tab, choices)
     check_commentary(tab, model, has_picked)
   }
 }
