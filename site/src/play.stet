@@ -57,8 +57,11 @@ pub fn begin(puzzle: Puzzle) {
 
 pub fn start_over() { begin(copy @game.puzzle) }
 
+// Behind the shut door, the game is already at the next opening, where an id may be another food's.
+pub fn can_pick(item: Item) -> Bool { not @scene.is_shut and @game.can_uncook(item.id) }
+
 pub fn pick(item: Item) {
-  if @scene.is_shut or not @game.uncook(item.id) { return }
+  if not can_pick(item) or not @game.uncook(item.id) { return }
   perform(spreading_beats(@game.as_opened, item, @game.fridge))
 
   // The dish's own button has gone, and shutting the door is what comes next. In a short window,

@@ -167,7 +167,6 @@
 .shut .door { transform: perspective(calc(9000 * var(--unit))) rotateY(0); transition: transform 320ms ease-in; }
 .shut .darkness { opacity: 0.85; transition-delay: 260ms; }
 .shut .drawer { opacity: 0.25; transition: opacity 120ms 260ms; }
-.shut .tag { display: none; }
 .shut .name { opacity: 0; transition: opacity 120ms 260ms; }
 
 .simmering .figure, .melting .figure {
