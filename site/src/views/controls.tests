@@ -44,3 +44,10 @@ test "Undo goes back one opening at a time" {
   expect shelf(tab, "top shelf") == "mustard flour milk pasta tomato"
   expect tab.texts(css("#opening")) == ["Opening 2"]
 }
+
+test "a hint stays when there's nothing to undo or restart" {
+  tab = open_kitchen("/#night-3")
+  tab.click("Hint")
+  tab.press(each("z", "r"))
+  expect tab.count(css(".hinted")) == 1
+}
