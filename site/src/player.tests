@@ -31,6 +31,11 @@ pub fn shelf(tab: BrowserTab, which: Str) -> Text {
   drawn_on(tab, which).map(it => it.name).join(" ")
 }
 
+// A target for each dish that can be picked.
+pub fn dishes_offered(tab: BrowserTab) -> List<Text> {
+  List.filled_by(tab.count(css(".dish")), at => css(":nth-child({at + 1} of .dish)"))
+}
+
 pub fn style_number(style: Text?, name: Str) -> Int {
   rest = (style else "").cut_text("{name}:").1 else panic("the style isn't set")
   rest.cut(';').0.trim().to_int() else panic("the style isn't a number")

@@ -1,5 +1,6 @@
+import random
 import test_tabs { css, open_tab, wait }
-import ../player { make_move, open_kitchen, shelf, shut_door, take_apart }
+import ../player { dishes_offered, make_move, open_kitchen, shelf, shut_door, take_apart }
 import ../rules/nights { all_nights }
 
 with test_tabs
@@ -50,4 +51,32 @@ test "a hint stays when there's nothing to undo or restart" {
   tab.click("Hint")
   tab.press(each("z", "r"))
   expect tab.count(css(".hinted")) == 1
+}
+
+const buttons: List<(Text, Text)> = [
+  ("Undo", "z"), ("Restart", "r"), ("Hint", "h"), ("Shut the door", "s"),
+]
+
+test "whenever a button is dimmed, neither it nor its key changes anything" {
+  set_time_limit(120s)
+  number = each(3..=8)
+  tab = open_kitchen("/#night-{number}")
+  var rng = random.new(number)
+  for _ in 0..20 {
+    match rng.below(4) {
+      0 => if rng.choice(dishes_offered(tab)) is some(dish) { tab.click(dish) }
+      1 => wait(Duration.from_ms(rng.below(2000)))
+      else => tab.press(buttons[rng.below(buttons.size)].1)
+    }
+
+    if tab.count("Next dinner") > 0 { return }
+    for (button, key) in buttons {
+      if not tab.is_disabled(button) { continue }
+      tab.press_in(button, "escape")  // Any key would close a tooltip, so this one goes first.
+      before = tab.screen()
+      tab.press("enter")
+      tab.press(key)
+      expect tab.screen() == before
+    }
+  }
 }
