@@ -27,6 +27,7 @@ pub live is_at_rest = @passing_scene is none
 pub live is_served = @game.is_won() and @is_at_rest
 pub live forecast = forecast_for(@game.fridge)
 pub live can_take_back = @game.choice is not none or @history.can_undo()
+pub live can_start_over = @game.choice is not none or @game.openings > 0
 pub live can_shut = @game.can_shut() and not @scene.is_shut
 pub live can_hint = not @game.is_won() and not @scene.is_shut
 
@@ -55,7 +56,9 @@ pub fn begin(puzzle: Puzzle) {
   @history.clear()
 }
 
-pub fn start_over() { begin(copy @game.puzzle) }
+pub fn start_over() {
+  if @can_start_over { begin(copy @game.puzzle) }
+}
 
 // Behind the shut door, the game is already at the next opening, where an id may be another food's.
 pub fn can_pick(item: Item) -> Bool { not @scene.is_shut and @game.can_uncook(item.id) }
@@ -79,6 +82,7 @@ pub fn shut_door() {
 
 // Puts back the dish that's been taken apart, or else goes back one opening.
 pub fn take_back() {
+  if not @can_take_back { return }
   cut_short()
   if @game.choice is none { @history.undo(edit @game) } else { @game.put_back() }
 }

@@ -8,7 +8,7 @@ pub view Controls() {
     <button class="key" aria-disabled={not play.can_take_back} on.click={play.take_back()}>
       <Icon name={icons.undo_2}/>"Undo"
     </button>
-    <button class="key" aria-disabled={not play.can_take_back} on.click={play.start_over()}>
+    <button class="key" aria-disabled={not play.can_start_over} on.click={play.start_over()}>
       <Icon name={icons.rotate_ccw}/>"Restart"
     </button>
     <button class="key" aria-disabled={not play.can_hint} on.click={play.ask_for_hint()}>
