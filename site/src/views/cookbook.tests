@@ -1,5 +1,6 @@
-import test_tabs { css }
-import ../player { open_kitchen }
+import random
+import test_tabs { BrowserTab, css, wait }
+import ../player { dishes_offered, open_kitchen }
 
 with test_tabs
 
@@ -9,4 +10,37 @@ test "a new night's cookbook has no marks left over from the last" {
   expect tab.texts(css(".marked b")) == ["soup"]
   tab.visit("/#night-8")
   expect tab.count(css(".marked")) == 0
+}
+
+// The recipes that name the food of this thing, if there is one.
+fn recipes_for(tab: BrowserTab, thing: Str) -> List<Text> {
+  label = tab.texts(css("{thing} .name")).first() else return []
+  tab.texts(css(".recipe")).filter(recipe => recipe.words().list().has(label))
+}
+
+test "the marks are always for a thing that has the pointer or the focus" {
+  set_time_limit(120s)
+  number = each(3..=8)
+  tab = open_kitchen("/#night-{number}")
+  var rng = random.new(number)
+  for _ in 0..25 {
+    thing = ".thing:nth-of-type({1 + rng.below(tab.count(css(".thing:not(.lost)")))})"
+    match rng.below(6) {
+      0 => {
+        tab.focus("Hint")
+        if rng.below(2) == 0 { tab.focus(css(thing)) } else { tab.hover(css(thing)) }
+        expect tab.texts(css(".marked")) == recipes_for(tab, thing)
+      }
+      1 | 2 => if rng.choice(dishes_offered(tab)) is some(dish) { tab.click(dish) }
+      3 | 4 => tab.press(["s", "z", "r", "h"][rng.below(4)])
+      else => tab.visit("/#night-{8 + rng.below(14)}")
+    }
+
+    wait(3s)
+    if rng.below(2) == 0 { tab.hover("Hint") }
+    marked = tab.texts(css(".marked"))
+    expect marked.is_empty()
+      or marked == recipes_for(tab, ".thing:hover")
+      or marked == recipes_for(tab, ".thing:focus")
+  }
 }
