@@ -12,6 +12,12 @@ live food_in_question =
 // Marks the recipes that have to do with an item.
 pub fn look_up(id: Int?) { @item_in_question = id }
 
+// A thing that's removed never hears the pointer or the focus leave, and its id may be used again.
+// So a thing calls this as it appears.
+pub fn forget(id: Int) {
+  if @item_in_question == id { @item_in_question = none }
+}
+
 pub view Cookbook() {
   live dishes = possible_dishes(play.game.puzzle.fridge)
 

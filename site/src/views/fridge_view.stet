@@ -60,6 +60,7 @@ view Thing(prop: Prop, corner: (Int, Int)) {
     data-tip={if can_uncook { "Uncook into {food.recipe_text()}" }}
     data-tip-side="top"
     on.click={play.pick(prop.item)}
+    on.mount={cookbook.forget(prop.item.id)}
     on.pointerenter={cookbook.look_up(prop.item.id)}
     on.pointerleave={cookbook.look_up(none)}
     on.focus={cookbook.look_up(prop.item.id)}
