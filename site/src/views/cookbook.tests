@@ -1,5 +1,5 @@
 import random
-import test_tabs { BrowserTab, css, wait }
+import test_tabs { BrowserTab, css, role, wait }
 import ../player { dishes_offered, open_kitchen }
 
 with test_tabs
@@ -43,4 +43,18 @@ test "the marks are always for a thing that has the pointer or the focus" {
       or marked == recipes_for(tab, ".thing:hover")
       or marked == recipes_for(tab, ".thing:focus")
   }
+}
+
+test "the keyboard can find out the names of a recipe's parts, and of what's counted" {
+  tab = open_kitchen("/#night-2")
+  tab.focus("Shut the door")
+  var tips = List<Text>()
+  for _ in 0..4 {
+    tab.press("tab")
+    wait(1s)
+    tips += tab.texts(role(:tooltip))
+  }
+
+  expect tips
+    == ["cheese + tomato", "tomato + milk", "milk + berry", "milk × 2, counting any inside dishes"]
 }
