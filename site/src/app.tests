@@ -216,3 +216,17 @@ test "a berry that's about to be a shake doesn't offer to be uncooked through th
   expect tab.count(css(".simmering")) == 2
   expect tab.attribute("berry, middle shelf", "data-tip") is none
 }
+
+test "Tab reaches everything that has a tooltip" {
+  set_time_limit(120s)
+  tab = open_kitchen(each("/#night-2", "/#night-21", "/#potluck-1"))
+  tab.focus("Meal plan")
+  var reached = 0
+  for _ in 0..tab.count(css("button, [tabindex]")) {
+    reached += tab.count(css("[data-tip]:focus"))
+    tab.press("tab")
+    if tab.is_focused("Meal plan") { break }
+  }
+
+  expect reached == tab.count(css("[data-tip]"))
+}
