@@ -34,12 +34,18 @@ pub view Cookbook() {
 view Recipe(dish: Food) {
   is_marked = @food_in_question is some(food) and (food == dish or dish.recipe.has(food))
 
-  <li class="recipe" class.marked={is_marked} class.wanted={play.game.puzzle.dinner.has(dish)}>
+  <li
+    class="recipe"
+    class.marked={is_marked}
+    class.wanted={play.game.puzzle.dinner.has(dish)}
+    tabindex="0"
+    data-tip={dish.recipe_text()}
+  >
     <span class="plate"><Picture food={dish}/></span>
     <b>{dish.label}</b>
     <span class="sr-only">" is {dish.recipe_text()}"</span>
     for at, part in dish.recipe key at {
-      <span class="part" data-tip={part.label}><Picture food={part}/></span>
+      <span class="part"><Picture food={part}/></span>
     }
   </li>
 }
@@ -48,7 +54,7 @@ view Stocktake() {
   <h3 class="eyebrow">"In there somewhere"</h3>
   <ul class="stock">
     for basic, count in stocktake(play.game.fridge) {
-      <li data-tip="{basic.label} × {count}, counting any inside dishes">
+      <li tabindex="0" data-tip="{basic.label} × {count}, counting any inside dishes">
         <Picture food={basic}/>"{count}"<span class="sr-only">" {basic.label}"</span>
       </li>
     }
