@@ -22,6 +22,14 @@ test "choosing a second dish puts the first one back, even if the first had shov
   expect sketch_of(game.fridge) == "pancake pickles pickles tomato milk / egg / egg"
 }
 
+test "a second choice's pieces have ids of their own, so the page won't take them for the first's" {
+  var game = game_of("omelet / pickles / pasta", [:cake])
+  expect game.uncook(id_of(game, :omelet))
+  first_ids = game.fridge.shelves[0].map(piece => piece.id)
+  expect game.uncook(id_of(game, :pasta))
+  expect not game.fridge.shelves[2].any(piece => first_ids.has(piece.id))
+}
+
 test "a basic ingredient can't be taken apart, and nor can a piece until the next opening" {
   var game = game_of("spaghetti / egg / egg", [:cake])
   expect not game.uncook(id_of(game, :egg))
