@@ -126,6 +126,14 @@ pub spec fn Fridge.pieces_at(self, spot: Spot) -> [Item] {
   pieces_of(@shelves[spot.level][spot.at].food, @next_id)
 }
 
+// When a player changes from one dish to another, the page can't take a new piece for an old one.
+pub proof fn each_dish_has_its_own_pieces(fridge: Fridge, first: Spot, second: Spot) {
+  require fridge.has_dish_at(first) and fridge.has_dish_at(second) and first != second
+  claim every piece in fridge.pieces_at(first) {
+    every other in fridge.pieces_at(second) { piece.id != other.id }
+  }
+}
+
 pub spec fn with_pieces(shelves: [[Item]], spot: Spot, pieces: [Item]) -> [[Item]] {
   require shelves.size == shelf_count and spot.at < shelves[spot.level].size
 
