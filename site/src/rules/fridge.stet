@@ -114,8 +114,16 @@ pub fn Fridge.dish_spots(self) -> List<Spot> {
   spots
 }
 
+// No recipe has more parts than a shelf has room for.
+const ids_per_spot = shelf_width
+
+// Each spot has its own block of new ids, for the pieces of a dish that stands there.
+fn id_offset(spot: Spot) -> Int { ids_per_spot * (spot.level * shelf_width + spot.at) }
+
 // What a dish comes apart into: its parts in the cookbook's order, marked, with new ids.
-pub spec fn pieces_of(dish: Food, first_id: Size) -> [Item] {
+pub spec fn pieces_of(dish: Food, first_id: Int) -> [Item] {
+  require first_id <= Int.max_value() - ids_per_spot
+
   range_list(0, dish.recipe.size)
     .map(at => Item { id: first_id + at, food: dish.recipe[at], came_from: dish })
 }
@@ -123,7 +131,7 @@ pub spec fn pieces_of(dish: Food, first_id: Size) -> [Item] {
 pub spec fn Fridge.pieces_at(self, spot: Spot) -> [Item] {
   require @has_dish_at(spot)
 
-  pieces_of(@shelves[spot.level][spot.at].food, @next_id)
+  pieces_of(@shelves[spot.level][spot.at].food, @next_id + id_offset(spot))
 }
 
 // When a player changes from one dish to another, the page can't take a new piece for an old one.
@@ -170,8 +178,8 @@ pub fn Fridge.uncook(edit self, spot: Spot) {
   claim @is_uncooked_from(old self, spot)
   claim every basic: Food { stock(self, basic) == stock(old self, basic) }
 
-  crowded = taken_apart(@shelves[spot.level], spot.at, @next_id)
-  @next_id += crowded.size
+  crowded = taken_apart(@shelves[spot.level], spot.at, @next_id + id_offset(spot))
+  @next_id += ids_per_spot * shelf_count * shelf_width
   var falling = List<Item>()
   spec rows = with_pieces(old @shelves, spot, (old self).pieces_at(spot))
   spec middle = tipped(rows[0]) + rows[1].reversed()
@@ -219,8 +227,9 @@ pub proof fn pieces_stay_apart(before: Fridge, spot: Spot, after: Fridge) {
 }
 
 // The shelf with one dish replaced by its pieces, which may be more than it has room for.
-fn taken_apart(shelf: [Item], at: Size, first_id: Size) -> List<Item> {
+fn taken_apart(shelf: [Item], at: Size, first_id: Int) -> List<Item> {
   proved require at < shelf.size and shelf[at].food.is_dish()
+  proved require first_id <= Int.max_value() - ids_per_spot
   claim result == shelf[..at] + pieces_of(shelf[at].food, first_id) + shelf[at + 1..]
   claim every basic: Food { amount_among(result, basic) == amount_among(shelf, basic) }
 
