@@ -34,6 +34,7 @@ The proofs are about the code in rules/, for any fridge. They take the table of 
 
 - **Counts.** No move changes the count of any basic ingredient, and no shelf ever holds more than five things. The count that's worked out for the cookbook is that same count.
 - **Uncooking.** Until dinner is made, any dish that was on a shelf when the door opened can be picked. Its parts take its place in the cookbook's order, and everything lands just where the zigzag sends it, down to the drawer.
+- **Picking.** No two things in the fridge share an id, so the dish that comes apart is the very one that was picked. No two dishes' pieces share one either.
 - **Cooking.** When the door shuts, the longest and then leftmost recipe on each shelf turns into its dish, again and again, and nothing else on the shelves or in the drawer changes. That always comes to an end, and only when nothing more can cook.
 - **No snapping back.** Wherever a dish's pieces land, no step of that move's cooking makes the dish from those same pieces. Nothing holds them back on the next move.
 - **Hints.** A hint's move begins one of the shortest ways to dinner, and its number of openings is right. A hint says that dinner can't be made only if no series of moves, however long, makes it.
@@ -50,7 +51,6 @@ Several tests compare the game with a plain version of the rules, in rules/plain
 - The par of each of the 21 planned nights, by both the solver and the plain search.
 - That a potluck's address keeps its puzzle. 104 of the 99,999 are pinned, one of them on the page itself. A change to the recipes, the rules or the generator that alters those has broken people's links.
 - The preview's rings and its "It beats…" lines, and each beat of the animation, on random games.
-- That no two items share an id, which a click and a hint's arrow rely on, on random games.
 - All that the page shows. One test takes up to ten random steps on each planned night and three potlucks, and compares the shelves, the preview, the ticks, the counts and the cookbook with the plain version. Another follows the hints through every planned night. Fixed examples cover interrupted animations, addresses, stars and saved results.
 - The sounds are run in a test, but nothing checks how they sound.
 

@@ -15,6 +15,8 @@ pub spec fn amount_among(items: [Item], basic: Food) -> Int {
   items.sum(item => amount_in(item.food, basic))
 }
 
+pub spec fn uses_of(items: [Item], id: Int) -> Int { items.count(item => item.id == id) }
+
 // Neighbors can cook if they make up a recipe, unless they're the very pieces that the dish was
 // just taken apart into.
 pub spec fn can_make(neighbors: [Item], dish: Food) -> Bool {
@@ -154,6 +156,7 @@ pub fn cooked(items: [Item], run: Run) -> List<Item> {
   claim result[run.from].food == run.dish
   claim result[..run.from] == items[..run.from] and result[run.from + 1..] == items[run.to..]
   claim every basic: Food { amount_among(result, basic) == amount_among(items, basic) }
+  claim every id: Int { uses_of(result, id) <= uses_of(items, id) }
 
   dish = Item { id: items[run.from].id, food: run.dish }
   prove every basic: Food {

@@ -4,7 +4,7 @@
 // and so on down to the drawer. Items rest against the wall at the other end, with no gaps.
 import ./cooking {
   Item, Run, amount_among, can_cook, can_make, cooked, fully_cooked, marked_pieces_never_re_form,
-  parts_add_up, re_forms, winner, winning_run, wins, with_dish,
+  parts_add_up, re_forms, uses_of, winner, winning_run, wins, with_dish,
 }
 import ./food { Food, amount_in }
 
@@ -32,6 +32,11 @@ pub type Fridge {
   claim every shelf in @shelves {
     every item in shelf { item.id < @next_id }
   }
+  // No two things share an id, so a click or a hint's arrow can only mean one of them.
+  claim every id: Int {
+    @shelves.sum(shelf => uses_of(shelf, id)) + uses_of(@drawer, id)
+      <= if id < @next_id { 1 } else { 0 }
+  }
 
 pub fn Fridge.new(foods: [List<Food>]) -> Fridge {
   require foods.size == shelf_count and foods.all(row => row.size <= shelf_width)
@@ -46,6 +51,9 @@ pub fn Fridge.new(foods: [List<Food>]) -> Fridge {
 fn numbered(foods: [Food], first_id: Int, came_from: Food? = none) -> List<Item> {
   claim result.map(item => item.food) == foods
   claim every item in result { item.came_from == came_from }
+  claim every id: Int {
+    uses_of(result, id) == if first_id <= id < first_id + foods.size { 1 } else { 0 }
+  }
 
   List.filled_by(foods.size, at => Item { id: first_id + at, food: foods[at], came_from })
 }
@@ -61,6 +69,7 @@ pub fn tips_to_the_right(level: Int) -> Bool { level % 2 == 0 }
 pub fn from_wall(items: [Item], level: Int) -> List<Item> {
   claim result.size == items.size
   claim every basic: Food { amount_among(result, basic) == amount_among(items, basic) }
+  claim every id: Int { uses_of(result, id) == uses_of(items, id) }
 
   if tips_to_the_right(level) { items } else { items.reversed() }
 }
@@ -92,6 +101,31 @@ pub fn Fridge.has_dish_at(self, spot: Spot) -> Bool {
 // This is true between moves.
 pub fn Fridge.has_no_marks(self) -> Bool {
   @shelves.all(shelf => shelf.all(item => item.came_from is none))
+}
+
+pub proof fn an_id_names_one_spot(fridge: Fridge, first: Spot, second: Spot) {
+  require fridge.has_dish_at(first) and fridge.has_dish_at(second)
+  claim if fridge.shelves[first.level][first.at].id == fridge.shelves[second.level][second.at].id {
+    first == second
+  }
+
+  id = fridge.shelves[first.level][first.at].id
+  (shelf, other) = (fridge.shelves[first.level], fridge.shelves[second.level])
+  prove every row in fridge.shelves { uses_of(row, id) >= 0 }
+  prove fridge.shelves.sum(row => uses_of(row, id)) <= 1
+  prove fridge.shelves.sum(row => uses_of(row, id))
+    == uses_of(fridge.shelves[0], id)
+      + uses_of(fridge.shelves[1], id)
+      + uses_of(fridge.shelves[2], id)
+  prove uses_of(shelf, id) >= 1
+  if other[second.at].id == id {
+    prove uses_of(other, id) >= 1
+    prove first.level == second.level
+    later = max(first.at, second.at)
+    prove uses_of(shelf, id) == uses_of(shelf[..later], id) + uses_of(shelf[later..], id)
+    prove uses_of(shelf[later..], id) >= 1
+    prove uses_of(shelf[..later], id) == 0
+  }
 }
 
 pub fn Fridge.item_at(self, spot: Spot) -> Item { @shelves[spot.level][spot.at] }
@@ -201,6 +235,13 @@ pub fn Fridge.uncook(edit self, spot: Spot) {
         == (old @shelves).sum(shelf => amount_among(shelf, basic))
     }
 
+    invariant every id: Int {
+      @shelves.sum(shelf => uses_of(shelf, id)) + uses_of(falling, id) + uses_of(@drawer, id)
+        <= (old @shelves).sum(shelf => uses_of(shelf, id))
+          + uses_of(@drawer, id)
+          + if level > spot.level and old @next_id <= id < @next_id { 1 } else { 0 }
+    }
+
     shelf = if level == spot.level { crowded } else { @shelves[level] }
     @shelves[level] = shoved(shelf, level, edit falling)
   }
@@ -232,6 +273,10 @@ fn taken_apart(shelf: [Item], at: Size, first_id: Int) -> List<Item> {
   proved require first_id <= Int.max_value() - ids_per_spot
   claim result == shelf[..at] + pieces_of(shelf[at].food, first_id) + shelf[at + 1..]
   claim every basic: Food { amount_among(result, basic) == amount_among(shelf, basic) }
+  claim every id: Int {
+    uses_of(result, id)
+      <= uses_of(shelf, id) + if first_id <= id < first_id + ids_per_spot { 1 } else { 0 }
+  }
 
   // The pieces never snap straight back into their dish.
   claim not can_make(result[at..at + shelf[at].food.recipe.size], shelf[at].food)
@@ -242,6 +287,11 @@ fn taken_apart(shelf: [Item], at: Size, first_id: Int) -> List<Item> {
     parts_add_up(pieces, dish, basic)
   }
 
+  prove every id: Int {
+    uses_of(shelf[..at], id) + uses_of(shelf[at + 1..], id) <= uses_of(shelf, id)
+  }
+
+  prove pieces.size <= ids_per_spot
   shelf[..at] + pieces + shelf[at + 1..]
 }
 
@@ -255,6 +305,10 @@ fn shoved(shelf: [Item], level: Int, edit falling: List<Item>) -> List<Item> {
   claim every basic: Food {
     amount_among(result, basic) + amount_among(falling, basic)
       == amount_among(shelf, basic) + amount_among(old falling, basic)
+  }
+
+  claim every id: Int {
+    uses_of(result, id) + uses_of(falling, id) == uses_of(shelf, id) + uses_of(old falling, id)
   }
 
   line = falling + from_wall(shelf, level)
@@ -352,6 +406,7 @@ pub spec fn unmarked(items: [Item]) -> [Item] {
 fn settled(items: [Item]) -> List<Item> {
   claim result == unmarked(items)
   claim every basic: Food { amount_among(result, basic) == amount_among(items, basic) }
+  claim every id: Int { uses_of(result, id) == uses_of(items, id) }
 
   items.map(item => Item { id: item.id, food: item.food })
 }

@@ -1,7 +1,7 @@
 // One attempt at one puzzle. A move is an opening of the door, in which one dish may come apart.
 import ./cooking { Item, fully_cooked, re_forms, winner }
 import ./food { Food }
-import ./fridge { Fridge, Spot, pieces_stay_apart, stock, unmarked }
+import ./fridge { Fridge, Spot, an_id_names_one_spot, pieces_stay_apart, stock, unmarked }
 import ./moves { Move, after_move, layout_of, only_foods_matter, serves }
 
 // `par` is the fewest openings in which the dinner can be made.
@@ -79,11 +79,28 @@ pub fn Game.uncook(edit self, id: Int) -> Bool {
     @choice is some(spot) and @as_opened.shelves[spot.level][spot.at].id == id
   }
 
+  // It's the very dish that was clicked, or that a hint pointed at.
+  claim every spot: Spot {
+    if result
+        and @as_opened.has_dish_at(spot)
+        and @as_opened.shelves[spot.level][spot.at].id == id {
+      @choice == spot
+    }
+  }
+
   if @is_won() { return false }
   spot = @spot_of_dish(id) else return false
   @fridge = @as_opened
   @fridge.uncook(spot)
   proof pieces_stay_apart(@as_opened, spot, @fridge)
+  prove every other: Spot {
+    if @as_opened.has_dish_at(other) and @as_opened.shelves[other.level][other.at].id == id {
+      other == spot
+    }
+  } by {
+    if @as_opened.has_dish_at(other) { an_id_names_one_spot(@as_opened, spot, other) }
+  }
+
   @choice = spot
   true
 }
