@@ -42,8 +42,12 @@ fn shove_cue(before: Scene, after: Scene) -> Cue {
 }
 
 pub fn cooking_beats(take fridge: Fridge) -> List<Beat> {
+  claim terminates
+
   var beats: List<Beat> = [Beat { cue: :slam, scene: scene_of(fridge, is_shut: true) }]
   while fridge.next_cooking() is some(next) {
+    decreases fridge.shelves.sum(shelf => shelf.size)
+
     simmering = heated(scene_of(fridge, is_shut: true), fridge.parts_of(next))
     _ = fridge.cook_next()
     beats.push(Beat { cue: :simmer, scene: simmering })

@@ -24,11 +24,13 @@ spec fn steps_in(fridge: Fridge) -> [([Food], Food)] {
 pub fn forecast_for(take fridge: Fridge) -> Forecast {
   // Its steps are just those that shutting the door will take, from the top shelf down.
   claim result.told() == steps_in(fridge)
+  claim terminates
 
   spec all_steps = steps_in(fridge)
   var forecast = Forecast {}
   while fridge.next_cooking() is some(next) {
     invariant forecast.told() + steps_in(fridge) == all_steps
+    decreases fridge.shelves.sum(shelf => shelf.size)
 
     parts = fridge.parts_of(next)
     beaten = rivals_of(next.run, fridge.shelves[next.level])

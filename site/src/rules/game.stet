@@ -55,12 +55,23 @@ pub fn Game.new(puzzle: Puzzle) -> Game {
 }
 
 // A dinner counts only once the door has shut on it.
-pub fn Game.is_won(self) -> Bool { has_dinner(@as_opened, @puzzle.dinner) }
+pub fn Game.is_won(self) -> Bool {
+  claim result == serves(layout_of(@as_opened.shelves), @puzzle.dinner)
+
+  has_dinner(@as_opened, @puzzle.dinner)
+}
 
 pub fn Game.dish_taken(self) -> Item? { @choice.map(spot => @as_opened.item_at(spot)) }
 
 // Any dish that was there when the door opened can be chosen, but a piece of one has to wait.
-pub fn Game.can_uncook(self, id: Int) -> Bool { not @is_won() and @spot_of_dish(id) is not none }
+pub fn Game.can_uncook(self, id: Int) -> Bool {
+  claim result
+    == (not @is_won() and any spot: Spot {
+      @as_opened.has_dish_at(spot) and @as_opened.shelves[spot.level][spot.at].id == id
+    })
+
+  not @is_won() and @spot_of_dish(id) is not none
+}
 
 fn Game.spot_of_dish(self, id: Int) -> Spot? {
   @as_opened.dish_spots().first_where(spot => @as_opened.item_at(spot).id == id)
@@ -70,11 +81,7 @@ fn Game.spot_of_dish(self, id: Int) -> Spot? {
 pub fn Game.uncook(edit self, id: Int) -> Bool {
   claim @openings == old @openings and @as_opened == old @as_opened
   claim result or identical(self, old self)
-  claim result
-    == (not (old self).is_won() and any spot: Spot {
-      @as_opened.has_dish_at(spot) and @as_opened.shelves[spot.level][spot.at].id == id
-    })
-
+  claim result == (old self).can_uncook(id)
   claim if result {
     @choice is some(spot) and @as_opened.shelves[spot.level][spot.at].id == id
   }
@@ -122,10 +129,12 @@ pub fn Game.can_shut(self) -> Bool {
 }
 
 pub fn Game.shut_door(edit self) -> Bool {
+  claim terminates
   claim result == (old self).can_shut()
   claim if result { @openings == old @openings + 1 } else { identical(self, old self) }
   claim if result {
     @fridge.shelves == (old @fridge).shelves.map(shelf => unmarked(fully_cooked(shelf)))
+      and @fridge.drawer == unmarked((old @fridge).drawer)
   }
 
   // The solver's claims are about this same `after_move`.

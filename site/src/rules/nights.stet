@@ -2,10 +2,15 @@
 import ./food { Food }
 import ./fridge { Fridge }
 import ./game { Puzzle }
+import ./moves { layout_of }
 
 pub data Night { title: Text, note: Text, dinner: List<Food>, par: Int, shelves: List<List<Food>> }
 
 pub fn Night.puzzle(self) -> Puzzle {
+  // A potluck's par is proved of its Night, and the player gets this.
+  claim layout_of(result.fridge.shelves) == @shelves
+  claim result.dinner == @dinner and result.par == @par
+
   Puzzle { fridge: Fridge(@shelves), dinner: @dinner, par: @par }
 }
 
