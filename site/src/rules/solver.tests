@@ -1,5 +1,6 @@
 import random
 import ./game { Game, Puzzle }
+import ./nights { all_nights }
 import ./plain { fewest_openings }
 import ./potluck { potluck_night }
 import ./sketches { fridge_of }
@@ -67,4 +68,17 @@ test "the hints agree with a plain search, wherever the player has got to" (seed
 test "the hints agree with it where there's nothing to uncook" {
   dinner = each(Food.soup, Food.cake)
   check_hints(Game(Puzzle { fridge: fridge_of("tomato milk / egg / "), dinner: [dinner], par: 1 }))
+}
+
+// A hint's search holds up the page, and nothing proves how soon it ends. Wherever the player has
+// got to, it looks through only some of these fridges.
+test "no planned night can become more than a thousand different fridges" {
+  set_time_limit(120s)
+  night = all_nights[each(0..all_nights.size)]
+  var search = Search(night.puzzle().fridge), fridges = 0
+  while not search.frontier.is_empty() {
+    fridges += search.frontier.size
+    expect fridges <= 1000
+    search.deepen()
+  }
 }
