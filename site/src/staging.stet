@@ -68,7 +68,8 @@ fn heated(take scene: Scene, parts: [Item]) -> Scene {
 
 // The parts run together at the one nearest the wall, which is where their dish will stand.
 fn melted(take scene: Scene) -> Scene {
-  place = scene.props.first_where(prop => prop.heat == :simmering)?.place else return scene
+  place =
+    scene.props.first_where(prop => prop.heat == :simmering)?.place else panic("a dish has parts")
   for edit prop in scene.props {
     if prop.heat == :simmering { prop = Prop { item: prop.item, place, heat: :melting } }
   }
