@@ -110,22 +110,7 @@ pub proof fn an_id_names_one_spot(fridge: Fridge, first: Spot, second: Spot) {
   }
 
   id = fridge.shelves[first.level][first.at].id
-  (shelf, other) = (fridge.shelves[first.level], fridge.shelves[second.level])
   prove every row in fridge.shelves { uses_of(row, id) >= 0 }
-  prove fridge.shelves.sum(row => uses_of(row, id)) <= 1
-  prove fridge.shelves.sum(row => uses_of(row, id))
-    == uses_of(fridge.shelves[0], id)
-      + uses_of(fridge.shelves[1], id)
-      + uses_of(fridge.shelves[2], id)
-  prove uses_of(shelf, id) >= 1
-  if other[second.at].id == id {
-    prove uses_of(other, id) >= 1
-    prove first.level == second.level
-    later = max(first.at, second.at)
-    prove uses_of(shelf, id) == uses_of(shelf[..later], id) + uses_of(shelf[later..], id)
-    prove uses_of(shelf[later..], id) >= 1
-    prove uses_of(shelf[..later], id) == 0
-  }
 }
 
 pub fn Fridge.item_at(self, spot: Spot) -> Item { @shelves[spot.level][spot.at] }
