@@ -11,6 +11,16 @@ Click a dish to take it apart. Its pieces shove their neighbors along, and tip t
 
 It's HTML and SVG, written in Stet. Stet's pages are experimental, and this one has been tried only in Chromium.
 
+## Questions for the owner
+
+The brief doesn't settle these.
+
+1. **Should a half-played night be kept?** Today a reload, Back or another night loses it without asking, and Undo can't reverse Restart or the R key. The page could save the moves, and make Restart a step that can be undone.
+2. **May a dish form again at once, if one piece is swapped for its twin?** Today it may. Take a pizza apart to the left of a tomato, and its flour and cheese make a pizza with that tomato. Barring the dish for the whole move could change pars, and the puzzles behind shared links.
+3. **May a dish that your pick has just shoved into the drawer be picked instead?** Today it may, since changing your pick puts everything back first. So it offers to be uncooked from "the drawer of no return", and its tag can cover a name on the bottom shelf. The page could ask for Undo first.
+4. **Where should the page open once all 21 nights are served?** Today it's the first night. It could be a potluck.
+5. **Should a potluck's best result be shown?** Today it's saved, but shown nowhere.
+
 ## The rules
 
 From [the brief](SPEC.md):
@@ -26,6 +36,7 @@ Where the brief is silent, this page decides:
 - A recipe's parts cook in any order, and come apart in the cookbook's order. A new dish can cook again at once. A dish can form again on the same move if even one piece is different.
 - Dinner is made when the cooking ends with all of its dishes on the shelves.
 - Par is the fewest openings possible, and earns three stars. Up to two more earns two, and anything else one. Undo and hints are free.
+- Picking a dish moves the focus to "Shut the door", but never scrolls the page. Nothing can be picked while the door is shut, and a dimmed button or its key does nothing.
 - The browser keeps your best results and the sound switch. It doesn't keep a half-played night.
 
 ## What's proved
@@ -34,7 +45,7 @@ The proofs are about the code in rules/, for any fridge. They take the table of 
 
 - **Counts.** No move changes the count of any basic ingredient, and no shelf ever holds more than five things. The count that's worked out for the cookbook is that same count.
 - **Uncooking.** Until dinner is made, any dish that was on a shelf when the door opened can be picked. Its parts take its place in the cookbook's order, and everything lands just where the zigzag sends it, down to the drawer.
-- **Picking.** No two things in the fridge share an id, so the dish that comes apart is the very one that was picked. No two dishes' pieces share one either.
+- **Picking.** No two things in the fridge share an id, so the dish that comes apart is the very one that was picked. Changing your pick gives pieces with other ids.
 - **Cooking.** When the door shuts, the longest and then leftmost recipe on each shelf turns into its dish, again and again, and nothing else on the shelves or in the drawer changes. That always comes to an end, and only when nothing more can cook.
 - **No snapping back.** Wherever a dish's pieces land, no step of that move's cooking makes the dish from those same pieces. Nothing holds them back on the next move.
 - **Hints.** A hint's move begins one of the shortest ways to dinner, and its number of openings is right. A hint says that dinner can't be made only if no series of moves, however long, makes it.
@@ -42,7 +53,7 @@ The proofs are about the code in rules/, for any fridge. They take the table of 
 - **The preview.** Its list of parts and dishes is exactly what will cook, in order from the top shelf down.
 - **The cookbook.** It has just the dishes that the fridge has enough ingredients for, so it has every dish that can turn up on a shelf that night.
 
-It isn't proved that the solver or the making of a potluck comes to an end, or how soon.
+It isn't proved that the solver or the making of a potluck comes to an end, or how soon. A test checks that no planned night gives a hint more than 1,000 fridges to look through, and the generator passes over any potluck with more than 600. All 99,999 potlucks have been made once, outside the tests. Making one holds up the page, usually for about a tenth of a second, and for a second in the slowest that was timed.
 
 ## What's only tested
 
@@ -50,8 +61,8 @@ Several tests compare the game with a plain version of the rules, in rules/plain
 
 - The par of each of the 21 planned nights, by both the solver and the plain search.
 - That a potluck's address keeps its puzzle. 104 of the 99,999 are pinned, one of them on the page itself. A change to the recipes, the rules or the generator that alters those has broken people's links.
-- The preview's rings and its "It beats…" lines, and each beat of the animation, on random games.
-- All that the page shows. One test takes up to ten random steps on each planned night and three potlucks, and compares the shelves, the preview, the ticks, the counts and the cookbook with the plain version. Another follows the hints through every planned night. Fixed examples cover interrupted animations, addresses, stars and saved results.
+- The preview's rings and its "It beats…" lines, and each beat of the animation, on random games. No test sees how things glide from one beat to the next.
+- All that the page shows. One test takes up to ten random steps on each planned night and three potlucks, and compares the shelves, the preview, the ticks, the counts, the cookbook and the dishes on offer with the plain version. Another follows the hints through every planned night. Two more play at random, to check the dimmed buttons and the cookbook's marks. Fixed examples cover interrupted animations, dead ends, small windows, reaching each tooltip by Tab, addresses, stars and saved results.
 - The sounds are run in a test, but nothing checks how they sound.
 
 ## What's checked as it runs
