@@ -15,7 +15,7 @@ It's HTML and SVG, written in Stet. Stet's pages are experimental, and this one 
 
 The brief doesn't settle these.
 
-1. **Should a half-played night be kept?** Today a reload, Back or another night loses it without asking, and Undo can't reverse Restart or the R key. The page could save the moves, and make Restart a step that can be undone.
+1. **Should a half-played night be kept?** Today a reload, Back or another night loses it without asking. The page could save the moves.
 2. **May a dish form again at once, if one piece is swapped for its twin?** Today it may. Take a pizza apart to the left of a tomato, and its flour and cheese make a pizza with that tomato. Barring the dish for the whole move could change pars, and the puzzles behind shared links.
 3. **May a dish that your pick has just shoved into the drawer be picked instead?** Today it may, since changing your pick puts everything back first. So it offers to be uncooked from "the drawer of no return", and its tag can cover a name on the bottom shelf. The page could ask for Undo first.
 4. **Where should the page open once all 21 nights are served?** Today it's the first night. It could be a potluck.
@@ -37,6 +37,7 @@ Where the brief is silent, this page decides:
 - Dinner is made when the cooking ends with all of its dishes on the shelves.
 - Par is the fewest openings possible, and earns three stars. Up to two more earns two, and anything else one. Undo and hints are free.
 - Picking a dish moves the focus to "Shut the door", but never scrolls the page. Nothing can be picked while the door is shut, and a dimmed button or its key does nothing.
+- Restart is a step that Undo reverses, bringing back the openings that it cleared, until you leave the evening. Once dinner is made, Restart and "Cook it again" start fresh, with nothing to undo.
 - The browser keeps your best results and the sound switch. It doesn't keep a half-played night.
 
 ## What's proved
@@ -79,4 +80,4 @@ A new fridge must have three shelves of at most five things, a puzzle can't star
 | evenings.stet, keys.stet, sound.stet | Addresses, shortcuts and noises |
 | views/, art/ | The page's parts with their styles, and the drawings |
 
-It uses Stet's look, icons, dialog, tooltips, shortcuts and extra/undo. It leaves out extra/data_table, since the cookbook and the meal plan are lists of pictures with no columns to sort or filter, and extra/sortable, since the player may not rearrange a shelf by hand.
+It uses Stet's look, icons, dialog, tooltips and shortcuts. It leaves out extra/undo, since a game has its own list of moves and goes back by replaying them, extra/data_table, since the cookbook and the meal plan are lists of pictures with no columns to sort or filter, and extra/sortable, since the player may not rearrange a shelf by hand.

@@ -1,6 +1,5 @@
 // The game that's being played, and what the player can do to it.
 import browser
-import extra/undo
 import ./rules/cooking { Item }
 import ./rules/forecast { forecast_for }
 import ./rules/game { Game, Puzzle }
@@ -11,9 +10,6 @@ import ./sound
 import ./staging { Beat, cooking_beats, spreading_beats }
 
 pub var game = Game(all_nights[0].puzzle())
-
-// The game as each earlier opening found it.
-var history = undo.History<Game>.new()
 
 // A move changes the game at once, and its animation only catches up. So the animation can be cut
 // short at any beat, and nothing is lost.
@@ -26,8 +22,8 @@ pub live scene = @passing_scene else scene_of(@game.fridge)
 pub live is_at_rest = @passing_scene is none
 pub live is_served = @game.is_won() and @is_at_rest
 pub live forecast = forecast_for(@game.fridge)
-pub live can_take_back = @game.choice is not none or @history.can_undo()
-pub live can_start_over = @game.choice is not none or @game.openings > 0
+pub live can_take_back = @game.can_take_back()
+pub live can_start_over = @game.can_start_over()
 pub live can_shut = @game.can_shut() and not @scene.is_shut
 pub live can_hint = not @game.is_won() and not @scene.is_shut
 
@@ -53,11 +49,12 @@ fn cut_short() {
 pub fn begin(puzzle: Puzzle) {
   cut_short()
   @game = Game(puzzle)
-  @history.clear()
 }
 
 pub fn start_over() {
-  if @can_start_over { begin(copy @game.puzzle) }
+  if not @can_start_over { return }
+  cut_short()
+  @game.start_over()
 }
 
 // Behind the shut door, the game is already at the next opening, where an id may be another food's.
@@ -73,18 +70,15 @@ pub fn pick(item: Item) {
 }
 
 pub fn shut_door() {
-  var before = @game
+  open = copy @game.fridge
   if @scene.is_shut or not @game.shut_door() { return }
-  perform(cooking_beats(before.fridge))
-  before.put_back()
-  @history.record(before)
+  perform(cooking_beats(open))
 }
 
-// Puts back the dish that's been taken apart, or else goes back one opening.
 pub fn take_back() {
   if not @can_take_back { return }
   cut_short()
-  if @game.choice is none { @history.undo(edit @game) } else { @game.put_back() }
+  @game.take_back()
 }
 
 // A hint is about the whole opening, so any dish that's been taken apart goes back first.

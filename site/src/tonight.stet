@@ -19,7 +19,7 @@ task follow_address {
 task record_dinner {
   run while play.game.is_won()
 
-  diary.record(@evening, play.game.openings)
+  diary.record(@evening, play.game.openings())
 }
 
 pub fn go_to(other: Evening) { router.push("#{other.fragment()}") }

@@ -21,13 +21,15 @@ pub fn has_dinner(fridge: Fridge, dinner: [Food]) -> Bool {
 }
 
 // `as_opened` is the fridge as this opening found it, and `choice` is where a dish has since been
-// taken apart. `openings` counts those that have ended.
+// taken apart. `moves` has the move of each opening that has ended, and `cleared` has the moves
+// that each restart has cleared, with the latest last.
 pub type Game {
   pub readonly puzzle: Puzzle,
   pub readonly as_opened: Fridge,
   pub readonly fridge: Fridge,
   pub readonly choice: Spot? = none,
-  pub readonly openings: Int = 0,
+  pub readonly moves: List<Move> = [],
+  pub readonly cleared: List<List<Move>> = [],
 }
   claim every method { @puzzle == old @puzzle }
   // Whatever the player does, the count of each basic ingredient stays what it was at the start.
@@ -49,10 +51,27 @@ pub type Game {
 
 pub fn Game.new(puzzle: Puzzle) -> Game {
   claim result.puzzle == puzzle and result.as_opened == puzzle.fridge
-  claim result.choice is none and result.openings == 0
+  claim result.choice is none and result.moves.is_empty() and result.cleared.is_empty()
 
   Game { puzzle, as_opened: puzzle.fridge, fridge: puzzle.fridge }
 }
+
+// The game that these moves make from the start, or none if a player couldn't have made them.
+fn replayed(puzzle: Puzzle, moves: [Move]) -> Game? {
+  var game = Game(puzzle)
+  for move in moves {
+    if move is :uncook(spot) {
+      if not game.as_opened.has_dish_at(spot) { return none }
+      if not game.uncook(game.as_opened.item_at(spot).id) { return none }
+    }
+
+    if not game.shut_door() { return none }
+  }
+
+  game
+}
+
+pub fn Game.openings(self) -> Int { @moves.size }
 
 // A dinner counts only once the door has shut on it.
 pub fn Game.is_won(self) -> Bool {
@@ -79,7 +98,7 @@ fn Game.spot_of_dish(self, id: Int) -> Spot? {
 
 // Takes a dish apart, after putting back any other that this opening has taken apart.
 pub fn Game.uncook(edit self, id: Int) -> Bool {
-  claim @openings == old @openings and @as_opened == old @as_opened
+  claim @moves == old @moves and @cleared == old @cleared and @as_opened == old @as_opened
   claim result or identical(self, old self)
   claim result == (old self).can_uncook(id)
   claim if result {
@@ -113,7 +132,8 @@ pub fn Game.uncook(edit self, id: Int) -> Bool {
 }
 
 pub fn Game.put_back(edit self) {
-  claim @choice is none and @as_opened == old @as_opened and @openings == old @openings
+  claim @choice is none and @as_opened == old @as_opened
+  claim @moves == old @moves and @cleared == old @cleared
 
   @fridge = @as_opened
   @choice = none
@@ -131,7 +151,8 @@ pub fn Game.can_shut(self) -> Bool {
 pub fn Game.shut_door(edit self) -> Bool {
   claim terminates
   claim result == (old self).can_shut()
-  claim if result { @openings == old @openings + 1 } else { identical(self, old self) }
+  claim result or identical(self, old self)
+  claim @cleared == old @cleared
   claim if result {
     @fridge.shelves == (old @fridge).shelves.map(shelf => unmarked(fully_cooked(shelf)))
       and @fridge.drawer == unmarked((old @fridge).drawer)
@@ -141,6 +162,7 @@ pub fn Game.shut_door(edit self) -> Bool {
   spec move = if old @choice is some(spot) { Move.uncook(spot) } else { Move.just_shut }
   claim if result {
     @choice is none
+      and @moves == old @moves + [move]
       and layout_of(@as_opened.shelves) == after_move(layout_of((old @as_opened).shelves), move)
   }
 
@@ -148,9 +170,30 @@ pub fn Game.shut_door(edit self) -> Bool {
   @fridge.shut_door()
   proof only_foods_matter(@as_opened, move, old @fridge, @fridge)
   @as_opened = @fridge
+  @moves.push(if @choice is some(spot) { :uncook(spot) } else { :just_shut })
   @choice = none
-  @openings += 1
   true
+}
+
+pub fn Game.can_start_over(self) -> Bool { @choice is not none or not @moves.is_empty() }
+
+// This is a step that can be taken back, unless dinner is made.
+pub fn Game.start_over(edit self) {
+  if @is_won() { @cleared.clear() } else if not @moves.is_empty() { @cleared.push(@moves) }
+
+  self = Game { ..Game(@puzzle), cleared: @cleared }
+}
+
+pub fn Game.can_take_back(self) -> Bool { @can_start_over() or not @cleared.is_empty() }
+
+// Puts back the dish that's been taken apart, or else goes back one opening, or else brings back
+// the openings that the last restart cleared.
+pub fn Game.take_back(edit self) {
+  if @choice is not none { return @put_back() }
+  var cleared = copy @cleared
+  moves = if @moves.is_empty() { cleared.pop() else return } else { @moves[..@moves.size - 1] }
+  earlier = replayed(@puzzle, moves) else panic("those moves were made once")
+  self = Game { ..earlier, cleared }
 }
 
 pub const most_stars = 3

@@ -11,7 +11,7 @@ fn id_of(game: Game, food: Food) -> Int {
 test "one opening takes a dish apart and cooks the dinner, and then the game is over" {
   var game = game_of("cheese pancake / soup / egg", [:omelet])
   expect game.uncook(id_of(game, :pancake)) and not game.is_won()
-  expect game.shut_door() and game.is_won() and game.openings == 1
+  expect game.shut_door() and game.is_won() and game.openings() == 1
   expect not game.uncook(id_of(game, :soup)) and not game.shut_door()
 }
 
@@ -43,13 +43,50 @@ test "the door shuts on an untouched fridge only if something will cook" {
   var game = game_of("pancake / egg / egg", [:cake])
   expect not game.shut_door()
   expect game.uncook(id_of(game, :pancake)) and game.shut_door()
-  expect game.shut_door() and game.openings == 2
+  expect game.shut_door() and game.openings() == 2
 }
 
 test "a dinner needs all of its dishes, and one in the drawer doesn't count" {
   var game = game_of("egg / egg / cheese pancake pickles soup", [:omelet, :soup])
   expect game.uncook(id_of(game, :pancake)) and game.shut_door()
   expect has_dinner(game.fridge, [:omelet]) and not game.is_won()
+}
+
+test "each restart can be taken back in its turn, without the dish that was only picked" {
+  var game = game_of("pancake / soup / egg", [:cake])
+  expect game.uncook(id_of(game, :pancake)) and game.shut_door()
+  expect game.uncook(id_of(game, :soup))
+  game.start_over()
+  expect game.uncook(id_of(game, :soup)) and game.shut_door()
+  game.start_over()
+
+  var seen = List<Text>()
+  while game.can_take_back() {
+    game.take_back()
+    seen.push(sketch_of(game.fridge))
+  }
+
+  start = "pancake / soup / egg"
+  expect seen == ["pancake / tomato milk / egg", start, "egg milk flour / soup / egg", start]
+}
+
+test "a restart after dinner leaves nothing to take back, even of an earlier restart" {
+  var game = game_of("cheese pancake / soup / egg", [:omelet])
+  for food in [Food.soup, :pancake] {
+    expect game.uncook(id_of(game, food)) and game.shut_door()
+    game.start_over()
+    expect game.can_take_back() == (food == :soup)
+  }
+}
+
+test "every opening of a long game can be taken back" {
+  var game = game_of("soup / egg / egg", [:cake])
+  for _ in 0..600 {
+    expect game.uncook(id_of(game, :soup)) and game.shut_door() and game.shut_door()
+  }
+
+  for _ in 0..1200 { game.take_back() }
+  expect game.openings() == 0 and not game.can_take_back()
 }
 
 expect [3, 4, 5, 6].map(openings => stars_for(openings, 3)) == [3, 2, 2, 1]

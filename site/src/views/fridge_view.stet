@@ -25,7 +25,8 @@ pub view FridgeView() {
 
 view Dashboard() {
   // An opening counts from the moment that the door swings open on an unfinished dinner.
-  live opening = play.game.openings + (if play.game.is_won() or play.scene.is_shut { 0 } else { 1 })
+  live opening =
+    play.game.openings() + (if play.game.is_won() or play.scene.is_shut { 0 } else { 1 })
 
   <div class="dashboard">
     <p class="gauge" id="opening">"Opening " <b>"{@opening}"</b></p>

@@ -26,7 +26,9 @@ pub view Served() {
           <span class="helping" role="img" aria-label={dish.label}><Picture food={dish}/></span>
         }
       </div>
-      <div class="award"><Stars count={stars_for(play.game.openings, play.game.puzzle.par)}/></div>
+      <div class="award">
+        <Stars count={stars_for(play.game.openings(), play.game.puzzle.par)}/>
+      </div>
       <p class="verdict">{verdict(play.game)}</p>
       <div class="choices">
         <button class="key" on.click={play.start_over()}>"Cook it again"</button>
@@ -37,7 +39,7 @@ pub view Served() {
 }
 
 fn verdict(game: Game) -> Text {
-  spent = game.openings.with_noun("opening", "openings")
-  if game.openings <= game.puzzle.par { return "{spent}. Nobody could do it in fewer." }
+  spent = game.openings().with_noun("opening", "openings")
+  if game.openings() <= game.puzzle.par { return "{spent}. Nobody could do it in fewer." }
   "{spent}. It can be done in {game.puzzle.par}."
 }
