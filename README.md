@@ -15,11 +15,10 @@ It's HTML and SVG, written in Stet. Stet's pages are experimental, and this one 
 
 The brief doesn't settle these.
 
-1. **Should a half-played night be kept?** Today a reload, Back or another night loses it without asking. The page could save the moves.
-2. **May a dish form again at once, if one piece is swapped for its twin?** Today it may. Take a pizza apart to the left of a tomato, and its flour and cheese make a pizza with that tomato. Barring the dish for the whole move could change pars, and the puzzles behind shared links.
-3. **May a dish that your pick has just shoved into the drawer be picked instead?** Today it may, since changing your pick puts everything back first. So it offers to be uncooked from "the drawer of no return", and its tag can cover a name on the bottom shelf. The page could ask for Undo first.
-4. **Where should the page open once all 21 nights are served?** Today it's the first night. It could be a potluck.
-5. **Should a potluck's best result be shown?** Today it's saved, but shown nowhere.
+1. **May a dish form again at once, if one piece is swapped for its twin?** Today it may. Take a pizza apart to the left of a tomato, and its flour and cheese make a pizza with that tomato. Barring the dish for the whole move could change pars, and the puzzles behind shared links.
+2. **May a dish that your pick has just shoved into the drawer be picked instead?** Today it may, since changing your pick puts everything back first. So it offers to be uncooked from "the drawer of no return", and its tag can cover a name on the bottom shelf. The page could ask for Undo first.
+3. **Where should the page open once all 21 nights are served?** Today it's the first night. It could be a potluck.
+4. **Should a potluck's best result be shown?** Today it's saved, but shown nowhere.
 
 ## The rules
 
@@ -38,7 +37,10 @@ Where the brief is silent, this page decides:
 - Par is the fewest openings possible, and earns three stars. Up to two more earns two, and anything else one. Undo and hints are free.
 - Picking a dish moves the focus to "Shut the door", but never scrolls the page. Nothing can be picked while the door is shut, and a dimmed button or its key does nothing.
 - Restart is a step that Undo reverses, bringing back the openings that it cleared, until you leave the evening. Once dinner is made, Restart and "Cook it again" start fresh, with nothing to undo.
-- The browser keeps your best results and the sound switch. It doesn't keep a half-played night.
+- The browser keeps your best results, the sound switch, and the finished openings of every half-played evening, planned or potluck. However you return to one, it stands as you left it, and Undo goes back through those openings one at a time. A dish that you'd only picked is whole again, and an evening that you left served opens fresh.
+- An opening is kept from the moment that the door shuts, and Undo and Restart change what's kept at once. Tabs on different evenings don't disturb each other. On the same evening the last change wins, and picking a dish or putting it back isn't a change.
+- If what's kept for an evening can't be read or isn't legal play, it opens fresh. If the browser won't store the moves, the game plays on, and doesn't say so.
+- Reloading, leaving, Undo and Restart never earn stars that the moves behind the dinner didn't, and never worsen a best result.
 
 ## What's proved
 
@@ -76,7 +78,7 @@ A new fridge must have three shelves of at most five things, a puzzle can't star
 |-|-|
 | rules/ | The foods, the fridge, a game, the solver and the puzzles, with no vars or views. moves.stet defines "shortest", "par" and "hopeless" for the claims |
 | scene.stet, staging.stet | Where things stand, and the beats of a move's animation |
-| play.stet, tonight.stet, diary.stet | The state: the game, which evening it is, and the best results |
+| play.stet, tonight.stet, diary.stet, bookmarks.stet | The state: the game, which evening it is, the best results, and the moves of half-played evenings |
 | evenings.stet, keys.stet, sound.stet | Addresses, shortcuts and noises |
 | views/, art/ | The page's parts with their styles, and the drawings |
 

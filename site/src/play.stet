@@ -1,5 +1,6 @@
 // The game that's being played, and what the player can do to it.
 import browser
+import ./bookmarks
 import ./rules/cooking { Item }
 import ./rules/forecast { forecast_for }
 import ./rules/game { Game, Puzzle }
@@ -8,6 +9,7 @@ import ./rules/solver { Hint, hint_for }
 import ./scene { Scene, scene_of }
 import ./sound
 import ./staging { Beat, cooking_beats, spreading_beats }
+import ./tonight
 
 pub var game = Game(all_nights[0].puzzle())
 
@@ -48,13 +50,24 @@ fn cut_short() {
 
 pub fn begin(puzzle: Puzzle) {
   cut_short()
-  @game = Game(puzzle)
+  @game = Game.resumed(puzzle, bookmarks.moves_for(tonight.evening))
+}
+
+// This is only for when the moves have changed, since another tab may have kept later ones.
+fn keep_moves() {
+  if @game.is_won() {
+    bookmarks.keep(tonight.evening, [])
+  } else {
+    bookmarks.keep(tonight.evening, @game.moves)
+  }
 }
 
 pub fn start_over() {
   if not @can_start_over { return }
   cut_short()
+  openings = @game.openings()
   @game.start_over()
+  if @game.openings() != openings { keep_moves() }
 }
 
 // Behind the shut door, the game is already at the next opening, where an id may be another food's.
@@ -72,13 +85,16 @@ pub fn pick(item: Item) {
 pub fn shut_door() {
   open = copy @game.fridge
   if @scene.is_shut or not @game.shut_door() { return }
+  keep_moves()
   perform(cooking_beats(open))
 }
 
 pub fn take_back() {
   if not @can_take_back { return }
   cut_short()
+  openings = @game.openings()
   @game.take_back()
+  if @game.openings() != openings { keep_moves() }
 }
 
 // A hint is about the whole opening, so any dish that's been taken apart goes back first.

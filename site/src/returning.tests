@@ -89,3 +89,85 @@ test "a potluck and a planned night are each kept, until they're served" {
   tab.visit("/#night-21")
   expect_the_feast_at(tab, 2)
 }
+
+const feast_key = "uncooking-fridge.moves.night-21"
+
+// Players' browsers have this text, so it has to go on meaning the same.
+test "what's kept for an evening is its moves" {
+  kept = `{"moves":[{"uncook":{"level":2,"at":1}},{"uncook":{"level":2,"at":3}}]}`
+  expect two_moves_into_the_feast().stored(:local, feast_key) == kept
+}
+
+test "a night opens fresh if what's kept is nonsense or isn't legal play" {
+  tab = open_kitchen("/#night-1")
+  make_move(tab, "pancake, top shelf")
+  tab.visit("/#night-21")
+  make_move(tab, "pizza, bottom shelf")
+  (pizza, berry) = (`{"uncook":{"level":2,"at":1}}`, `{"uncook":{"level":2,"at":3}}`)
+  moves = each(
+    "spilled milk",
+    berry,
+    `"just_shut"`,
+    `{"uncook":{"level":3,"at":0}}`,
+    `{"uncook":{"level":0,"at":-1}}`,
+    `{"uncook":{"level":0,"at":72057594037927935}}`,
+    "{pizza},{pizza}",
+  )
+  tab.store(:local, feast_key, "\{\"moves\":[{moves}]}")
+  tab.reload()
+  expect_the_feast_at(tab, 1)
+  expect tab.is_disabled("Undo")
+  make_move(tab, "pizza, bottom shelf")
+  tab.reload()
+  expect_the_feast_at(tab, 2)
+  tab.click("Meal plan")
+  expect tab.count("Monday, week 1: One cold pancake, 3 stars") == 1
+}
+
+test "kept moves that already make the dinner open fresh, and earn nothing" {
+  tab = open_kitchen("/#night-2")
+  pancake = `{"moves":[{"uncook":{"level":0,"at":2}}]}`
+  tab.store(:local, "uncooking-fridge.moves.night-1", pancake)
+  tab.visit("/#night-1")
+  wait(5s)
+  expect shelf(tab, "top shelf") == "pickles cheese pancake mustard pickles"
+  tab.click("Meal plan")
+  expect tab.is_visible("0 of 63 stars")
+}
+
+test "on one evening the last change wins, and a pick that's put back is no change" {
+  idle = open_kitchen("/#night-21")
+  busy = open_tab("/#night-21")
+  make_move(busy, "pizza, bottom shelf")
+  make_move(busy, "macaroni, bottom shelf")
+  take_apart(idle, "cake, top shelf")
+  idle.click(each("Undo", "Restart", "Hint"))
+  busy.reload()
+  expect_the_feast_at(busy, 3)
+  make_move(idle, "pizza, bottom shelf")
+  busy.reload()
+  expect_the_feast_at(busy, 2)
+}
+
+test "the game plays on if the browser won't store anything" {
+  tab = open_kitchen("/#night-2")
+  tab.set_storage_full(true)
+  make_move(tab, "soup, middle shelf")
+  tab.press("r")
+  tab.press("z")
+  expect opening(tab) == "2"
+  make_move(tab, "salad, top shelf")
+  expect tab.count(css(".award .earned")) == 2
+  tab.click("On to tomorrow")
+  expect tab.is_visible("Wednesday, week 1")
+}
+
+test "the best results and the sound switch that an earlier version saved still load" {
+  tab = open_tab("/")
+  tab.store(:local, "uncooking-fridge.diary", `{"fewest_openings":{"night-1":1,"night-2":2}}`)
+  tab.store(:local, "uncooking-fridge.muted", "true")
+  tab.reload()
+  expect tab.attribute("Sound", "aria-pressed") == "false"
+  tab.click("Meal plan")
+  expect tab.is_visible("5 of 63 stars")
+}

@@ -92,7 +92,13 @@ fn names(foods: [Food]) -> Text { foods.map(food => food.label).join(" ") }
 
 fn Visit.check(self) {
   model = @picked else @as_opened()
-  for level, name in shelf_names { expect shelf(@tab, name) == names(model.foods()[level]) }
+  for level, name in shelf_names {
+    // This is far quicker than `shelf`, but the page lists the middle shelf from the right.
+    shown = @tab.texts(css("[aria-label$=', {name}'] .name"))
+    expect (if level == 1 { shown.reversed() } else { shown }).join(" ")
+      == names(model.foods()[level])
+  }
+
   expect shelf(@tab, "drawer") == names(model.drawer.reversed())
 
   basics = @trail[0].foods().flat_map(row => raw(row))

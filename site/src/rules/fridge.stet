@@ -2,6 +2,7 @@
 //
 // The shelves zigzag like a marble run. The top one is open at its right end, the next at its left,
 // and so on down to the drawer. Items rest against the wall at the other end, with no gaps.
+import json { Json }
 import ./cooking {
   Item, Run, amount_among, can_cook, can_make, cooked, fully_cooked, marked_pieces_never_re_form,
   parts_add_up, re_forms, uses_of, winner, winning_run, wins, with_dish,
@@ -16,6 +17,7 @@ pub type Level = Int where 0 <= it < shelf_count
 
 // `at` counts from the left.
 pub data Spot { level: Level, at: Size }
+pub Spot is Json
 
 // One dish that cooked while the door was shut.
 pub data Cooking { level: Level, run: Run }

@@ -71,6 +71,12 @@ fn replayed(puzzle: Puzzle, moves: [Move]) -> Game? {
   game
 }
 
+// Takes up a game where these moves left it. If they aren't legal play, or have made the dinner
+// already, it starts fresh.
+pub fn Game.resumed(puzzle: Puzzle, moves: [Move]) -> Game {
+  if replayed(puzzle, moves) is some(game) and not game.is_won() { game } else { Game(puzzle) }
+}
+
 pub fn Game.openings(self) -> Int { @moves.size }
 
 // A dinner counts only once the door has shut on it.

@@ -1,10 +1,12 @@
 // What moves do to the foods on the shelves, which is all that a dinner or a par depends on. The
 // game and the solver are each proved to follow this, so what the solver finds holds for a player.
+import json { Json }
 import ./cooking { Item, Run, can_cook, fully_cooked, winner, wins, with_dish }
 import ./food { Food }
 import ./fridge { Fridge, Spot, at_rest, pieces_of, shelf_count, unmarked, with_pieces }
 
 pub type Move = uncook(Spot) | just_shut
+pub Move is Json
 
 // A layout has each shelf's foods from left to right.
 pub spec fn layout_of(shelves: [[Item]]) -> [[Food]] {
