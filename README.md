@@ -37,7 +37,7 @@ Where the brief is silent, this page decides:
 - Par is the fewest openings possible, and earns three stars. Up to two more earns two, and anything else one. Undo and hints are free.
 - Picking a dish moves the focus to "Shut the door", but never scrolls the page. Nothing can be picked while the door is shut, and a dimmed button or its key does nothing.
 - Restart is a step that Undo reverses, bringing back the openings that it cleared, until you leave the evening. Once dinner is made, Restart and "Cook it again" start fresh, with nothing to undo.
-- The browser keeps your best results, the sound switch, and the finished openings of every half-played evening, planned or potluck. However you return to one, it stands as you left it, and Undo goes back through those openings one at a time. A dish that you'd only picked is whole again, and an evening that you left served opens fresh.
+- The browser keeps your best results, the sound switch, and the finished openings of every half-played evening, planned or potluck. However you return to one, it stands as you left it, with no animation, and Undo goes back through those openings one at a time. A dish that you'd only picked is whole again, and an evening that you left served opens fresh.
 - An opening is kept from the moment that the door shuts, and Undo and Restart change what's kept at once. Tabs on different evenings don't disturb each other. On the same evening the last change wins, and picking a dish or putting it back isn't a change.
 - If what's kept for an evening can't be read or isn't legal play, it opens fresh. If the browser won't store the moves, the game plays on, and doesn't say so.
 - Reloading, leaving, Undo and Restart never earn stars that the moves behind the dinner didn't, and never worsen a best result.

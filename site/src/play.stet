@@ -20,6 +20,10 @@ var passing_scene: Scene? = none
 // A hint lasts until the game next changes.
 pub var hint: Hint? = none
 
+// This is true from the return to a half-played evening until the player does something. What's
+// drawn meanwhile was there all along, so it makes no entrance.
+pub var is_as_left = false
+
 pub live scene = @passing_scene else scene_of(@game.fridge)
 pub live is_at_rest = @passing_scene is none
 pub live is_served = @game.is_won() and @is_at_rest
@@ -33,6 +37,7 @@ action perform(beats: List<Beat>) {
   restart if running
 
   @hint = none
+  @is_as_left = false
   for beat in beats {
     @passing_scene = beat.scene
     sound.play_cue(beat.cue)
@@ -45,12 +50,14 @@ action perform(beats: List<Beat>) {
 fn cut_short() {
   perform.stop()
   @hint = none
+  @is_as_left = false
   @passing_scene = none
 }
 
 pub fn begin(puzzle: Puzzle) {
   cut_short()
   @game = Game.resumed(puzzle, bookmarks.moves_for(tonight.evening))
+  @is_as_left = @game.openings() > 0
 }
 
 // This is only for when the moves have changed, since another tab may have kept later ones.

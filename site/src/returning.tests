@@ -90,6 +90,24 @@ test "a potluck and a planned night are each kept, until they're served" {
   expect_the_feast_at(tab, 2)
 }
 
+test "nothing makes an entrance on a return, but the next move's pieces do" {
+  entering = css(":is(.door, .figure, .bracket):not(.still)")
+  tab = open_kitchen("/#night-3")
+  expect tab.count(entering) == 1 + 12
+  make_move(tab, "soup, middle shelf")
+  if each(false, true) {
+    tab.reload()
+  } else {
+    tab.visit("/#night-4")
+    tab.back()
+  }
+
+  expect tab.count(css(".bracket")) == 1 and tab.count(css(".shut")) == 0
+  expect tab.count(entering) == 0
+  take_apart(tab, "pasta, top shelf")
+  expect tab.count(css(".figure:not(.still)")) == 2 and tab.count(css(".door.still")) == 1
+}
+
 const feast_key = "uncooking-fridge.moves.night-21"
 
 // Players' browsers have this text, so it has to go on meaning the same.

@@ -11,6 +11,8 @@
   animation: warm-up 250ms ease-out;
 }
 
+.still { animation: none; }
+
 .outcome {
   position: absolute;
   top: 0;

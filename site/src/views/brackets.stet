@@ -9,11 +9,14 @@ pub view Brackets() {
 }
 
 view Bracket(batch: Batch) {
+  var is_still = play.is_as_left
+
   props = play.scene.props.filter(prop => batch.ids.has(prop.item.id))
   (x, y) = props.map(prop => play.scene.corner_of(prop)).min() else return
 
   <div
     class="bracket"
+    class.still={@is_still}
     aria-hidden="true"
     style.--x="{x}"
     style.--y="{y}"

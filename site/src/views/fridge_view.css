@@ -175,6 +175,7 @@
 
 .simmering { animation: rattle 130ms infinite alternate; }
 .melting .figure { scale: 0.5; }
+.still { animation: none; }
 
 @keyframes appear {
   from { transform: scale(0.4); }

@@ -8,6 +8,8 @@ import ./brackets { Brackets }
 import ./cookbook
 
 pub view FridgeView() {
+  var is_still = play.is_as_left
+
   <section class="fridge" class.shut={play.scene.is_shut} aria-label="The fridge">
     <Cabinet/>
     <div class="darkness"></div>
@@ -19,7 +21,7 @@ pub view FridgeView() {
       }
     </div>
     <p class="drawer">"The drawer of no return"</p>
-    <div class="door"></div>
+    <div class="door" class.still={@is_still}></div>
   </section>
 }
 
@@ -67,13 +69,19 @@ view Thing(prop: Prop, corner: (Int, Int)) {
     on.focus={cookbook.look_up(prop.item.id)}
     on.blur={cookbook.look_up(none)}
   >
-    <span class="figure" key={food}><Picture food={food}/></span>
+    <Figure key={food} food={food}/>
     <span class="name">{food.label}</span>
     // A bracket or a hint's arrow needs the room that the tag would take.
     if can_uncook and not is_hinted and not play.forecast.will_cook(prop.item) {
       <Tag dish={food}/>
     }
   </button>
+}
+
+view Figure(food: Food) {
+  var is_still = play.is_as_left
+
+  <span class="figure" class.still={@is_still}><Picture food={food}/></span>
 }
 
 // Shows what's inside a dish, so that a player can plan without turning to the cookbook.
