@@ -195,6 +195,22 @@ test "a dish loses its tick when it falls into the drawer" {
   expect tab.count("omelet, drawer") == 1 and tab.count(css(".course.ready")) == 0
 }
 
+test "a dish that the pick has tipped into the drawer can't be picked until it's put back" {
+  tab = open_kitchen("/#night-20")
+  take_apart(tab, "cake, middle shelf")
+  expect shelf(tab, "drawer") == "pancake soup"
+  expect tab.count(css(".lost .tag, .lost.dish, .lost[data-tip], .lost[tabindex='0']")) == 0
+  take_apart(tab, "soup, drawer")
+  expect shelf(tab, "middle shelf") == "flour berry egg milk pickles"
+  expect shelf(tab, "drawer") == "pancake soup"
+
+  take_apart(tab, "pizza, bottom shelf")
+  expect shelf(tab, "middle shelf") == "flour cheese mustard cake pickles"
+  tab.click("Undo")
+  take_apart(tab, "soup, bottom shelf")
+  expect shelf(tab, "bottom shelf") == "cheese berry tomato milk pancake"
+}
+
 // These are a small phone, and a larger one on its side. Neither has room for the buttons as well.
 test "picking a dish leaves the page where it is, so that the player sees it come apart" {
   set_time_limit(120s)
