@@ -17,10 +17,6 @@ fn once_shut(take model: Model) -> Model {
   model
 }
 
-fn dishes_of(model: Model) -> List<Food> {
-  model.foods().flat_map(row => row.filter(food => food.recipe.size > 0))
-}
-
 // The shelves hold what the model's do, and each ring is around just the things that will be one
 // dish.
 fn check_shelves(tab: BrowserTab, model: Model) {
@@ -49,12 +45,13 @@ fn check_shelves(tab: BrowserTab, model: Model) {
   expect shown.sorted() == rings.sorted()
 }
 
-// The page offers to uncook these dishes and nothing else, whether by its look, a tooltip or Tab.
+// The page offers to uncook these dishes and nothing else, by its look, a tag, a tooltip or Tab.
 fn check_offers(tab: BrowserTab, dishes: [Food]) {
   for offer in [".dish", "[data-tip]", "[tabindex='0']"] {
     expect tab.count(css(".thing{offer}")) == dishes.size
   }
 
+  expect tab.count(css(".thing:not(.dish) .tag")) == 0
   for dish in dishes {
     tip = "Uncook into {dish.recipe.map(part => part.label).join(" + ")}"
     offered = css(".dish[tabindex='0'][data-tip='{tip}'][aria-label^='{dish.label},']")
@@ -132,7 +129,6 @@ test "after any step of any night, the page shows what the plain fridge says" {
   // The last of `openings` is the fridge as this opening found it.
   var rng = random.new(number), model = Model(night.shelves), has_picked = false
   var openings: List<Model> = [model]
-  var choices = dishes_of(model)
   for _ in 0..10 {
     if rng.below(5) == 0 and (has_picked or openings.size > 1) {
       tab.click("Undo")
@@ -144,12 +140,12 @@ test "after any step of any night, the page shows what the plain fridge says" {
       openings.push(model)
     } else if dish_to_pick(model, edit rng) is some((level, at)) {
       take_apart(tab, drawn_on(tab, shelf_names[level])[at].target)
-      _ = choices.remove(choices.find(model.foods()[level][at]) else panic("it's a dish"))
       model.uncook(level, at)
       has_picked = true
     }
 
-    if not has_picked { choices = dishes_of(model) }
+    // This has to change nothing.
+    for thing in drawn_on(tab, "drawer") { tab.fire_event(thing.target, "click") }
     check_cookbook(tab, night.shelves.flat_map(row => raw(row)))
     ready = night.dinner.filter(dish => model.foods().any(row => row.has(dish)))
     expect tab.texts(css(".course.ready")) == ready.map(dish => "{dish.label}")
@@ -161,7 +157,7 @@ test "after any step of any night, the page shows what the plain fridge says" {
 
     expect tab.texts(css(".gauge")) == ["Opening {openings.size}", "Par {night.par}"]
     check_shelves(tab, model)
-    check_offers(tab, choices)
+    check_offers(tab, model.dishes_to_pick())
     check_commentary(tab, model, has_picked)
   }
 }

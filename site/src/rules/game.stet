@@ -95,6 +95,9 @@ pub fn Game.can_uncook(self, id: Int) -> Bool {
       @as_opened.has_dish_at(spot) and @as_opened.shelves[spot.level][spot.at].id == id
     })
 
+  // Nothing that lies in the drawer can be picked.
+  claim every item in @fridge.drawer { not (result and item.id == id) }
+
   not @is_won() and @spot_of_dish(id) is not none
 }
 

@@ -28,6 +28,14 @@ pub fn Model.foods(self) -> List<List<Food>> {
   @shelves.map(shelf => shelf.map(thing => thing.food))
 }
 
+// The dishes on the shelves, apart from any that have just come out of another.
+pub fn Model.dishes_to_pick(self) -> List<Food> {
+  @shelves
+    .flat_map(shelf => shelf.filter(thing => not @pieces.has(thing.serial)))
+    .map(thing => thing.food)
+    .filter(food => food.recipe.size > 0)
+}
+
 pub fn Model.uncook(edit self, level: Int, at: Int) {
   dish = @shelves[level].remove(at)
   for offset, food in dish.food.recipe {
