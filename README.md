@@ -16,9 +16,8 @@ It's HTML and SVG, written in Stet. Stet's pages are experimental, and this one 
 The brief doesn't settle these.
 
 1. **May a dish form again at once, if one piece is swapped for its twin?** Today it may. Take a pizza apart to the left of a tomato, and its flour and cheese make a pizza with that tomato. Barring the dish for the whole move could change pars, and the puzzles behind shared links.
-2. **May a dish that your pick has just shoved into the drawer be picked instead?** Today it may, since changing your pick puts everything back first. So it offers to be uncooked from "the drawer of no return", and its tag can cover a name on the bottom shelf. The page could ask for Undo first.
-3. **Where should the page open once all 21 nights are served?** Today it's the first night. It could be a potluck.
-4. **Should a potluck's best result be shown?** Today it's saved, but shown nowhere.
+2. **Where should the page open once all 21 nights are served?** Today it's the first night. It could be a potluck.
+3. **Should a potluck's best result be shown?** Today it's saved, but shown nowhere.
 
 ## The rules
 
@@ -32,6 +31,7 @@ Where the brief is silent, this page decides:
 
 - One dish comes apart in each opening. Picking another puts the first back. The door can also shut on an untouched fridge, if something would cook.
 - There are three shelves of five, which tip right, left and right. Items slide back toward the wall to close any gap. What falls from the bottom shelf stays in the drawer, where it's counted but can't cook, come apart or be served.
+- Nothing that lies in the drawer can be picked, even if your pick has only just tipped it in. It has no tag, offer or Tab stop, and clicking it does nothing. Undo puts such a dish back, and then it can be picked.
 - A recipe's parts cook in any order, and come apart in the cookbook's order. A new dish can cook again at once. A dish can form again on the same move if even one piece is different.
 - Dinner is made when the cooking ends with all of its dishes on the shelves.
 - Par is the fewest openings possible, and earns three stars. Up to two more earns two, and anything else one. Undo and hints are free.
@@ -47,7 +47,7 @@ Where the brief is silent, this page decides:
 The proofs are about the code in rules/, for any fridge. They take the table of recipes as given, and none says what the page draws.
 
 - **Counts.** No move changes the count of any basic ingredient, and no shelf ever holds more than five things. The count that's worked out for the cookbook is that same count.
-- **Uncooking.** Until dinner is made, any dish that was on a shelf when the door opened can be picked. Its parts take its place in the cookbook's order, and everything lands just where the zigzag sends it, down to the drawer.
+- **Uncooking.** Until dinner is made, any dish that was on a shelf when the door opened can be picked, unless it now lies in the drawer. Nothing there can be. A dish's parts take its place in the cookbook's order, and everything lands just where the zigzag sends it, down to the drawer.
 - **Picking.** No two things in the fridge share an id, so the dish that comes apart is the very one that was picked. Changing your pick gives pieces with other ids.
 - **Cooking.** When the door shuts, the longest and then leftmost recipe on each shelf turns into its dish, again and again, and nothing else on the shelves or in the drawer changes. That always comes to an end, and only when nothing more can cook.
 - **No snapping back.** Wherever a dish's pieces land, no step of that move's cooking makes the dish from those same pieces. Nothing holds them back on the next move.

@@ -1,5 +1,5 @@
 // One attempt at one puzzle. A move is an opening of the door, in which one dish may come apart.
-import ./cooking { Item, fully_cooked, re_forms, winner }
+import ./cooking { Item, fully_cooked, re_forms, uses_of, winner }
 import ./food { Food }
 import ./fridge { Fridge, Spot, an_id_names_one_spot, pieces_stay_apart, stock, unmarked }
 import ./moves { Move, after_move, layout_of, only_foods_matter, serves }
@@ -88,17 +88,19 @@ pub fn Game.is_won(self) -> Bool {
 
 pub fn Game.dish_taken(self) -> Item? { @choice.map(spot => @as_opened.item_at(spot)) }
 
-// Any dish that was there when the door opened can be chosen, but a piece of one has to wait.
+// Any dish that was on a shelf when the door opened can be chosen, unless another choice has tipped
+// it into the drawer. A piece of one has to wait.
 pub fn Game.can_uncook(self, id: Int) -> Bool {
-  claim result
-    == (not @is_won() and any spot: Spot {
-      @as_opened.has_dish_at(spot) and @as_opened.shelves[spot.level][spot.at].id == id
-    })
+  spec was_on_a_shelf = any spot: Spot {
+    @as_opened.has_dish_at(spot) and @as_opened.shelves[spot.level][spot.at].id == id
+  }
+
+  claim result == (not @is_won() and was_on_a_shelf and uses_of(@fridge.drawer, id) == 0)
 
   // Nothing that lies in the drawer can be picked.
   claim every item in @fridge.drawer { not (result and item.id == id) }
 
-  not @is_won() and @spot_of_dish(id) is not none
+  not @is_won() and @spot_of_dish(id) is not none and @fridge.drawer.all(item => item.id != id)
 }
 
 fn Game.spot_of_dish(self, id: Int) -> Spot? {
@@ -123,8 +125,8 @@ pub fn Game.uncook(edit self, id: Int) -> Bool {
     }
   }
 
-  if @is_won() { return false }
-  spot = @spot_of_dish(id) else return false
+  if not @can_uncook(id) { return false }
+  spot = @spot_of_dish(id) else panic("the dish can be uncooked")
   @fridge = @as_opened
   @fridge.uncook(spot)
   proof pieces_stay_apart(@as_opened, spot, @fridge)
