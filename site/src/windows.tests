@@ -1,6 +1,8 @@
 // What's in view in a short window. These tests need layout, so they run in Chromium.
 import test_tabs { BrowserTab, css, wait }
+import ./evenings { Evening }
 import ./player { make_move, open_kitchen }
+import ./rules/nights { all_nights }
 
 with test_tabs
 
@@ -33,4 +35,57 @@ test "the next dinner opens at the top of the page" {
   expect tab.bounding_box(css(".masthead")).y < 0.0
   tab.click(button)
   expect tab.is_visible("Tuesday, week 1") and tab.bounding_box(css(".masthead")) == top
+}
+
+// These are phones upright and on their sides, tablets, and short windows on a laptop.
+const windows: List<(Int, Int)> = [
+  (375, 553), (360, 640), (390, 664), (600, 700), (568, 320), (667, 375), (844, 390), (932, 430),
+  (768, 700), (768, 1024), (1024, 600), (1024, 768), (1280, 450), (1280, 600),
+]
+
+fn expect_the_game_in_view(tab: BrowserTab, width: Int, height: Int) {
+  expect is_in_view(tab, css(".request, .fridge, .controls button"), width, height)
+  expect not tab.overflows_horizontally(css("html, .order, .controls"))
+  parts = tab.bounding_boxes(css(".masthead, .order, .fridge, .controls, .commentary, .cookbook"))
+  for at, part in parts { expect not parts[..at].any(other => other.overlaps(part)) }
+}
+
+test "every evening's dinner, fridge and buttons are in view together, with nothing over them" {
+  set_time_limit(5m)
+  number = each(1..=all_nights.size + 1)
+  tab = open_kitchen(if number <= all_nights.size { "/#night-{number}" } else { "/#potluck-4321" })
+  for (width, height) in windows {
+    tab.resize(width, height)
+    expect_the_game_in_view(tab, width, height)
+  }
+}
+
+type Way = address | back | forward | meal_plan
+
+test "however the player gets to another evening, it opens at the top of the page" {
+  set_time_limit(120s)
+  way = each(Way.all)
+  tab = open_kitchen("/#night-2")
+  tab.resize(375, 400)
+  top = tab.bounding_box(css(".masthead"))
+
+  // Each evening is left scrolled down, which a browser would remember.
+  for step in 0..3 {
+    tab.scroll_by(css(".controls"), 0.0, 5000.0)
+    wait(1s)
+    expect tab.bounding_box(css(".masthead")).y < 0.0
+    was = tab.address()
+    match (way, step) {
+      (:back, 2) | (:forward, 1) => tab.back()
+      (:forward, 2) => tab.forward()
+      (:meal_plan, _) => {
+        tab.click("Meal plan")
+        tab.click(css(".day[aria-label^='{Evening.planned(19 + step).caption()}']"))
+      }
+      else => tab.visit("/#night-{3 + step}")
+    }
+
+    wait(1s)
+    expect tab.address() != was and tab.bounding_box(css(".masthead")) == top
+  }
 }
