@@ -14,6 +14,11 @@ task follow_address {
   router.replace("#{@evening.fragment()}")
   @night = @evening.night()
   play.begin(@night.puzzle())
+
+  // Pushing the present address shows the top of the page, and adds nothing to the history. The
+  // router would undo a plain scroll after Back, and so would a dialog that hadn't yet gone.
+  await next_draw()
+  router.push("#{@evening.fragment()}")
 }
 
 task record_dinner {
