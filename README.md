@@ -35,6 +35,7 @@ Where the brief is silent, this page decides:
 - A recipe's parts cook in any order, and come apart in the cookbook's order. A new dish can cook again at once. A dish can form again on the same move if even one piece is different.
 - Dinner is made when the cooking ends with all of its dishes on the shelves.
 - Par is the fewest openings possible, and earns three stars. Up to two more earns two, and anything else one. Undo and hints are free.
+- In a short window, such as 375x553 or 844x390, the requested dinner, the fridge and the four buttons are in view together, with no food covered. The fridge shrinks to fit, and in a wide window the rest scrolls beside it.
 - Going to another evening, by any way, shows the top of the page.
 - Picking a dish moves the focus to "Shut the door", but never scrolls the page. Nothing can be picked while the door is shut, and a dimmed button or its key does nothing.
 - Restart is a step that Undo reverses, bringing back the openings that it cleared, until you leave the evening. Once dinner is made, Restart and "Cook it again" start fresh, with nothing to undo.

@@ -105,7 +105,7 @@ dialog.paper h2 { font: 700 1.6rem / 1.2 var(--font-heading); }
 .key[aria-disabled="true"] { opacity: 0.45; translate: none; filter: none; cursor: default; }
 
 /* With less room, the notices go above the fridge, and at last everything is in one column. */
-@media (width < 67rem) {
+@media (width < 67rem) or (height < 36rem) {
   .kitchen {
     grid-template:
       "masthead masthead" "order book" "fridge book" "controls book" "commentary book" 1fr
@@ -122,6 +122,26 @@ dialog.paper h2 { font: 700 1.6rem / 1.2 var(--font-heading); }
     grid-template: "masthead" "order" "fridge" "controls" "commentary" "book" / minmax(0, 32rem);
     padding: 0.6rem 0.6rem 1.5rem;
   }
+
+  /* The fridge leaves room for the masthead, the longest note and the buttons. */
+  .kitchen > .fridge { justify-self: center; width: clamp(15rem, (100dvh - var(--others, 18rem)) * 660 / 740, 100%); }
+}
+
+@media (width < 47rem) and (height < 45rem) {
+  .kitchen { --others: 14rem; row-gap: 0.35rem; padding-top: 0.35rem; }
+}
+
+/* In a short, wide window, the fridge has the whole height, and the rest scrolls beside it. */
+@media ((width >= 34rem) and (height < 36rem)) or ((47rem <= width < 67rem) and (height < 45rem)) {
+  .kitchen {
+    grid-template:
+      "fridge masthead" "fridge order" "fridge controls" "fridge commentary" "fridge book" 1fr
+      / min((100dvh - 1rem) * 660 / 740, 100vw - 22rem) minmax(0, 30rem);
+    gap: 0.5rem 1rem;
+    padding: 0.5rem 1rem;
+  }
+
+  .kitchen > .fridge { position: sticky; top: 0.5rem; width: 100%; }
 }
 
 @media (prefers-reduced-motion: reduce) {

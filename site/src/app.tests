@@ -211,16 +211,16 @@ test "a dish that the pick has tipped into the drawer can't be picked until it's
   expect shelf(tab, "bottom shelf") == "cheese berry tomato milk pancake"
 }
 
-// These are a small phone, and a larger one on its side. Neither has room for the buttons as well.
+// These are a small phone, a larger one on its side, and a window with no room for the buttons.
 test "picking a dish leaves the page where it is, so that the player sees it come apart" {
   set_time_limit(120s)
   tab = open_kitchen("/")
-  (width, height) = each((375, 553), (844, 390))
+  (width, height) = each((375, 553), (844, 390), (375, 400))
   tab.resize(width, height)
   tab.hover("pancake, top shelf")
-  fridge = tab.bounding_box(css(".fridge"))
+  parts = tab.bounding_boxes(css(".masthead, .fridge"))
   take_apart(tab, "pancake, top shelf")
-  expect tab.bounding_box(css(".fridge")) == fridge
+  expect tab.bounding_boxes(css(".masthead, .fridge")) == parts
   expect tab.is_focused("Shut the door")
 }
 

@@ -5,8 +5,13 @@
   .key:not(.main) { flex-direction: column; gap: 0; padding: 0.2rem 0.6rem; font-size: 0.75rem; }
 }
 
+@container (width < 21rem) {
+  .key:not(.main) { padding-inline: 0.4rem; }
+  .key.main { padding-inline: 0.4rem; font-size: 0.9rem; }
+}
+
 /* The buttons lie on the kitchen's floor, which spreads to the edges of the window. */
-@media (width >= 67rem) {
+@media (width >= 67rem) and (height >= 36rem) {
   .controls {
     border-image: linear-gradient(#0b262c 0.6rem, #123138 0, #0c2227 12rem) fill 0 / 0 / 3rem 100vw 100vh;
   }

@@ -17,9 +17,13 @@ button {
 button:hover { background: #0b262c; }
 button:focus-visible { outline: 3px solid #6aa7ff; }
 
-@media (width < 67rem) {
+@media (width < 67rem) or (height < 36rem) {
   .masthead { grid-area: masthead; grid-template-columns: 1fr auto; align-items: center; }
   h1 { font-size: clamp(1rem, 4vw, 1.7rem); }
+}
+
+@media (height < 36rem) or ((width < 67rem) and (height < 45rem)) {
+  h1 { font-size: 1rem; }
 }
 
 @media (width < 47rem) {
