@@ -16,8 +16,7 @@ It's HTML and SVG, written in Stet. Stet's pages are experimental, and this one 
 The brief doesn't settle these.
 
 1. **May a dish form again at once, if one piece is swapped for its twin?** Today it may. Take a pizza apart to the left of a tomato, and its flour and cheese make a pizza with that tomato. Barring the dish for the whole move could change pars, and the puzzles behind shared links.
-2. **Where should the page open once all 21 nights are served?** Today it's the first night. It could be a potluck.
-3. **Should a potluck's best result be shown?** Today it's saved, but shown nowhere.
+2. **Should a potluck's best result be shown?** Today it's saved, but shown nowhere.
 
 ## The rules
 
@@ -38,6 +37,7 @@ Where the brief is silent, this page decides:
 - In a short window, such as 375x553 or 844x390, the requested dinner, the fridge and the four buttons are in view together, with no food covered. The fridge shrinks to fit, and in a wide window the rest scrolls beside it.
 - Going to another evening, by any way, shows the top of the page.
 - Picking a dish moves the focus to "Shut the door", but never scrolls the page. Nothing can be picked while the door is shut, and a dimmed button or its key does nothing.
+- An address that names no evening opens the first night that you haven't served. Once all 21 are served, it opens a random potluck.
 - Restart is a step that Undo reverses, bringing back the openings that it cleared, until you leave the evening. Once dinner is made, Restart and "Cook it again" start fresh, with nothing to undo.
 - The browser keeps your best results, the sound switch, and the finished openings of every half-played evening, planned or potluck. However you return to one, it stands as you left it, with no animation, and Undo goes back through those openings one at a time. A dish that you'd only picked is whole again, and an evening that you left served opens fresh.
 - An opening is kept from the moment that the door shuts, and Undo and Restart change what's kept at once. Tabs on different evenings don't disturb each other. On the same evening the last change wins, and picking a dish or putting it back isn't a change.

@@ -17,7 +17,7 @@ pub live stars = List.filled_by(all_nights.size, at => {
   stars_for(openings, all_nights[at].par)
 })
 
-pub live first_unserved = Evening.planned((@stars.find(0) else 0) + 1)
+pub live first_unserved = @stars.find(0).map(at => Evening.planned(at + 1))
 
 pub fn fewest_openings(evening: Evening) -> Int? {
   @diary.value.fewest_openings.get(evening.fragment())

@@ -1,7 +1,7 @@
 // Which evening it is. That follows the page's address, so links and the Back button work.
 import router
 import ./diary
-import ./evenings { Evening }
+import ./evenings { Evening, random_potluck }
 import ./play
 
 pub var evening = Evening.planned(1)
@@ -10,8 +10,12 @@ pub var night = Evening.planned(1).night()
 task follow_address {
   restart on router.fragment()
 
-  @evening = Evening.parse(router.fragment()) else diary.first_unserved
-  router.replace("#{@evening.fragment()}")
+  asked_for = Evening.parse(router.fragment()) else diary.first_unserved else random_potluck()
+
+  // A new address starts this task again, and a potluck is too slow to make twice.
+  if router.fragment() != asked_for.fragment() { return router.replace("#{asked_for.fragment()}") }
+
+  @evening = asked_for
   @night = @evening.night()
   play.begin(@night.puzzle())
 

@@ -1,4 +1,4 @@
-import test_tabs { BrowserTab, css, open_tab, wait }
+import test_tabs { BrowserTab, css, open_blank_tab, open_tab, wait }
 import ./player { make_move, open_kitchen, shelf, shut_door, take_apart }
 
 with test_tabs
@@ -47,6 +47,33 @@ test "a dinner counts even if the tab closes mid-animation, and the next visit g
   wait(100ms)
   tab.close()
   expect open_tab(each("/", "/#night-99")).is_visible("Tuesday, week 1")
+}
+
+fn with_all_nights_served(but: Int? = none) -> BrowserTab {
+  tab = open_blank_tab()
+  results = List.filled_by(21, at => at + 1).filter(n => n != but).map(n => "\"night-{n}\":9")
+  tab.store(:local, "uncooking-fridge.diary", "\{\"fewest_openings\":\{{results.join(",")}}}")
+  tab
+}
+
+test "once every night is served, an address that names no evening opens a potluck" {
+  tab = with_all_nights_served()
+  tab.visit(each("/", "/#night-99"))
+  number = tab.address().strip_prefix("/#potluck-") else panic("it isn't a potluck")
+  expect tab.is_visible("Potluck no. {number}")
+  tab.reload()
+  expect tab.is_visible("Potluck no. {number}")
+  tab.visit("/#night-1")
+  expect tab.is_visible("Monday, week 1")
+}
+
+test "until then, it opens the first night that's left" {
+  tab = with_all_nights_served(but: 9)
+  tab.visit("/")
+  expect tab.address() == "/#night-9" and tab.is_visible("Whose birthday?")
+  tab.visit("/#night-1")
+  tab.visit("/#night-99")
+  expect tab.address() == "/#night-9" and tab.is_visible("Whose birthday?")
 }
 
 test "a diary that can't be read is no obstacle" {
