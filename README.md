@@ -11,13 +11,6 @@ Click a dish to take it apart. Its pieces shove their neighbors along, and tip t
 
 It's HTML and SVG, written in Stet. Stet's pages are experimental, and this one has been tried only in Chromium.
 
-## Questions for the owner
-
-The brief doesn't settle these.
-
-1. **May a dish form again at once, if one piece is swapped for its twin?** Today it may. Take a pizza apart to the left of a tomato, and its flour and cheese make a pizza with that tomato. Barring the dish for the whole move could change pars, and the puzzles behind shared links.
-2. **Should a potluck's best result be shown?** Today it's saved, but shown nowhere.
-
 ## The rules
 
 From [the brief](SPEC.md):
@@ -26,17 +19,18 @@ From [the brief](SPEC.md):
 - When the door shuts, neighbors that make up a recipe cook. The longest recipe wins, and then the leftmost.
 - A dish that was just taken apart can't re-form from the same pieces on that move.
 
-Where the brief is silent, this page decides:
+Where the brief is silent:
 
 - One dish comes apart in each opening. Picking another puts the first back. The door can also shut on an untouched fridge, if something would cook.
 - There are three shelves of five, which tip right, left and right. Items slide back toward the wall to close any gap. What falls from the bottom shelf stays in the drawer, where it's counted but can't cook, come apart or be served.
 - Nothing that lies in the drawer can be picked, even if your pick has only just tipped it in. It has no tag, offer or Tab stop, and clicking it does nothing. Undo puts such a dish back, and then it can be picked.
-- A recipe's parts cook in any order, and come apart in the cookbook's order. A new dish can cook again at once. A dish can form again on the same move if even one piece is different.
+- A recipe's parts cook in any order, and come apart in the cookbook's order. A new dish can cook again at once. A dish can form again on the same move if even one piece is different, as when it's swapped for its twin.
 - Dinner is made when the cooking ends with all of its dishes on the shelves.
 - Par is the fewest openings possible, and earns three stars. Up to two more earns two, and anything else one. Undo and hints are free.
 - In a short window, such as 375x553 or 844x390, the requested dinner, the fridge and the four buttons are in view together, with no food covered. The fridge shrinks to fit, and in a wide window the rest scrolls beside it.
 - Going to another evening, by any way, shows the top of the page.
 - Picking a dish moves the focus to "Shut the door", but never scrolls the page. Nothing can be picked while the door is shut, and a dimmed button or its key does nothing.
+- The note of a potluck that you've served shows your best result, as stars and a number of openings.
 - An address that names no evening opens the first night that you haven't served. Once all 21 are served, it opens a random potluck.
 - Restart is a step that Undo reverses, bringing back the openings that it cleared, until you leave the evening. Once dinner is made, Restart and "Cook it again" start fresh, with nothing to undo.
 - The browser keeps your best results, the sound switch, and the finished openings of every half-played evening, planned or potluck. However you return to one, it stands as you left it, with no animation, and Undo goes back through those openings one at a time. A dish that you'd only picked is whole again, and an evening that you left served opens fresh.

@@ -75,6 +75,7 @@ test "an opening is kept as the door shuts, and still counts against the stars" 
 
 test "a potluck and a planned night are each kept, until they're served" {
   tab = open_kitchen("/#potluck-4321")
+  expect tab.count(css(".best")) == 0
   make_move(tab, "spaghetti, middle shelf")
   tab.click("Meal plan")
   tab.click("Sunday, week 3: The Sunday feast, 0 stars")
@@ -86,6 +87,8 @@ test "a potluck and a planned night are each kept, until they're served" {
   expect tab.is_visible("Dinner is served!")
   tab.reload()
   expect opening(tab) == "1" and shelf(tab, "middle shelf") == "berry spaghetti cheese mustard"
+  expect tab.texts(css(".best")) == ["Your best: 3 openings"]
+  expect tab.count(css(".best .earned")) == 3
   tab.visit("/#night-21")
   expect_the_feast_at(tab, 2)
 }

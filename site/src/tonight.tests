@@ -111,3 +111,19 @@ test "a potluck's address shows what it always has" {
   expect shelf(tab, "middle shelf") == "berry spaghetti cheese mustard"
   expect shelf(tab, "bottom shelf") == "soup macaroni omelet"
 }
+
+test "a potluck's note shows its own best result, which improves with a better dinner" {
+  tab = open_kitchen("/#night-1")
+  tab.store(:local, "uncooking-fridge.diary", `{"fewest_openings":{"night-1":1,"potluck-4321":5}}`)
+  tab.visit("/#potluck-80")
+  expect tab.count(css(".best")) == 0
+  tab.visit("/#potluck-4321")
+  expect tab.texts(css(".best")) == ["Your best: 5 openings"]
+  expect tab.count(css(".best .earned")) == 2
+  make_move(tab, "spaghetti, middle shelf")
+  make_move(tab, "macaroni, bottom shelf")
+  make_move(tab, "pasta, bottom shelf")
+  expect tab.texts(css(".best")) == ["Your best: 3 openings"]
+  tab.visit("/#night-1")
+  expect tab.count(css(".best")) == 0
+}

@@ -54,6 +54,10 @@ test "every evening's dinner, fridge and buttons are in view together, with noth
   set_time_limit(5m)
   number = each(1..=all_nights.size + 1)
   tab = open_kitchen(if number <= all_nights.size { "/#night-{number}" } else { "/#potluck-4321" })
+
+  // A best result makes the potluck's note taller.
+  tab.store(:local, "uncooking-fridge.diary", `{"fewest_openings":{"potluck-4321":12}}`)
+  expect tab.count(css(".best")) == if number <= all_nights.size { 0 } else { 1 }
   for (width, height) in windows {
     tab.resize(width, height)
     expect_the_game_in_view(tab, width, height)

@@ -13,6 +13,7 @@
 hgroup { display: grid; gap: 0.2rem; }
 h2 { font: 700 1.3rem / 1.2 var(--font-heading); }
 .note { color: var(--ink); font-size: 0.95rem; line-height: 1.35; }
+.best { display: flex; flex-wrap: wrap; align-items: center; gap: 0 0.3em; color: var(--ink); font-size: 0.85rem; font-weight: 700; }
 .request { padding-top: 0.6rem; border-top: 2px dashed #e3d2b6; }
 ul { display: flex; justify-content: center; gap: 0.5rem; margin: 0; padding: 0; list-style: none; }
 .course { position: relative; flex: 0 1 5.5rem; margin: 0; font-size: 0.9rem; font-weight: 700; text-align: center; }
@@ -41,6 +42,6 @@ ul { display: flex; justify-content: center; gap: 0.5rem; margin: 0; padding: 0;
   .order { gap: 0.3rem; padding: 0.35rem 0.6rem; }
   hgroup { gap: 0; }
   h2 { font-size: 0.92rem; }
-  .note { font-size: 0.78rem; line-height: 1.2; }
+  .note, .best { font-size: 0.78rem; line-height: 1.2; }
   .course { width: 3.1rem; font-size: 0.68rem; }
 }

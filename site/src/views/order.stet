@@ -1,8 +1,11 @@
 import icons { Icon }
 import ../art/picture { Picture }
+import ../diary
 import ../play
 import ../rules/food { Food }
+import ../rules/game { stars_for }
 import ../tonight
+import ./stars { Stars }
 
 // The note that asks for tonight's dinner.
 pub view Order() {
@@ -11,6 +14,7 @@ pub view Order() {
       <p class="eyebrow">{tonight.evening.caption()}</p>
       <h2>{tonight.night.title}</h2>
       <p class="note">{tonight.night.note}</p>
+      if tonight.evening is :potluck(_) { <BestResult/> }
     </hgroup>
     <div class="request">
       <h3 class="eyebrow">"Please make"</h3>
@@ -19,6 +23,17 @@ pub view Order() {
       </ul>
     </div>
   </section>
+}
+
+// A planned night's stars are in the meal plan, where a potluck has no place.
+view BestResult() {
+  openings = diary.fewest_openings(tonight.evening) else return
+
+  <p class="best">
+    "Your best: "
+    <Stars count={stars_for(openings, tonight.night.par)}/>
+    {openings.with_noun("opening", "openings")}
+  </p>
 }
 
 view Course(dish: Food) {
