@@ -111,6 +111,14 @@ test "nothing makes an entrance on a return, but the next move's pieces do" {
   expect tab.count(css(".figure:not(.still)")) == 2 and tab.count(css(".door.still")) == 1
 }
 
+test "a page that the browser put to sleep wakes with the picked dish whole" {
+  tab = two_moves_into_the_feast()
+  take_apart(tab, "cake, top shelf")
+  tab.fire_event(css("body"), "pagehide")
+  tab.fire_event(css("body"), "pageshow")
+  expect_the_feast_at(tab, 3)
+}
+
 const feast_key = "uncooking-fridge.moves.night-21"
 
 // Players' browsers have this text, so it has to go on meaning the same.

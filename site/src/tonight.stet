@@ -25,6 +25,15 @@ task follow_address {
   router.push("#{@evening.fragment()}")
 }
 
+// Back from another site can wake the page as it was, with a dish still apart or dinner served.
+task wake_up {
+  loop {
+    await Window.wait_for(["pagehide"])
+    await Window.wait_for(["pageshow"])
+    play.begin(@night.puzzle())
+  }
+}
+
 task record_dinner {
   run while play.game.is_won()
 
