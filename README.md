@@ -40,13 +40,16 @@ Where the brief is silent:
 
 ## What's proved
 
-The proofs are about the code in rules/, for any fridge. They take the table of recipes as given, and none says what the page draws.
+The proofs are about the code in rules/, for any fridge, and the noting of a best result. They take the table of recipes as given, and none says what the page draws.
 
 - **Counts.** No move changes the count of any basic ingredient, and no shelf ever holds more than five things. The count that's worked out for the cookbook is that same count.
 - **Uncooking.** Until dinner is made, any dish that was on a shelf when the door opened can be picked, unless it now lies in the drawer. Nothing there can be. A dish's parts take its place in the cookbook's order, and everything lands just where the zigzag sends it, down to the drawer.
 - **Picking.** No two things in the fridge share an id, so the dish that comes apart is the very one that was picked. Changing your pick gives pieces with other ids.
 - **Cooking.** When the door shuts, the longest and then leftmost recipe on each shelf turns into its dish, again and again, and nothing else on the shelves or in the drawer changes. That always comes to an end, and only when nothing more can cook.
 - **No snapping back.** Wherever a dish's pieces land, no step of that move's cooking makes the dish from those same pieces. Nothing holds them back on the next move.
+- **Returning.** A game's shelves, drawer and counts are always just what its moves make from the start, and those moves are legal play. A list of moves is taken up whole if it's legal and hasn't made dinner, and otherwise the game starts fresh. Storing that list and reading it back are only tested.
+- **Undo and Restart.** Undo puts back the pick, or else drops the last move, or else brings back the moves that the last Restart cleared. After dinner, Restart leaves nothing to bring back.
+- **Best results.** A game is won only if its own moves make the dinner, and neither returning nor Undo makes one. Noting a result keeps the smaller number of openings, and changes no other evening's. That the page notes the right number for the right evening is only tested.
 - **Hints.** A hint's move begins one of the shortest ways to dinner, and its number of openings is right. A hint says that dinner can't be made only if no series of moves, however long, makes it.
 - **Potlucks.** Every potluck's dinner can be made in its par, which is from 3 to 5, and no fewer.
 - **The preview.** Its list of parts and dishes is exactly what will cook, in order from the top shelf down.
@@ -61,7 +64,9 @@ Several tests compare the game with a plain version of the rules, in rules/plain
 - The par of each of the 21 planned nights, by both the solver and the plain search.
 - That a potluck's address keeps its puzzle. 104 of the 99,999 are pinned, one of them on the page itself. A change to the recipes, the rules or the generator that alters those has broken people's links.
 - The preview's rings and its "It beats…" lines, and each beat of the animation, on random games. No test sees how things glide from one beat to the next.
-- All that the page shows. One test takes up to ten random steps on each planned night and three potlucks, and compares the shelves, the preview, the ticks, the counts, the cookbook and the dishes on offer with the plain version. Another follows the hints through every planned night. Two more play at random, to check the dimmed buttons and the cookbook's marks. Fixed examples cover interrupted animations, dead ends, small windows, reaching each tooltip by Tab, addresses, stars and saved results.
+- All that the page shows. One test takes up to ten random steps on each planned night and three potlucks, and compares the shelves, the preview, the ticks, the counts, the cookbook and the dishes on offer with the plain version. Another follows the hints through every planned night. Two more play at random, to check the dimmed buttons and the cookbook's marks. Fixed examples cover interrupted animations, dead ends, reaching each tooltip by Tab, addresses, stars and saved results.
+- What the browser keeps. Two tabs play, undo, restart, reload and change nights at random, and are compared with the plain version, stars included. Fixed examples cover a potluck, a closed tab, nonsense, illegal moves and storage that's full.
+- The layout. Every planned night and one potluck are measured in 14 windows, from 568x320 and 375x553 up, with one machine's fonts. Each way to another evening is tried on a scrolled page. A test checks that a returning evening's parts are marked as still, but none watches them.
 - The sounds are run in a test, but nothing checks how they sound.
 
 ## What's checked as it runs
@@ -72,7 +77,7 @@ A new fridge must have three shelves of at most five things, a puzzle can't star
 
 | In site/src | What it has |
 |-|-|
-| rules/ | The foods, the fridge, a game, the solver and the puzzles, with no vars or views. moves.stet defines "shortest", "par" and "hopeless" for the claims |
+| rules/ | The foods, the fridge, a game, the solver and the puzzles, with no vars or views. moves.stet defines "legal", "shortest", "par" and "hopeless" for the claims |
 | scene.stet, staging.stet | Where things stand, and the beats of a move's animation |
 | play.stet, tonight.stet, diary.stet, bookmarks.stet | The state: the game, which evening it is, the best results, and the moves of half-played evenings |
 | evenings.stet, keys.stet, sound.stet | Addresses, shortcuts and noises |

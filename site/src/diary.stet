@@ -9,6 +9,22 @@ import ./rules/nights { all_nights }
 data Diary { fewest_openings: Map<Text, Int> = Map() }
 Diary is Json
 
+fn Diary.record(edit self, evening: Str, openings: Int) {
+  claim @fewest_openings.get(evening)
+    == min(openings, (old @fewest_openings).get(evening) else openings)
+  claim every other, fewest in @fewest_openings {
+    other == evening or (old @fewest_openings).get(other) == fewest
+  }
+
+  // No best result is ever lost, or gets worse.
+  claim every other, was in old @fewest_openings {
+    @fewest_openings.get(other) is some(now) and now <= was
+  }
+
+  edit fewest = @fewest_openings.get_or_insert(evening, openings)
+  fewest = min(fewest, openings)
+}
+
 live diary = storage.slot("uncooking-fridge.diary", Diary {})
 
 // The stars that each planned night has earned, in order.
@@ -24,8 +40,5 @@ pub fn fewest_openings(evening: Evening) -> Int? {
 }
 
 pub fn record(evening: Evening, openings: Int) {
-  @diary.change(it => {
-    edit fewest = it.fewest_openings.get_or_insert(evening.fragment(), openings)
-    fewest = min(fewest, openings)
-  })
+  @diary.change(it => it.record(evening.fragment(), openings))
 }

@@ -115,6 +115,16 @@ pub proof fn an_id_names_one_spot(fridge: Fridge, first: Spot, second: Spot) {
   prove every row in fridge.shelves { uses_of(row, id) >= 0 }
 }
 
+pub proof fn a_shelved_dish_is_not_lost(fridge: Fridge, spot: Spot) {
+  require fridge.has_dish_at(spot)
+
+  spec id = fridge.shelves[spot.level][spot.at].id
+  claim uses_of(fridge.drawer, id) == 0
+
+  prove every row in fridge.shelves { uses_of(row, id) >= 0 }
+  prove uses_of(fridge.shelves[spot.level], id) >= 1
+}
+
 pub fn Fridge.item_at(self, spot: Spot) -> Item { @shelves[spot.level][spot.at] }
 
 pub fn Fridge.dish_spots(self) -> List<Spot> {

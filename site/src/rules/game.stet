@@ -1,11 +1,24 @@
 // One attempt at one puzzle. A move is an opening of the door, in which one dish may come apart.
 import ./cooking { Item, fully_cooked, re_forms, uses_of, winner }
 import ./food { Food }
-import ./fridge { Fridge, Spot, an_id_names_one_spot, pieces_stay_apart, stock, unmarked }
-import ./moves { Move, after_move, layout_of, only_foods_matter, serves }
+import ./fridge {
+  Fridge, Spot, a_shelved_dish_is_not_lost, an_id_names_one_spot, pieces_stay_apart, stock,
+  unmarked,
+}
+import ./moves {
+  Move, after_move, after_moves, foods_in, is_allowed, is_legal, layout_of, lost_by_all,
+  makes_dinner, one_more_move, only_foods_cook, only_foods_fall, only_foods_matter, serves,
+}
 
 // `par` is the fewest openings in which the dinner can be made.
 pub data Puzzle { fridge: Fridge, dinner: List<Food>, par: Int } where fridge.has_no_marks()
+
+pub spec fn Puzzle.start(self) -> [[Food]] { layout_of(@fridge.shelves) }
+
+// Whether a player could make these moves, and still have the dinner to make.
+pub spec fn Puzzle.is_half_played_by(self, moves: [Move]) -> Bool {
+  is_legal(@start(), moves, @dinner) and not makes_dinner(@start(), moves, @dinner)
+}
 
 // Whether all of a dinner is on the shelves at once. What's in the drawer doesn't count.
 pub fn has_dinner(fridge: Fridge, dinner: [Food]) -> Bool {
@@ -36,6 +49,12 @@ pub type Game {
   claim every basic: Food { stock(@fridge, basic) == stock(@puzzle.fridge, basic) }
   claim every basic: Food { stock(@as_opened, basic) == stock(@puzzle.fridge, basic) }
   claim @as_opened.has_no_marks()
+  // However a game was come by, it's just what legal moves make from the puzzle's start.
+  claim is_legal(@puzzle.start(), @moves, @puzzle.dinner)
+  claim layout_of(@as_opened.shelves) == after_moves(@puzzle.start(), @moves)
+  claim foods_in(@as_opened.drawer)
+    == lost_by_all(@puzzle.start(), @moves) + foods_in(@puzzle.fridge.drawer)
+  claim every moves in @cleared { @puzzle.is_half_played_by(moves) }
   // Until the door shuts, nothing happens to the fridge but that one dish's coming apart.
   claim if @choice is some(spot) {
     @as_opened.has_dish_at(spot) and @fridge.is_uncooked_from(@as_opened, spot)
@@ -58,22 +77,58 @@ pub fn Game.new(puzzle: Puzzle) -> Game {
 
 // The game that these moves make from the start, or none if a player couldn't have made them.
 fn replayed(puzzle: Puzzle, moves: [Move]) -> Game? {
-  var game = Game(puzzle)
-  for move in moves {
-    if move is :uncook(spot) {
-      if not game.as_opened.has_dish_at(spot) { return none }
-      if not game.uncook(game.as_opened.item_at(spot).id) { return none }
-    }
+  claim (result is not none) == is_legal(puzzle.start(), moves, puzzle.dinner)
+  claim if result is some(game) {
+    game.puzzle == puzzle
+      and game.moves == moves
+      and game.choice is none
+      and game.cleared.is_empty()
+  }
 
-    if not game.shut_door() { return none }
+  var game = Game(puzzle)
+  for at, move in moves {
+    invariant game.puzzle == puzzle
+      and game.moves == moves[..at]
+      and game.choice is none
+      and game.cleared.is_empty()
+
+    if not game.make(move) { return none }
   }
 
   game
 }
 
+// Plays a whole opening, just as a player would.
+fn Game.make(edit self, move: Move) -> Bool {
+  proved require @choice is none
+  claim result == is_allowed(layout_of((old @as_opened).shelves), move, @puzzle.dinner)
+  claim if result {
+    @moves == old @moves + [move] and @choice is none and @cleared == old @cleared
+  }
+
+  proof only_foods_cook(@as_opened)
+  if move is :uncook(spot) {
+    if not @as_opened.has_dish_at(spot) { return false }
+    proof a_shelved_dish_is_not_lost(@as_opened, spot)
+    if not @uncook(@as_opened.item_at(spot).id) { return false }
+  }
+
+  @shut_door()
+}
+
 // Takes up a game where these moves left it. If they aren't legal play, or have made the dinner
 // already, it starts fresh.
 pub fn Game.resumed(puzzle: Puzzle, moves: [Move]) -> Game {
+  claim result.puzzle == puzzle and result.choice is none and result.cleared.is_empty()
+  claim if puzzle.is_half_played_by(moves) {
+    result.moves == moves
+  } else {
+    result.moves.is_empty()
+  }
+
+  // Whatever was kept, coming back never makes a dinner.
+  claim if result.is_won() { serves(puzzle.start(), puzzle.dinner) }
+
   if replayed(puzzle, moves) is some(game) and not game.is_won() { game } else { Game(puzzle) }
 }
 
@@ -82,6 +137,7 @@ pub fn Game.openings(self) -> Int { @moves.size }
 // A dinner counts only once the door has shut on it.
 pub fn Game.is_won(self) -> Bool {
   claim result == serves(layout_of(@as_opened.shelves), @puzzle.dinner)
+  claim result == makes_dinner(@puzzle.start(), @moves, @puzzle.dinner)
 
   has_dinner(@as_opened, @puzzle.dinner)
 }
@@ -178,6 +234,9 @@ pub fn Game.shut_door(edit self) -> Bool {
   }
 
   if not @can_shut() { return false }
+  proof only_foods_cook(@as_opened)
+  proof one_more_move(@puzzle.start(), @moves, move, @puzzle.dinner)
+  proof only_foods_fall(@as_opened, move, @fridge)
   @fridge.shut_door()
   proof only_foods_matter(@as_opened, move, old @fridge, @fridge)
   @as_opened = @fridge
@@ -190,9 +249,21 @@ pub fn Game.can_start_over(self) -> Bool { @choice is not none or not @moves.is_
 
 // This is a step that can be taken back, unless dinner is made.
 pub fn Game.start_over(edit self) {
+  claim @moves.is_empty() and @choice is none
+  claim if (old self).is_won() {
+    @cleared.is_empty()
+  } else if (old @moves).is_empty() {
+    @cleared == old @cleared
+  } else {
+    @cleared == old @cleared + [old @moves]
+  }
+
   if @is_won() { @cleared.clear() } else if not @moves.is_empty() { @cleared.push(@moves) }
 
-  self = Game { ..Game(@puzzle), cleared: @cleared }
+  @moves.clear()
+  @as_opened = @puzzle.fridge
+  @fridge = @puzzle.fridge
+  @choice = none
 }
 
 pub fn Game.can_take_back(self) -> Bool { @can_start_over() or not @cleared.is_empty() }
@@ -200,6 +271,20 @@ pub fn Game.can_take_back(self) -> Bool { @can_start_over() or not @cleared.is_e
 // Puts back the dish that's been taken apart, or else goes back one opening, or else brings back
 // the openings that the last restart cleared.
 pub fn Game.take_back(edit self) {
+  claim @choice is none
+  claim if old @choice is not none {
+    @moves == old @moves and @cleared == old @cleared
+  } else if (old @moves).last() is some(last) {
+    @moves + [last] == old @moves and @cleared == old @cleared
+  } else if (old @cleared).is_empty() {
+    @moves.is_empty() and @cleared.is_empty()
+  } else {
+    @cleared + [@moves] == old @cleared
+  }
+
+  // Going back never makes a dinner.
+  claim if @is_won() { (old self).is_won() }
+
   if @choice is not none { return @put_back() }
   var cleared = copy @cleared
   moves = if @moves.is_empty() { cleared.pop() else return } else { @moves[..@moves.size - 1] }

@@ -13,6 +13,8 @@ pub spec fn layout_of(shelves: [[Item]]) -> [[Food]] {
   shelves.map(shelf => shelf.map(item => item.food))
 }
 
+pub spec fn foods_in(items: [Item]) -> [Food] { items.map(item => item.food) }
+
 spec fn shelves_of(layout: [[Food]]) -> [[Item]] {
   layout.map(row => row.map(food => Item { id: 0, food }))
 }
@@ -43,6 +45,23 @@ pub spec fn after_moves(start: [[Food]], moves: [Move]) -> [[Food]] {
   after_move(after_moves(start, moves[..moves.size - 1]), last)
 }
 
+// What a move tips into the drawer, in the drawer's order.
+pub spec fn lost_by(layout: [[Food]], move: Move) -> [Food] {
+  opaque
+
+  if move is :uncook(spot) and dish_at(layout, spot) is some(dish) {
+    foods_in(at_rest(with_pieces(shelves_of(layout), spot, nameless(pieces_of(dish, 0)))).1)
+  } else {
+    []
+  }
+}
+
+pub spec fn lost_by_all(start: [[Food]], moves: [Move]) -> [Food] {
+  last = moves.last() else return []
+  earlier = moves[..moves.size - 1]
+  lost_by(after_moves(start, earlier), last) + lost_by_all(start, earlier)
+}
+
 pub spec fn serves(layout: [[Food]], dinner: [Food]) -> Bool {
   every dish in dinner {
     any row in layout { row.has(dish) }
@@ -51,6 +70,33 @@ pub spec fn serves(layout: [[Food]], dinner: [Food]) -> Bool {
 
 pub spec fn makes_dinner(start: [[Food]], moves: [Move], dinner: [Food]) -> Bool {
   serves(after_moves(start, moves), dinner)
+}
+
+// A move has to come before dinner is made, and has to pick a dish or let something cook.
+pub spec fn is_allowed(layout: [[Food]], move: Move, dinner: [Food]) -> Bool {
+  not serves(layout, dinner) and match move {
+    :uncook(spot) => dish_at(layout, spot) is not none
+    :just_shut => can_cook_in(layout)
+  }
+}
+
+pub spec fn can_cook_in(layout: [[Food]]) -> Bool {
+  opaque
+
+  any shelf in shelves_of(layout) { winner(shelf) is not none }
+}
+
+pub spec fn is_legal(start: [[Food]], moves: [Move], dinner: [Food]) -> Bool {
+  every at in 0..moves.size {
+    is_allowed(after_moves(start, moves[..at]), moves[at], dinner)
+  }
+}
+
+pub proof fn one_more_move(start: [[Food]], moves: [Move], move: Move, dinner: [Food]) {
+  require is_legal(start, moves, dinner) and is_allowed(after_moves(start, moves), move, dinner)
+  claim is_legal(start, moves + [move], dinner)
+
+  prove every at in 0..=moves.size { (moves + [move])[..at] == moves[..at] }
 }
 
 pub spec fn is_shortest(start: [[Food]], moves: [Move], dinner: [Food]) -> Bool {
@@ -109,6 +155,49 @@ pub proof fn only_foods_matter(before: Fridge, move: Move, open: Fridge, after: 
   }
 }
 
+// So does what falls into the drawer.
+pub proof fn only_foods_fall(before: Fridge, move: Move, open: Fridge) {
+  require before.has_no_marks()
+  require match move {
+    :uncook(spot) => before.has_dish_at(spot) and open.is_uncooked_from(before, spot)
+    :just_shut => open.drawer == before.drawer
+  }
+
+  claim foods_in(open.drawer) == lost_by(layout_of(before.shelves), move) + foods_in(before.drawer)
+
+  layout = layout_of(before.shelves)
+  unfold lost_by(layout, move)
+  prove every level in 0..shelf_count {
+    shelves_of(layout)[level] == nameless(before.shelves[level])
+  }
+
+  if move is :uncook(spot) {
+    dish = before.shelves[spot.level][spot.at].food
+    prove layout[spot.level].get(spot.at) == dish
+    prove nameless(pieces_of(dish, 0)) == nameless(before.pieces_at(spot))
+    shoving_ignores_ids(
+      with_pieces(before.shelves, spot, before.pieces_at(spot)),
+      with_pieces(shelves_of(layout), spot, nameless(pieces_of(dish, 0))),
+    )
+  }
+}
+
+// Between moves, the foods alone decide whether anything would cook.
+pub proof fn only_foods_cook(fridge: Fridge) {
+  require fridge.has_no_marks()
+  claim can_cook_in(layout_of(fridge.shelves))
+    == any shelf in fridge.shelves { winner(shelf) is not none }
+
+  layout = layout_of(fridge.shelves)
+  unfold can_cook_in(layout)
+  prove every level in 0..shelf_count {
+    winner(shelves_of(layout)[level]) == winner(fridge.shelves[level])
+  } by {
+    prove shelves_of(layout)[level] == nameless(fridge.shelves[level])
+    winner_ignores_ids(fridge.shelves[level])
+  }
+}
+
 // The same items, with their ids rubbed out.
 spec fn nameless(items: [Item]) -> [Item] { items.map(item => Item { ..item, id: 0 }) }
 
@@ -118,6 +207,7 @@ proof fn shoving_ignores_ids(rows: [[Item]], others: [[Item]]) {
   claim at_rest(others).0[0] == nameless(at_rest(rows).0[0])
   claim at_rest(others).0[1] == nameless(at_rest(rows).0[1])
   claim at_rest(others).0[2] == nameless(at_rest(rows).0[2])
+  claim at_rest(others).1 == nameless(at_rest(rows).1)
 }
 
 proof fn cooking_ignores_ids(items: [Item]) {
