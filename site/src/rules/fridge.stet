@@ -120,9 +120,6 @@ pub proof fn a_shelved_dish_is_not_lost(fridge: Fridge, spot: Spot) {
 
   spec id = fridge.shelves[spot.level][spot.at].id
   claim uses_of(fridge.drawer, id) == 0
-
-  prove every row in fridge.shelves { uses_of(row, id) >= 0 }
-  prove uses_of(fridge.shelves[spot.level], id) >= 1
 }
 
 pub fn Fridge.item_at(self, spot: Spot) -> Item { @shelves[spot.level][spot.at] }

@@ -95,8 +95,6 @@ pub spec fn is_legal(start: [[Food]], moves: [Move], dinner: [Food]) -> Bool {
 pub proof fn one_more_move(start: [[Food]], moves: [Move], move: Move, dinner: [Food]) {
   require is_legal(start, moves, dinner) and is_allowed(after_moves(start, moves), move, dinner)
   claim is_legal(start, moves + [move], dinner)
-
-  prove every at in 0..=moves.size { (moves + [move])[..at] == moves[..at] }
 }
 
 pub spec fn is_shortest(start: [[Food]], moves: [Move], dinner: [Food]) -> Bool {
@@ -189,7 +187,6 @@ pub proof fn only_foods_cook(fridge: Fridge) {
     == any shelf in fridge.shelves { winner(shelf) is not none }
 
   layout = layout_of(fridge.shelves)
-  unfold can_cook_in(layout)
   prove every level in 0..shelf_count {
     winner(shelves_of(layout)[level]) == winner(fridge.shelves[level])
   } by {
