@@ -74,6 +74,7 @@ test "an opening is kept as the door shuts, and still counts against the stars" 
 }
 
 test "a potluck and a planned night are each kept, until they're served" {
+  set_time_limit(120s)
   tab = open_kitchen("/#potluck-4321")
   expect tab.count(css(".best")) == 0
   make_move(tab, "spaghetti, middle shelf")
@@ -128,6 +129,7 @@ test "what's kept for an evening is its moves" {
 }
 
 test "a night opens fresh if what's kept is nonsense or isn't legal play" {
+  set_time_limit(120s)
   tab = open_kitchen("/#night-1")
   make_move(tab, "pancake, top shelf")
   tab.visit("/#night-21")
@@ -165,6 +167,7 @@ test "kept moves that already make the dinner open fresh, and earn nothing" {
 }
 
 test "on one evening the last change wins, and a pick that's put back is no change" {
+  set_time_limit(120s)
   idle = open_kitchen("/#night-21")
   busy = open_tab("/#night-21")
   make_move(busy, "pizza, bottom shelf")

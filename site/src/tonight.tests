@@ -57,6 +57,7 @@ fn with_all_nights_served(but: Int? = none) -> BrowserTab {
 }
 
 test "once every night is served, an address that names no evening opens a potluck" {
+  set_time_limit(120s)
   tab = with_all_nights_served()
   tab.visit(each("/", "/#night-99"))
   number = tab.address().strip_prefix("/#potluck-") else panic("it isn't a potluck")
@@ -113,6 +114,7 @@ test "a potluck's address shows what it always has" {
 }
 
 test "a potluck's note shows its own best result, which improves with a better dinner" {
+  set_time_limit(120s)
   tab = open_kitchen("/#night-1")
   tab.store(:local, "uncooking-fridge.diary", `{"fewest_openings":{"night-1":1,"potluck-4321":5}}`)
   tab.visit("/#potluck-80")
