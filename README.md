@@ -2,7 +2,7 @@
 
 A puzzle about a fridge that runs recipes backward. Turn the leftovers into tonight's dinner, in as few openings as you can.
 
-Click a dish to take it apart. Its pieces shove their neighbors along, and tip the end ones onto the shelf below. The page rings whatever is about to cook. Shut the door, and watch through its window. There are 21 planned nights, of which the first seven teach the rules, and then random potlucks. Each has its own address to share. The keys S, Z, R and H shut the door, undo, restart and give a hint.
+Click a dish to take it apart. Its pieces shove their neighbors along, and tip the end ones onto the shelf below. The page rings whatever is about to cook. Shut the door, and watch through its window. There are 21 planned nights, of which the first seven teach the rules, and then random potlucks. Each has its own address to share. The keys S, Z, Y, R and H shut the door, undo, redo, restart and give a hint.
 
     stet run --watch    # serves the page, and prints its address
     stet test           # needs Node 22.15 or later, and Chromium
@@ -26,17 +26,33 @@ Where the brief is silent:
 - Nothing that lies in the drawer can be picked, even if your pick has only just tipped it in. It has no tag, offer or Tab stop, and clicking it does nothing. Undo puts such a dish back, and then it can be picked.
 - A recipe's parts cook in any order, and come apart in the cookbook's order. A new dish can cook again at once. A dish can form again on the same move if even one piece is different, as when it's swapped for its twin.
 - Dinner is made when the cooking ends with all of its dishes on the shelves.
-- Par is the fewest openings possible, and earns three stars. Up to two more earns two, and anything else one. Undo and hints are free.
-- In a short window, such as 375x553 or 844x390, the requested dinner, the fridge and the four buttons are in view together, with no food covered. The fridge shrinks to fit, and in a wide window the rest scrolls beside it.
+- Par is the fewest openings possible, and earns three stars. Up to two more earns two, and anything else one. Undo, Redo, the log, hints and the ways back are free.
+- In a short window, such as 375x553 or 844x390, the requested dinner, the fridge, the five buttons and any notice or hint are in view together, with no food covered. The fridge shrinks to fit, and in a wide window the rest scrolls beside it. The log may be below the edge.
+- A notice or a hint is written on the dinner's note. In a small window it takes the place of the note's words while it lasts, so that the fridge needn't shrink or move.
+- Where the cookbook isn't beside the fridge, "Recipes" opens it and "Close" returns, with any pick intact.
 - Going to another evening, by any way, shows the top of the page.
 - Picking a dish moves the focus to "Shut the door", but never scrolls the page. Nothing can be picked while the door is shut, and a dimmed button or its key does nothing.
 - The note of a potluck that you've served shows your best result, as stars and a number of openings.
 - An address that names no evening opens the first night that you haven't served. Once all 21 are served, it opens a random potluck.
-- Restart is a step that Undo reverses, bringing back the openings that it cleared, until you leave the evening. Once dinner is made, Restart and "Cook it again" start fresh, with nothing to undo.
-- The browser keeps your best results, the sound switch, and the finished openings of every half-played evening, planned or potluck. However you return to one, it stands as you left it, with no animation, and Undo goes back through those openings one at a time. A dish that you'd only picked is whole again, and an evening that you left served opens fresh.
-- An opening is kept from the moment that the door shuts, and Undo and Restart change what's kept at once. Tabs on different evenings don't disturb each other. On the same evening the last change wins, and picking a dish or putting it back isn't a change.
-- If what's kept for an evening can't be read or isn't legal play, it opens fresh. If the browser won't store the moves, the game plays on, and doesn't say so.
-- Reloading, leaving, Undo and Restart never earn stars that the moves behind the dinner didn't, and never worsen a best result.
+- Restart clears the whole log. Until you leave the evening, Undo at Start brings back that log and your place, replacing any newer entries. While dinner is served, Restart and "Cook it again" start fresh, with nothing to undo.
+- The browser keeps your best results, the sound switch, and the whole log and your place for every half-played evening, planned or potluck. However you return to one, it stands as you left it, with no animation, and Undo goes back through those openings one at a time. A dish that you'd only picked is whole again, and an evening that you left served opens fresh.
+- An opening is kept from the moment that the door shuts, and Restart or a change of place changes what's kept at once. Tabs on different evenings don't disturb each other. On the same evening the last change wins, and picking a dish, putting it back or choosing the entry that you're at isn't a change.
+- If what's kept for an evening can't be read or isn't legal play, even in a faded entry, it opens fresh. If the browser won't store the moves, the game plays on, and doesn't say so.
+- Reloading, leaving, Restart and moving through the log never earn stars that the moves behind the dinner didn't, and never worsen a best result.
+
+The log:
+
+- It has "Start", and a numbered entry for each finished opening, picturing the dish that came apart, or a door if none did. Your place is marked, and a long log scrolls to keep it in view.
+- Wherever you stand, the game is just what the log's moves up to there make from the start. The count of openings and the stars go by your place.
+- Choosing an entry goes to just after that opening, with no animation, and puts back any picked dish. That works mid-animation and after dinner too. Tab stops at your place, and from there Left, Right, Home and End choose another.
+- Later entries stay, faded. Undo puts back a pick, or else steps back. Redo steps forward, putting back any pick, and is dimmed at the last entry. Going forward to the entry that made dinner serves it again.
+- Making the next faded entry's move (the same dish in the same spot, or none) keeps the entries after it, and any other move replaces them all. A pick or a hint drops nothing.
+
+Dead ends and hints:
+
+- A place is a dead end exactly when no series of moves makes dinner from it. The page says so unasked, to screen readers too, when the cooking ends and whenever you return there. The notice names no move, and its button goes back to the latest place from which dinner can be made.
+- The log crosses every dead-end entry, faded or not, from the moment that its door shuts. A pick never gives one away before that. You may play on in a dead end, with the usual preview, and the notice stays while the door is open.
+- Hint points at a best move, and says how many openings dinner then takes in all, and for how many stars. If that's over par, it offers to go back to the latest place from which par is possible. Nothing else makes that offer. At a dead end, Hint puts back any pick and just shows the notice.
 
 ## What's proved
 
