@@ -1,22 +1,26 @@
-// The moves of each half-played evening, which the browser keeps. Each evening has a key of its
+// The log of each half-played evening, which the browser keeps. Each evening has a key of its
 // own, so tabs on different evenings never write over each other.
 import json { Json }
 import ./evenings { Evening }
+import ./rules/game { Logbook }
 import ./rules/moves { Move }
 
-data Bookmark { moves: List<Move> }
+// What was kept before there was a log has no `later`.
+data Bookmark { moves: List<Move>, later: List<Move> = [] }
 Bookmark is Json { is_saved = true }
 
 fn key_for(evening: Evening) -> Text { "uncooking-fridge.moves.{evening.fragment()}" }
 
-// There are none if what's kept can't be read. Nothing says that they're legal.
-pub fn moves_for(evening: Evening) -> List<Move> {
-  text = Storage.get(:local, key_for(evening)) else return []
-  json.try_decode<Bookmark>(text)?.moves else []
+// It's empty if what's kept can't be read. Nothing says that its moves are legal.
+pub fn log_for(evening: Evening) -> Logbook {
+  text = Storage.get(:local, key_for(evening)) else return Logbook {}
+  kept = json.try_decode<Bookmark>(text) else return Logbook {}
+  Logbook { moves: kept.moves, later: kept.later }
 }
 
-// If the browser won't store them, the game goes on all the same.
-pub fn keep(evening: Evening, moves: [Move]) {
-  text = if moves.is_empty() { none } else { some(json.encode(Bookmark { moves })) }
+// If the browser won't store it, the game goes on all the same.
+pub fn keep(evening: Evening, log: Logbook) {
+  kept = Bookmark { moves: log.moves, later: log.later }
+  text = if log.is_empty() { none } else { some(json.encode(kept)) }
   _ = Storage.set(:local, key_for(evening), text)
 }

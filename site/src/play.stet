@@ -3,7 +3,7 @@ import browser
 import ./bookmarks
 import ./rules/cooking { Item }
 import ./rules/forecast { forecast_for }
-import ./rules/game { Game, Puzzle }
+import ./rules/game { Game, Logbook, Puzzle }
 import ./rules/nights { all_nights }
 import ./rules/solver { Hint, hint_for }
 import ./scene { Scene, scene_of }
@@ -29,6 +29,7 @@ pub live is_at_rest = @passing_scene is none
 pub live is_served = @game.is_won() and @is_at_rest
 pub live forecast = forecast_for(@game.fridge)
 pub live can_take_back = @game.can_take_back()
+pub live can_redo = not @game.later.is_empty()
 pub live can_start_over = @game.can_start_over()
 pub live can_shut = @game.can_shut() and not @scene.is_shut
 pub live can_hint = not @game.is_won() and not @scene.is_shut
@@ -56,25 +57,22 @@ fn cut_short() {
 
 pub fn begin(puzzle: Puzzle) {
   cut_short()
-  @game = Game.resumed(puzzle, bookmarks.moves_for(tonight.evening))
-  @is_as_left = @game.openings() > 0
+  @game = Game.resumed(puzzle, bookmarks.log_for(tonight.evening))
+  @is_as_left = not @game.logbook().is_empty()
 }
 
-// This is only for when the moves have changed, since another tab may have kept later ones.
-fn keep_moves() {
-  if @game.is_won() {
-    bookmarks.keep(tonight.evening, [])
-  } else {
-    bookmarks.keep(tonight.evening, @game.moves)
-  }
+// This is only for when the log or the place has changed, since another tab may have kept a newer
+// one.
+fn keep_log() {
+  bookmarks.keep(tonight.evening, if @game.is_won() { Logbook {} } else { @game.logbook() })
 }
 
 pub fn start_over() {
   if not @can_start_over { return }
   cut_short()
-  openings = @game.openings()
+  before = @game.logbook()
   @game.start_over()
-  if @game.openings() != openings { keep_moves() }
+  if @game.logbook() != before { keep_log() }
 }
 
 // Behind the shut door, the game is already at the next opening, where an id may be another food's.
@@ -92,16 +90,23 @@ pub fn pick(item: Item) {
 pub fn shut_door() {
   open = copy @game.fridge
   if @scene.is_shut or not @game.shut_door() { return }
-  keep_moves()
+  keep_log()
   perform(cooking_beats(open))
 }
 
 pub fn take_back() {
   if not @can_take_back { return }
   cut_short()
-  openings = @game.openings()
+  before = @game.logbook()
   @game.take_back()
-  if @game.openings() != openings { keep_moves() }
+  if @game.logbook() != before { keep_log() }
+}
+
+pub fn redo() {
+  if not @can_redo { return }
+  cut_short()
+  @game.go_to(@game.openings() + 1)
+  keep_log()
 }
 
 // A hint is about the whole opening, so any dish that's been taken apart goes back first.

@@ -123,9 +123,43 @@ test "a page that the browser put to sleep wakes with the picked dish whole" {
 const feast_key = "uncooking-fridge.moves.night-21"
 
 // Players' browsers have this text, so it has to go on meaning the same.
-test "what's kept for an evening is its moves" {
+test "what's kept for an evening is its moves, before and after the player's place" {
+  tab = two_moves_into_the_feast()
+  tab.click("Undo")
+  kept = `{"moves":[{"uncook":{"level":2,"at":1}}],"later":[{"uncook":{"level":2,"at":3}}]}`
+  expect tab.stored(:local, feast_key) == kept
+}
+
+test "an evening that was kept before there was a log still resumes" {
+  tab = open_kitchen("/#night-21")
   kept = `{"moves":[{"uncook":{"level":2,"at":1}},{"uncook":{"level":2,"at":3}}]}`
-  expect two_moves_into_the_feast().stored(:local, feast_key) == kept
+  tab.store(:local, feast_key, kept)
+  tab.reload()
+  expect_the_feast_at(tab, 3)
+  expect tab.is_disabled("Redo")
+}
+
+test "Redo goes forward through what was undone, even after a reload, and puts back a pick" {
+  tab = two_moves_into_the_feast()
+  for _ in 0..2 { tab.click("Undo") }
+  tab.reload()
+  expect tab.is_disabled("Undo") and tab.is_enabled("Restart")
+  take_apart(tab, "cake, top shelf")
+  tab.click("Redo")
+  expect_the_feast_at(tab, 2)
+  tab.press("y")
+  tab.reload()
+  expect_the_feast_at(tab, 3)
+  expect tab.is_disabled("Redo")
+}
+
+test "a night opens fresh if even a faded entry isn't legal play" {
+  tab = open_kitchen("/#night-21")
+  pizza = `{"uncook":{"level":2,"at":1}}`
+  tab.store(:local, feast_key, "\{\"moves\":[{pizza}],\"later\":[{each(pizza, "7")}]}")
+  tab.reload()
+  expect_the_feast_at(tab, 1)
+  expect tab.is_disabled("Redo")
 }
 
 test "a night opens fresh if what's kept is nonsense or isn't legal play" {

@@ -1,5 +1,5 @@
-// Two tabs of one browser play, undo, restart, reload and change evenings at random. After each
-// step, the page has to show what the plain fridge makes of the openings that should be left.
+// Two tabs of one browser play, undo, redo, restart, reload and change evenings at random. After
+// each step, the page has to show what the plain fridge makes of the openings that should be left.
 import random { Rng }
 import test_tabs { BrowserTab, css, open_tab, wait }
 import ./evenings { Evening }
@@ -14,27 +14,29 @@ const shelf_names: List<Text> = ["top shelf", "middle shelf", "bottom shelf"]
 // The first two are often served by chance, and the last soon has things in its drawer.
 const night_numbers: List<Int> = [2, 4, 21]
 
-// The fridge at the start of an evening, and after each finished opening.
-type Trail = List<Model>
+// The fridge at the start of an evening or after an opening, and where a dish came apart for it.
+data Entry { model: Model, spot: (Int, Int)? = none }
 
-// `undoable` has the trail as it was before each step that Undo can reverse.
+data Trail { entries: List<Entry>, place: Int = 0 }
+
+// `restarted` has the trail as it was before each Restart that Undo can reverse.
 data Visit {
   tab: BrowserTab,
   number: Int,
   trail: Trail,
-  undoable: List<Trail>,
-  picked: Model? = none,
+  restarted: List<Trail> = [],
+  picked: Entry? = none,
 }
 
 // What the browser should have for each night.
 data Memory { trails: Map<Int, Trail> = Map(), fewest: Map<Int, Int> = Map() }
 
 fn Memory.visit(self, tab: BrowserTab, number: Int) -> Visit {
-  trail = @trails.get(number) else [Model(Evening.planned(number).night().shelves)]
-  Visit { tab, number, trail, undoable: List.filled_by(trail.size - 1, at => trail[..at + 1]) }
+  start = Entry { model: Model(Evening.planned(number).night().shelves) }
+  Visit { tab, number, trail: @trails.get(number) else Trail { entries: [start] } }
 }
 
-fn Visit.as_opened(self) -> Model { @trail[@trail.size - 1] }
+fn Visit.as_opened(self) -> Model { @trail.entries[@trail.place].model }
 
 fn Visit.is_served(self) -> Bool {
   Evening.planned(@number).night().dinner.all(dish => @as_opened().foods().any(it => it.has(dish)))
@@ -45,8 +47,13 @@ fn Visit.go_on_to(edit self, trail: Trail, edit memory: Memory) {
   memory.trails[@number] = trail
   if @is_served() {
     _ = memory.trails.swap_remove(@number)
-    memory.fewest[@number] = min(trail.size - 1, memory.fewest.get(@number) else trail.size)
+    memory.fewest[@number] = min(trail.place, memory.fewest.get(@number) else trail.place)
   }
+}
+
+fn Visit.move_to(edit self, place: Int, edit memory: Memory) {
+  @picked = none
+  if place != @trail.place { @go_on_to(Trail { ..@trail, place }, edit memory) }
 }
 
 fn Visit.pick(edit self, edit rng: Rng) {
@@ -61,37 +68,44 @@ fn Visit.pick(edit self, edit rng: Rng) {
   (level, at) = rng.choice(spots) else return
   @tab.click(drawn_on(@tab, shelf_names[level])[at].target)
   model.uncook(level, at)
-  @picked = model
+  @picked = Entry { model, spot: (level, at) }
 }
 
 fn Visit.shut_door(edit self, edit memory: Memory) {
-  var model = @picked else @as_opened()
-  model.shut_door()
+  var entry = @picked else Entry { model: @as_opened() }
+  entry.model.shut_door()
   @tab.press("s")
-  if @is_served() or (@picked is none and model.events.is_empty()) { return }
-  @picked = none
-  @undoable.push(@trail)
-  @go_on_to(@trail + [model], edit memory)
+  if @is_served() or (@picked is none and entry.model.events.is_empty()) { return }
+  place = @trail.place + 1
+  is_next = @trail.entries.get(place) is some(next) and next.spot == entry.spot
+  if not is_next { @trail.entries = @trail.entries[..place] + [entry] }
+  @move_to(place, edit memory)
 }
 
 fn Visit.undo(edit self, edit memory: Memory) {
   @tab.press("z")
   if @picked.take() is not none { return }
-  if @undoable.pop() is some(trail) { @go_on_to(trail, edit memory) }
+  if @trail.place > 0 { return @move_to(@trail.place - 1, edit memory) }
+  if @restarted.pop() is some(trail) and trail != @trail { @go_on_to(trail, edit memory) }
+}
+
+fn Visit.redo(edit self, edit memory: Memory) {
+  @tab.press("y")
+  if @trail.place + 1 < @trail.entries.size { @move_to(@trail.place + 1, edit memory) }
 }
 
 fn Visit.restart(edit self, edit memory: Memory) {
   @tab.press("r")
   @picked = none
-  if @trail.size == 1 { return }
-  if @is_served() { @undoable.clear() } else { @undoable.push(@trail) }
-  @go_on_to([@trail[0]], edit memory)
+  if @trail.entries.size == 1 { return }
+  if @is_served() { @restarted.clear() } else { @restarted.push(@trail) }
+  @go_on_to(Trail { entries: @trail.entries[..1] }, edit memory)
 }
 
 fn names(foods: [Food]) -> Text { foods.map(food => food.label).join(" ") }
 
 fn Visit.check(self) {
-  model = @picked else @as_opened()
+  model = @picked?.model else @as_opened()
   for level, name in shelf_names {
     // This is far quicker than `shelf`, but the page lists the middle shelf from the right.
     shown = @tab.texts(css("[aria-label$=', {name}'] .name"))
@@ -101,12 +115,14 @@ fn Visit.check(self) {
 
   expect shelf(@tab, "drawer") == names(model.drawer.reversed())
 
-  basics = @trail[0].foods().flat_map(row => raw(row))
+  basics = @trail.entries[0].model.foods().flat_map(row => raw(row))
   expect @tab.texts(css(".stock li")) == Food.all
     .filter(food => basics.has(food))
     .map(food => "{basics.count(it => it == food)} {food.label}")
-  expect @tab.texts(css("#opening b")) == ["{@trail.size - if @is_served() { 1 } else { 0 }}"]
-  expect @tab.is_enabled("Undo") == (@picked is not none or not @undoable.is_empty())
+  expect @tab.texts(css("#opening b")) == ["{@trail.place + if @is_served() { 0 } else { 1 }}"]
+  expect @tab.is_enabled("Undo")
+    == (@picked is not none or @trail.place > 0 or not @restarted.is_empty())
+  expect @tab.is_enabled("Redo") == (@trail.place + 1 < @trail.entries.size)
 }
 
 fn check_stars(tab: BrowserTab, memory: Memory) {
@@ -137,11 +153,12 @@ test "wherever two tabs wander, no opening is lost and no star is gained or lost
 
   for _ in 0..30 {
     edit visit = visits[if rng.below(4) == 0 { 1 } else { 0 }]
-    match rng.below(12) {
+    match rng.below(16) {
       0 => visit.pick(edit rng)
       1 => visit.shut_door(edit memory)
-      2 | 3 => visit.undo(edit memory)
-      4 | 5 => visit.restart(edit memory)
+      2 | 3 | 4 => visit.undo(edit memory)
+      5 | 6 => visit.restart(edit memory)
+      7 | 8 => visit.redo(edit memory)
       else => {
         visit.pick(edit rng)
         visit.shut_door(edit memory)

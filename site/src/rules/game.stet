@@ -15,9 +15,16 @@ pub data Puzzle { fridge: Fridge, dinner: List<Food>, par: Int } where fridge.ha
 
 pub spec fn Puzzle.start(self) -> [[Food]] { layout_of(@fridge.shelves) }
 
-// Whether a player could make these moves, and still have the dinner to make.
-pub spec fn Puzzle.is_half_played_by(self, moves: [Move]) -> Bool {
-  is_legal(@start(), moves, @dinner) and not makes_dinner(@start(), moves, @dinner)
+// A night's log, split at the player's place. `later` has the moves of the faded entries.
+pub data Logbook { moves: List<Move> = [], later: List<Move> = [] }
+
+pub fn Logbook.is_empty(self) -> Bool { @moves.is_empty() and @later.is_empty() }
+
+// Whether a player could make all of this log's moves, and at its place still have the dinner to
+// make.
+pub spec fn Puzzle.is_half_played_by(self, log: Logbook) -> Bool {
+  is_legal(@start(), log.moves + log.later, @dinner)
+    and not makes_dinner(@start(), log.moves, @dinner)
 }
 
 // Whether all of a dinner is on the shelves at once. What's in the drawer doesn't count.
@@ -34,15 +41,16 @@ pub fn has_dinner(fridge: Fridge, dinner: [Food]) -> Bool {
 }
 
 // `as_opened` is the fridge as this opening found it, and `choice` is where a dish has since been
-// taken apart. `moves` has the move of each opening that has ended, and `cleared` has the moves
-// that each restart has cleared, with the latest last.
+// taken apart. `moves` has the log up to the player's place, and `later` has the rest of it.
+// `cleared` has the log that each restart has cleared, with the latest last.
 pub type Game {
   pub readonly puzzle: Puzzle,
   pub readonly as_opened: Fridge,
   pub readonly fridge: Fridge,
   pub readonly choice: Spot? = none,
   pub readonly moves: List<Move> = [],
-  pub readonly cleared: List<List<Move>> = [],
+  pub readonly later: List<Move> = [],
+  pub readonly cleared: List<Logbook> = [],
 }
   claim every method { @puzzle == old @puzzle }
   // Whatever the player does, the count of each basic ingredient stays what it was at the start.
@@ -51,10 +59,11 @@ pub type Game {
   claim @as_opened.has_no_marks()
   // However a game was come by, it's just what legal moves make from the puzzle's start.
   claim is_legal(@puzzle.start(), @moves, @puzzle.dinner)
+  claim is_legal(@puzzle.start(), @moves + @later, @puzzle.dinner)
   claim layout_of(@as_opened.shelves) == after_moves(@puzzle.start(), @moves)
   claim foods_in(@as_opened.drawer)
     == lost_by_all(@puzzle.start(), @moves) + foods_in(@puzzle.fridge.drawer)
-  claim every moves in @cleared { @puzzle.is_half_played_by(moves) }
+  claim every log in @cleared { @puzzle.is_half_played_by(log) }
   // Until the door shuts, nothing happens to the fridge but that one dish's coming apart.
   claim if @choice is some(spot) {
     @as_opened.has_dish_at(spot) and @fridge.is_uncooked_from(@as_opened, spot)
@@ -70,7 +79,7 @@ pub type Game {
 
 pub fn Game.new(puzzle: Puzzle) -> Game {
   claim result.puzzle == puzzle and result.as_opened == puzzle.fridge
-  claim result.choice is none and result.moves.is_empty() and result.cleared.is_empty()
+  claim result.choice is none and result.logbook().is_empty() and result.cleared.is_empty()
 
   Game { puzzle, as_opened: puzzle.fridge, fridge: puzzle.fridge }
 }
@@ -81,6 +90,7 @@ fn replayed(puzzle: Puzzle, moves: [Move]) -> Game? {
   claim if result is some(game) {
     game.puzzle == puzzle
       and game.moves == moves
+      and game.later.is_empty()
       and game.choice is none
       and game.cleared.is_empty()
   }
@@ -89,6 +99,7 @@ fn replayed(puzzle: Puzzle, moves: [Move]) -> Game? {
   for at, move in moves {
     invariant game.puzzle == puzzle
       and game.moves == moves[..at]
+      and game.later.is_empty()
       and game.choice is none
       and game.cleared.is_empty()
 
@@ -100,10 +111,13 @@ fn replayed(puzzle: Puzzle, moves: [Move]) -> Game? {
 
 // Plays a whole opening, just as a player would.
 fn Game.make(edit self, move: Move) -> Bool {
-  proved require @choice is none
+  proved require @choice is none and @later.is_empty()
   claim result == is_allowed(layout_of((old @as_opened).shelves), move, @puzzle.dinner)
   claim if result {
-    @moves == old @moves + [move] and @choice is none and @cleared == old @cleared
+    @moves == old @moves + [move]
+      and @later.is_empty()
+      and @choice is none
+      and @cleared == old @cleared
   }
 
   proof only_foods_cook(@as_opened)
@@ -116,23 +130,30 @@ fn Game.make(edit self, move: Move) -> Bool {
   @shut_door()
 }
 
-// Takes up a game where these moves left it. If they aren't legal play, or have made the dinner
-// already, it starts fresh.
-pub fn Game.resumed(puzzle: Puzzle, moves: [Move]) -> Game {
+// Takes up a game at its place in this log. If any of that isn't legal play, or the dinner is
+// already made there, it starts fresh.
+pub fn Game.resumed(puzzle: Puzzle, log: Logbook) -> Game {
   claim result.puzzle == puzzle and result.choice is none and result.cleared.is_empty()
-  claim if puzzle.is_half_played_by(moves) {
-    result.moves == moves
+  claim if puzzle.is_half_played_by(log) {
+    result.logbook() == log
   } else {
-    result.moves.is_empty()
+    result.logbook().is_empty()
   }
 
   // Whatever was kept, coming back never makes a dinner.
   claim if result.is_won() { serves(puzzle.start(), puzzle.dinner) }
 
-  if replayed(puzzle, moves) is some(game) and not game.is_won() { game } else { Game(puzzle) }
+  var game = replayed(puzzle, log.moves + log.later) else return Game(puzzle)
+  game.go_to(log.moves.size)
+  if game.is_won() { Game(puzzle) } else { game }
 }
 
+// This is also the player's place in the log, where Start is 0.
 pub fn Game.openings(self) -> Int { @moves.size }
+
+pub fn Game.logbook(self) -> Logbook { Logbook { moves: @moves, later: @later } }
+
+pub fn Game.all_moves(self) -> List<Move> { @moves + @later }
 
 // A dinner counts only once the door has shut on it.
 pub fn Game.is_won(self) -> Bool {
@@ -166,6 +187,7 @@ fn Game.spot_of_dish(self, id: Int) -> Spot? {
 // Takes a dish apart, after putting back any other that this opening has taken apart.
 pub fn Game.uncook(edit self, id: Int) -> Bool {
   claim @moves == old @moves and @cleared == old @cleared and @as_opened == old @as_opened
+  claim @later == old @later
   claim result or identical(self, old self)
   claim result == (old self).can_uncook(id)
   claim if result {
@@ -200,7 +222,7 @@ pub fn Game.uncook(edit self, id: Int) -> Bool {
 
 pub fn Game.put_back(edit self) {
   claim @choice is none and @as_opened == old @as_opened
-  claim @moves == old @moves and @cleared == old @cleared
+  claim @moves == old @moves and @later == old @later and @cleared == old @cleared
 
   @fridge = @as_opened
   @choice = none
@@ -233,6 +255,15 @@ pub fn Game.shut_door(edit self) -> Bool {
       and layout_of(@as_opened.shelves) == after_move(layout_of((old @as_opened).shelves), move)
   }
 
+  // The next faded entry's move keeps the entries after it, and any other replaces them all.
+  claim if result {
+    if (old @later).first() == move {
+      @moves + @later == old @moves + old @later
+    } else {
+      @later.is_empty()
+    }
+  }
+
   if not @can_shut() { return false }
   proof only_foods_cook(@as_opened)
   proof one_more_move(@puzzle.start(), @moves, move, @puzzle.dinner)
@@ -240,56 +271,77 @@ pub fn Game.shut_door(edit self) -> Bool {
   @fridge.shut_door()
   proof only_foods_matter(@as_opened, move, old @fridge, @fridge)
   @as_opened = @fridge
-  @moves.push(if @choice is some(spot) { :uncook(spot) } else { :just_shut })
+  made = if @choice is some(spot) { Move.uncook(spot) } else { Move.just_shut }
+  @moves.push(made)
+  if @later.first() == made { _ = @later.remove(0) } else { @later.clear() }
   @choice = none
   true
 }
 
-pub fn Game.can_start_over(self) -> Bool { @choice is not none or not @moves.is_empty() }
+// Puts the game just after this many of the log's openings.
+pub fn Game.go_to(edit self, place: Int) {
+  require 0 <= place <= @moves.size + @later.size
+  claim @moves.size == place and @moves + @later == old @moves + old @later
+  claim @choice is none and @cleared == old @cleared
+
+  // No place but the log's last has dinner made, so no dinner is served for fewer openings than
+  // the log took.
+  claim if @is_won() { @later.is_empty() }
+
+  moves = @all_moves()
+  there = replayed(@puzzle, moves[..place]) else panic("those moves were made once")
+  self = Game { ..there, later: moves[place..], cleared: @cleared }
+}
+
+pub fn Game.can_start_over(self) -> Bool { @choice is not none or not @logbook().is_empty() }
 
 // This is a step that can be taken back, unless dinner is made.
 pub fn Game.start_over(edit self) {
-  claim @moves.is_empty() and @choice is none
+  claim @logbook().is_empty() and @choice is none
   claim if (old self).is_won() {
     @cleared.is_empty()
-  } else if (old @moves).is_empty() {
+  } else if (old self).logbook().is_empty() {
     @cleared == old @cleared
   } else {
-    @cleared == old @cleared + [old @moves]
+    @cleared == old @cleared + [(old self).logbook()]
   }
 
-  if @is_won() { @cleared.clear() } else if not @moves.is_empty() { @cleared.push(@moves) }
+  log = @logbook()
+  if @is_won() { @cleared.clear() } else if not log.is_empty() { @cleared.push(log) }
 
   @moves.clear()
+  @later.clear()
   @as_opened = @puzzle.fridge
   @fridge = @puzzle.fridge
   @choice = none
 }
 
-pub fn Game.can_take_back(self) -> Bool { @can_start_over() or not @cleared.is_empty() }
+pub fn Game.can_take_back(self) -> Bool {
+  @choice is not none or not @moves.is_empty() or not @cleared.is_empty()
+}
 
 // Puts back the dish that's been taken apart, or else goes back one opening, or else brings back
-// the openings that the last restart cleared.
+// the log that the last restart cleared.
 pub fn Game.take_back(edit self) {
   claim @choice is none
   claim if old @choice is not none {
-    @moves == old @moves and @cleared == old @cleared
+    @moves == old @moves and @later == old @later and @cleared == old @cleared
   } else if (old @moves).last() is some(last) {
-    @moves + [last] == old @moves and @cleared == old @cleared
+    @moves + [last] == old @moves and @later == [last] + old @later and @cleared == old @cleared
   } else if (old @cleared).is_empty() {
-    @moves.is_empty() and @cleared.is_empty()
+    @moves.is_empty() and @later == old @later and @cleared.is_empty()
   } else {
-    @cleared + [@moves] == old @cleared
+    @cleared + [@logbook()] == old @cleared
   }
 
   // Going back never makes a dinner.
   claim if @is_won() { (old self).is_won() }
 
   if @choice is not none { return @put_back() }
-  var cleared = copy @cleared
-  moves = if @moves.is_empty() { cleared.pop() else return } else { @moves[..@moves.size - 1] }
-  earlier = replayed(@puzzle, moves) else panic("those moves were made once")
-  self = Game { ..earlier, cleared }
+  if not @moves.is_empty() { return @go_to(@moves.size - 1) }
+  log = @cleared.pop() else return
+  earlier = Game.resumed(@puzzle, log)
+  self = Game { ..earlier, cleared: @cleared }
 }
 
 pub const most_stars = 3

@@ -89,4 +89,40 @@ test "every opening of a long game can be taken back" {
   expect game.openings() == 0 and not game.can_take_back()
 }
 
+fn play(edit game: Game, food: Food) { expect game.uncook(id_of(game, food)) and game.shut_door() }
+
+test "the next faded entry's move keeps the rest, but its twin in another spot replaces them" {
+  var game = game_of("soup pickles soup / bread / egg", [:cake])
+  for food in [Food.soup, :bread] { play(edit game, food) }
+  expect game.shut_door()
+  log = game.all_moves()
+  game.go_to(0)
+  at = each(0, 2)
+  expect game.uncook(game.fridge.shelves[0][at].id) and game.later == log
+  expect game.shut_door() and game.later == if at == 0 { log[1..] } else { [] }
+}
+
+test "shutting the door on an untouched fridge keeps the rest if that's the next entry" {
+  var game = game_of("soup / bread / egg", [:cake])
+  play(edit game, :soup)
+  expect game.shut_door()
+  play(edit game, :bread)
+  game.go_to(1)
+  expect game.shut_door() and game.later.size == 1
+}
+
+test "taking back a restart brings back the log and the place, in place of newer entries" {
+  var game = game_of("pancake / soup / bread", [:cake])
+  for food in [Food.pancake, :soup] { play(edit game, food) }
+  game.go_to(each(0..=2))
+  before = copy game
+  game.start_over()
+  expect game.logbook().is_empty()
+  play(edit game, :bread)
+  game.take_back()
+  expect game.later.size == 1
+  game.take_back()
+  expect game == before
+}
+
 expect [3, 4, 5, 6].map(openings => stars_for(openings, 3)) == [3, 2, 2, 1]

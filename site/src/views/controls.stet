@@ -8,6 +8,9 @@ pub view Controls() {
     <button class="key" aria-disabled={not play.can_take_back} on.click={play.take_back()}>
       <Icon name={icons.undo_2}/>"Undo"
     </button>
+    <button class="key" aria-disabled={not play.can_redo} on.click={play.redo()}>
+      <Icon name={icons.redo_2}/>"Redo"
+    </button>
     <button class="key" aria-disabled={not play.can_start_over} on.click={play.start_over()}>
       <Icon name={icons.rotate_ccw}/>"Restart"
     </button>

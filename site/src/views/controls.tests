@@ -54,7 +54,7 @@ test "a hint stays when there's nothing to undo or restart" {
 }
 
 const buttons: List<(Text, Text)> = [
-  ("Undo", "z"), ("Restart", "r"), ("Hint", "h"), ("Shut the door", "s"),
+  ("Undo", "z"), ("Redo", "y"), ("Restart", "r"), ("Hint", "h"), ("Shut the door", "s"),
 ]
 
 test "whenever a button is dimmed, neither it nor its key changes anything" {
