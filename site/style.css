@@ -28,13 +28,14 @@ body {
     var(--wall);
 }
 
-/* The fridge is as large as the window's height allows, with room for the buttons below it. */
+/* The fridge is as large as the window's height allows, with room for the buttons and the log below it. */
 .kitchen {
-  --fridge-width: clamp(27rem, min((100dvh - 6rem) * 660 / 740, 100vw - 44rem), 50rem);
+  --fridge-width: clamp(27rem, min((100dvh - 10.75rem) * 660 / 740, 100vw - 44rem), 50rem);
   display: grid;
   grid-template:
     "notices fridge book" auto
-    "notices controls book" 1fr
+    "notices controls book" auto
+    "notices log book" 1fr
     / minmax(15.5rem, 20rem) var(--fridge-width) minmax(17.5rem, 22rem);
   gap: 0.75rem 2rem;
   justify-content: center;
@@ -108,7 +109,7 @@ dialog.paper h2 { font: 700 1.6rem / 1.2 var(--font-heading); }
 @media (width < 67rem) or (height < 36rem) {
   .kitchen {
     grid-template:
-      "masthead masthead" "order book" "fridge book" "controls book" "commentary book" 1fr
+      "masthead masthead" "order book" "fridge book" "controls book" "commentary book" "log book" 1fr
       / minmax(0, clamp(24rem, (100dvh - 21rem) * 660 / 740, 38rem)) 17.5rem;
     gap: 0.75rem 1.5rem;
   }
@@ -119,7 +120,7 @@ dialog.paper h2 { font: 700 1.6rem / 1.2 var(--font-heading); }
 
 @media (width < 47rem) {
   .kitchen {
-    grid-template: "masthead" "order" "fridge" "controls" "commentary" "book" / minmax(0, 32rem);
+    grid-template: "masthead" "order" "fridge" "controls" "commentary" "log" "book" / minmax(0, 32rem);
     padding: 0.6rem 0.6rem 1.5rem;
   }
 
@@ -135,7 +136,7 @@ dialog.paper h2 { font: 700 1.6rem / 1.2 var(--font-heading); }
 @media ((width >= 34rem) and (height < 36rem)) or ((47rem <= width < 67rem) and (height < 45rem)) {
   .kitchen {
     grid-template:
-      "fridge masthead" "fridge order" "fridge controls" "fridge commentary" "fridge book" 1fr
+      "fridge masthead" "fridge order" "fridge controls" "fridge commentary" "fridge log" "fridge book" 1fr
       / min((100dvh - 1rem) * 660 / 740, 100vw - 22rem) minmax(0, 30rem);
     gap: 0.5rem 1rem;
     padding: 0.5rem 1rem;

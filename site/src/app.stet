@@ -7,6 +7,7 @@ import ./views/controls { Controls }
 import ./views/cookbook { Cookbook }
 import ./views/fridge_view { FridgeView }
 import ./views/masthead { Masthead }
+import ./views/night_log { NightLog }
 import ./views/order { Order }
 import ./views/served { Served }
 
@@ -20,6 +21,7 @@ view Page() {
     <FridgeView key={tonight.evening.fragment()}/>
     <Controls/>
     <Cookbook/>
+    <NightLog/>
     if play.is_served { <Served/> }
     <tooltips.Tooltips/>
   </main>

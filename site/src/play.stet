@@ -4,6 +4,7 @@ import ./bookmarks
 import ./rules/cooking { Item }
 import ./rules/forecast { forecast_for }
 import ./rules/game { Game, Logbook, Puzzle }
+import ./rules/hindsight { dishes_taken }
 import ./rules/nights { all_nights }
 import ./rules/solver { Hint, hint_for }
 import ./scene { Scene, scene_of }
@@ -20,8 +21,8 @@ var passing_scene: Scene? = none
 // A hint lasts until the game next changes.
 pub var hint: Hint? = none
 
-// This is true from the return to a half-played evening until the player does something. What's
-// drawn meanwhile was there all along, so it makes no entrance.
+// This is true from the return to a half-played evening, or to a place in the log, until the player
+// does something. What's drawn meanwhile was there all along, so it makes no entrance.
 pub var is_as_left = false
 
 pub live scene = @passing_scene else scene_of(@game.fridge)
@@ -33,6 +34,12 @@ pub live can_redo = not @game.later.is_empty()
 pub live can_start_over = @game.can_start_over()
 pub live can_shut = @game.can_shut() and not @scene.is_shut
 pub live can_hint = not @game.is_won() and not @scene.is_shut
+
+// These change less often than the game does, so a pick doesn't go through the whole log again.
+live puzzle = @game.puzzle
+pub live log = @game.all_moves()
+pub live place = @game.openings()
+pub live dishes_in_log = dishes_taken(@puzzle, @log)
 
 action perform(beats: List<Beat>) {
   restart if running
@@ -107,6 +114,14 @@ pub fn redo() {
   cut_short()
   @game.go_to(@game.openings() + 1)
   keep_log()
+}
+
+pub fn go_to(place: Int) {
+  cut_short()
+  before = @game.logbook()
+  @game.go_to(place)
+  @is_as_left = true
+  if @game.logbook() != before { keep_log() }
 }
 
 // A hint is about the whole opening, so any dish that's been taken apart goes back first.

@@ -55,3 +55,35 @@ pub fn make_move(tab: BrowserTab, dish: Str) {
   take_apart(tab, dish)
   shut_door(tab)
 }
+
+pub fn opening(tab: BrowserTab) -> Text { tab.texts(css("#opening b")).join("") }
+
+fn entry(place: Int) -> Text { ".log li:nth-child({place + 1}) .entry" }
+
+pub fn choose_entry(tab: BrowserTab, place: Int) { tab.click(css(entry(place))) }
+
+// What each entry pictures, as in "Start soup [door] (pasta)". The player's place is in square
+// brackets, and a faded entry in round ones.
+pub fn log_shown(tab: BrowserTab) -> Text {
+  var words = List<Text>()
+  for place in 0..tab.count(css(".entry")) {
+    picture = css("{entry(place)} .picture")
+    var word: Text = if place == 0 { "Start" } else { "door" }
+    if tab.count(picture) > 0 { word = tab.attribute(picture, "data-food") else panic("it's no food") }
+    if tab.count(css("{entry(place)}[aria-current]")) > 0 { word = "[{word}]" }
+    if tab.count(css("{entry(place)}.faded")) > 0 { word = "({word})" }
+    words.push(word)
+  }
+
+  words.join(" ")
+}
+
+// On night 21, the omelet comes apart and then re-forms, this many times. All but the last are
+// loaded, which is far quicker than playing them.
+pub fn toggle_the_omelet(tab: BrowserTab, times: Int) {
+  moves = List.filled(times - 1, `{"uncook":{"level":0,"at":0}},"just_shut"`).join(",")
+  tab.store(:local, "uncooking-fridge.moves.night-21", "\{\"moves\":[{moves}]}")
+  tab.reload()
+  make_move(tab, "omelet, top shelf")
+  shut_door(tab)
+}

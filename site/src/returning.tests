@@ -1,10 +1,8 @@
 // Leaves half-played evenings, and comes back to them.
 import test_tabs { BrowserTab, css, open_tab, wait }
-import ./player { make_move, open_kitchen, shelf, take_apart }
+import ./player { make_move, open_kitchen, opening, shelf, take_apart }
 
 with test_tabs
-
-fn opening(tab: BrowserTab) -> Text { tab.texts(css("#opening b")).join("") }
 
 fn two_moves_into_the_feast() -> BrowserTab {
   tab = open_kitchen("/#night-21")

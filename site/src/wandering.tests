@@ -1,9 +1,10 @@
-// Two tabs of one browser play, undo, redo, restart, reload and change evenings at random. After
-// each step, the page has to show what the plain fridge makes of the openings that should be left.
+// Two tabs of one browser play, undo, redo, choose entries, restart, reload and change evenings at
+// random. After each step, the page has to show what the plain fridge makes of the openings that
+// should be left.
 import random { Rng }
 import test_tabs { BrowserTab, css, open_tab, wait }
 import ./evenings { Evening }
-import ./player { drawn_on, open_kitchen, shelf }
+import ./player { choose_entry, drawn_on, log_shown, open_kitchen, shelf }
 import ./rules/food { Food }
 import ./rules/plain { Model, raw }
 
@@ -94,6 +95,11 @@ fn Visit.redo(edit self, edit memory: Memory) {
   if @trail.place + 1 < @trail.entries.size { @move_to(@trail.place + 1, edit memory) }
 }
 
+fn Visit.choose(edit self, place: Int, edit memory: Memory) {
+  choose_entry(@tab, place)
+  @move_to(place, edit memory)
+}
+
 fn Visit.restart(edit self, edit memory: Memory) {
   @tab.press("r")
   @picked = none
@@ -104,7 +110,21 @@ fn Visit.restart(edit self, edit memory: Memory) {
 
 fn names(foods: [Food]) -> Text { foods.map(food => food.label).join(" ") }
 
+fn Trail.sketch(self) -> Text {
+  var words = List<Text>()
+  for place, entry in @entries {
+    var word: Text = if place == 0 { "Start" } else { "door" }
+    if entry.spot is some((level, at)) { word = @entries[place - 1].model.foods()[level][at].label }
+    words.push(
+      if place < @place { word } else if place == @place { "[{word}]" } else { "({word})" }
+    )
+  }
+
+  words.join(" ")
+}
+
 fn Visit.check(self) {
+  expect log_shown(@tab) == @trail.sketch()
   model = @picked?.model else @as_opened()
   for level, name in shelf_names {
     // This is far quicker than `shelf`, but the page lists the middle shelf from the right.
@@ -153,12 +173,13 @@ test "wherever two tabs wander, no opening is lost and no star is gained or lost
 
   for _ in 0..30 {
     edit visit = visits[if rng.below(4) == 0 { 1 } else { 0 }]
-    match rng.below(16) {
+    match rng.below(20) {
       0 => visit.pick(edit rng)
       1 => visit.shut_door(edit memory)
       2 | 3 | 4 => visit.undo(edit memory)
       5 | 6 => visit.restart(edit memory)
       7 | 8 => visit.redo(edit memory)
+      9 | 10 => visit.choose(rng.below(visit.trail.entries.size), edit memory)
       else => {
         visit.pick(edit rng)
         visit.shut_door(edit memory)

@@ -46,7 +46,8 @@ const windows: List<(Int, Int)> = [
 fn expect_the_game_in_view(tab: BrowserTab, width: Int, height: Int) {
   expect is_in_view(tab, css(".request, .fridge, .controls button"), width, height)
   expect not tab.overflows_horizontally(css("html, .order, .controls"))
-  parts = tab.bounding_boxes(css(".masthead, .order, .fridge, .controls, .commentary, .cookbook"))
+  parts =
+    tab.bounding_boxes(css(".masthead, .order, .fridge, .controls, .commentary, .cookbook, .log"))
   for at, part in parts { expect not parts[..at].any(other => other.overlaps(part)) }
 }
 

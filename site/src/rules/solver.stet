@@ -115,7 +115,7 @@ fn moves_in(fridge: Fridge) -> List<Move> {
   fridge.dish_spots().map(spot => Move.uncook(spot)) + [Move.just_shut]
 }
 
-fn after(take fridge: Fridge, move: Move) -> Fridge {
+pub fn after(take fridge: Fridge, move: Move) -> Fridge {
   proved require fridge.has_no_marks()
   claim result.has_no_marks()
   claim layout_of(result.shelves) == after_move(layout_of(fridge.shelves), move)

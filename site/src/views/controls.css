@@ -1,7 +1,11 @@
 .controls { grid-area: controls; display: flex; gap: 0.5rem; container-type: inline-size; }
 .main { flex: 1; }
 
-@container (width < 35rem) {
+@container (width < 38rem) {
+  .key:not(.main) { padding-inline: 0.6rem; }
+}
+
+@container (width < 34rem) {
   .key:not(.main) { flex-direction: column; gap: 0; padding: 0.2rem 0.6rem; font-size: 0.75rem; }
 }
 

@@ -176,6 +176,8 @@
 .simmering { animation: rattle 130ms infinite alternate; }
 .melting .figure { scale: 0.5; }
 .still { animation: none; }
+.at-once :is(.thing, .door, .darkness) { transition: none; }
+.at-once .figure { transition: translate 150ms; }
 
 @keyframes appear {
   from { transform: scale(0.4); }
