@@ -4,7 +4,7 @@ import ./bookmarks
 import ./rules/cooking { Item }
 import ./rules/forecast { forecast_for }
 import ./rules/game { Game, Logbook, Puzzle }
-import ./rules/hindsight { dishes_taken }
+import ./rules/hindsight { dishes_taken, last_hope_in }
 import ./rules/nights { all_nights }
 import ./rules/solver { Hint, hint_for }
 import ./scene { Scene, scene_of }
@@ -40,6 +40,9 @@ live puzzle = @game.puzzle
 pub live log = @game.all_moves()
 pub live place = @game.openings()
 pub live dishes_in_log = dishes_taken(@puzzle, @log)
+pub live last_hope = last_hope_in(@puzzle, @log)
+
+pub fn is_dead_end(place: Int) -> Bool { place > @last_hope }
 
 action perform(beats: List<Beat>) {
   restart if running

@@ -63,13 +63,14 @@ fn entry(place: Int) -> Text { ".log li:nth-child({place + 1}) .entry" }
 pub fn choose_entry(tab: BrowserTab, place: Int) { tab.click(css(entry(place))) }
 
 // What each entry pictures, as in "Start soup [door] (pasta)". The player's place is in square
-// brackets, and a faded entry in round ones.
+// brackets, and a faded entry in round ones. A dead end has a cross.
 pub fn log_shown(tab: BrowserTab) -> Text {
   var words = List<Text>()
   for place in 0..tab.count(css(".entry")) {
     picture = css("{entry(place)} .picture")
     var word: Text = if place == 0 { "Start" } else { "door" }
     if tab.count(picture) > 0 { word = tab.attribute(picture, "data-food") else panic("it's no food") }
+    if tab.count(css("{entry(place)} .cross")) > 0 { word += "✗" }
     if tab.count(css("{entry(place)}[aria-current]")) > 0 { word = "[{word}]" }
     if tab.count(css("{entry(place)}.faded")) > 0 { word = "({word})" }
     words.push(word)

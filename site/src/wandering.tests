@@ -6,7 +6,9 @@ import test_tabs { BrowserTab, css, open_tab, wait }
 import ./evenings { Evening }
 import ./player { choose_entry, drawn_on, log_shown, open_kitchen, shelf }
 import ./rules/food { Food }
+import ./rules/fridge { Fridge }
 import ./rules/plain { Model, raw }
+import ./rules/solver { solve }
 
 with test_tabs
 
@@ -16,7 +18,7 @@ const shelf_names: List<Text> = ["top shelf", "middle shelf", "bottom shelf"]
 const night_numbers: List<Int> = [2, 4, 21]
 
 // The fridge at the start of an evening or after an opening, and where a dish came apart for it.
-data Entry { model: Model, spot: (Int, Int)? = none }
+data Entry { model: Model, spot: (Int, Int)? = none, is_dead_end: Bool = false }
 
 data Trail { entries: List<Entry>, place: Int = 0 }
 
@@ -77,6 +79,8 @@ fn Visit.shut_door(edit self, edit memory: Memory) {
   entry.model.shut_door()
   @tab.press("s")
   if @is_served() or (@picked is none and entry.model.events.is_empty()) { return }
+  entry.is_dead_end =
+    solve(Fridge(entry.model.foods()), Evening.planned(@number).night().dinner) is none
   place = @trail.place + 1
   is_next = @trail.entries.get(place) is some(next) and next.spot == entry.spot
   if not is_next { @trail.entries = @trail.entries[..place] + [entry] }
@@ -115,6 +119,7 @@ fn Trail.sketch(self) -> Text {
   for place, entry in @entries {
     var word: Text = if place == 0 { "Start" } else { "door" }
     if entry.spot is some((level, at)) { word = @entries[place - 1].model.foods()[level][at].label }
+    if entry.is_dead_end { word += "✗" }
     words.push(
       if place < @place { word } else if place == @place { "[{word}]" } else { "({word})" }
     )
@@ -125,6 +130,9 @@ fn Trail.sketch(self) -> Text {
 
 fn Visit.check(self) {
   expect log_shown(@tab) == @trail.sketch()
+  dead_ends = @trail.entries[..@trail.place + 1].count(entry => entry.is_dead_end)
+  offer = "Go back {dead_ends.with_noun("opening", "openings")}"
+  expect @tab.texts(css(".advice button")) == if dead_ends > 0 { [offer] } else { List<Text>() }
   model = @picked?.model else @as_opened()
   for level, name in shelf_names {
     // This is far quicker than `shelf`, but the page lists the middle shelf from the right.

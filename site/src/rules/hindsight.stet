@@ -3,8 +3,8 @@
 import ./food { Food }
 import ./fridge { Fridge }
 import ./game { Puzzle }
-import ./moves { Move, after_moves, dish_at, layout_of }
-import ./solver { after }
+import ./moves { Move, after_moves, dish_at, is_hopeless, layout_of, makes_dinner }
+import ./solver { after, solve }
 
 spec fn layout_at(puzzle: Puzzle, log: [Move], place: Int) -> [[Food]] {
   require 0 <= place <= log.size
@@ -28,7 +28,8 @@ fn fridges_along(puzzle: Puzzle, log: [Move]) -> List<Fridge> {
 pub fn dishes_taken(puzzle: Puzzle, log: [Move]) -> List<Food?> {
   claim result.size == log.size
   claim every place, move in log {
-    result[place] == if move is :uncook(spot) { dish_at(layout_at(puzzle, log, place), spot) } else { none }
+    result[place]
+      == if move is :uncook(spot) { dish_at(layout_at(puzzle, log, place), spot) } else { none }
   }
 
   fridges = fridges_along(puzzle, log)
@@ -36,4 +37,48 @@ pub fn dishes_taken(puzzle: Puzzle, log: [Move]) -> List<Food?> {
     :uncook(spot) = log[place] else return none
     some(fridges[place].item_at(spot).food)
   })
+}
+
+// Whether dinner can be made from a place, and if there's a limit, in that many openings in all.
+spec fn can_finish(puzzle: Puzzle, log: [Move], place: Int, limit: Int?) -> Bool {
+  require 0 <= place <= log.size
+
+  any rest: List<Move> {
+    makes_dinner(layout_at(puzzle, log, place), rest, puzzle.dinner)
+      and if limit is some(most) { place + rest.size <= most }
+  }
+}
+
+// The latest entry that can be finished from, or else Start. Whatever can be done from one place
+// can be done from any before it, so a long log takes only a few searches.
+fn last_to_finish(puzzle: Puzzle, log: [Move], limit: Int?) -> Int {
+  claim 0 <= result <= log.size
+  claim every place in 1..=log.size { can_finish(puzzle, log, place, limit) == (place <= result) }
+
+  fridges = fridges_along(puzzle, log)
+
+  // The last entry goes first, since that usually settles it.
+  var good = 0, bad = log.size + 1, place = log.size
+  while good + 1 < bad {
+    if solve(fridges[place], puzzle.dinner) is some(rest)
+        and (limit is not some(most) or place + rest.size <= most) {
+      good = place
+    } else {
+      bad = place
+    }
+
+    place = (good + bad) / 2
+  }
+
+  good
+}
+
+// The latest place from which dinner can be made. Every entry after it is a dead end.
+pub fn last_hope_in(puzzle: Puzzle, log: [Move]) -> Int {
+  claim 0 <= result <= log.size
+  claim every place in 1..=log.size {
+    is_hopeless(layout_at(puzzle, log, place), puzzle.dinner) == (place > result)
+  }
+
+  last_to_finish(puzzle, log, none)
 }

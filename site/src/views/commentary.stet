@@ -12,15 +12,19 @@ pub view Commentary() {
       <p>"That's dinner made."</p>
     } else if play.game.dish_taken() is some(dish) {
       <AfterUncooking dish={dish.food}/>
-    } else if play.hint is some(hint) {
+    } else if play.hint is some(hint) and hint != :hopeless {
       <Advice hint={hint}/>
     } else if play.game.fridge.dish_spots().is_empty() and not play.can_shut {
-      <Advice hint={:hopeless}/>
+      <p>"There's nothing to uncook, and nothing will cook."</p>
     } else if play.game.fridge.dish_spots().is_empty() {
       <p>"There's nothing to uncook, but you can still shut the door."</p>
       <Steps heading="When the door shuts"/>
     } else {
-      <p>"Pick a dish on " <b>"blue china"</b> " to uncook it. You get one for each opening."</p>
+      if play.is_dead_end(play.place) {
+        <p>"You can play on, but it won't make dinner."</p>
+      } else {
+        <p>"Pick a dish on " <b>"blue china"</b> " to uncook it. You get one for each opening."</p>
+      }
       if not play.forecast.steps.is_empty() { <Steps heading="If these stay together"/> }
     }
   </section>

@@ -34,7 +34,7 @@ test "a hint says when dinner can no longer be made" {
   make_move(tab, "soup, middle shelf")
   make_move(tab, "bread, top shelf")
   tab.click("Hint")
-  expect tab.is_visible("Dinner can't be made from here. Undo, or restart.")
+  expect tab.is_visible("Dead end. Dinner can't be made from here.")
 }
 
 test "Undo goes back one opening at a time" {

@@ -37,3 +37,6 @@ li { flex: none; margin: 0; }
 .sketch :global(svg:not(.picture)) { width: 1.5rem; height: 1.5rem; }
 .faded { color: var(--faded-ink); font-weight: 400; }
 .faded .sketch { opacity: 0.35; }
+
+.cross { position: absolute; inset: 0 0 auto auto; padding: 0.1rem; border-radius: 50%; background: var(--ketchup); color: white; }
+.cross :global(svg) { display: block; width: 0.85rem; height: 0.85rem; stroke-width: 4; }

@@ -24,15 +24,22 @@ pub view NightLog() {
 
   <section class="log paper" aria-label="The night's log">
     <ol id="entries" on.keydown={step_by_key(event)}>
-      <Entry place={0} label="Start"><Icon name={icons.flag}/></Entry>
+      <Entry place={0} label="Start"><span class="sketch"><Icon name={icons.flag}/></span></Entry>
       for at, dish in play.dishes_in_log key at { <Opening place={at + 1} dish={dish}/> }
     </ol>
   </section>
 }
 
 view Opening(place: Int, dish: Food?) {
-  <Entry place={place} label="Entry {place}: {dish?.label else "just the door"}">
-    if dish is some(food) { <Picture food={food}/> } else { <Icon name={icons.door_closed}/> }
+  live is_dead_end = play.is_dead_end(place)
+
+  name = "Entry {place}: {dish?.label else "just the door"}"
+
+  <Entry place={place} label={if @is_dead_end { "{name}, a dead end" } else { name }}>
+    <span class="sketch">
+      if dish is some(food) { <Picture food={food}/> } else { <Icon name={icons.door_closed}/> }
+    </span>
+    if @is_dead_end { <span class="cross"><Icon name={icons.x}/></span> }
   </Entry>
 }
 
@@ -51,7 +58,7 @@ view Entry(place: Int, label: Str, children: view()) {
       tabindex={if @is_here { 0 } else { -1 }}
       on.click={play.go_to(place)}
     >
-      <span class="sketch">children()</span>
+      children()
       if place == 0 { "Start" } else { "{place}" }
     </button>
   </li>

@@ -5,6 +5,7 @@ import ../play
 import ../rules/food { Food }
 import ../rules/game { stars_for }
 import ../tonight
+import ./advice { Advice }
 import ./stars { Stars }
 
 // The note that asks for tonight's dinner.
@@ -22,6 +23,7 @@ pub view Order() {
         for dish in tonight.night.dinner { <Course dish={dish}/> }
       </ul>
     </div>
+    <Advice/>
   </section>
 }
 

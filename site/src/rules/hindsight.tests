@@ -1,0 +1,32 @@
+import random
+import ./game { Game }
+import ./nights { all_nights }
+import ./plain { fewest_openings }
+import ./solver { solve }
+
+// A game of up to six openings, of which about half are careless, with the shelves at each place.
+fn wander(seed: u32) -> (Game, List<List<List<Food>>>) {
+  var rng = random.new(seed)
+  var game = Game(all_nights[rng.below(10)].puzzle())
+  var layouts: List<List<List<Food>>> = [game.fridge.foods()]
+  for _ in 0..rng.between(0, 6) {
+    var spot = rng.choice(game.fridge.dish_spots())
+    if rng.below(2) == 0 and solve(game.fridge, game.puzzle.dinner) is some([best, ..]) {
+      spot = if best is :uncook(there) { there } else { none }
+    }
+
+    if spot is some(there) { _ = game.uncook(game.fridge.item_at(there).id) }
+    if game.shut_door() { layouts.push(game.fridge.foods()) }
+  }
+
+  (game, layouts)
+}
+
+test "the dead ends are just the places where a plain search finds no dinner" (seed: u32) {
+  set_time_limit(5m)
+  (game, layouts) = wander(seed)
+  last = last_hope_in(game.puzzle, game.moves)
+  for place, layout in layouts {
+    expect (place > last) == (fewest_openings(layout, game.puzzle.dinner) is none)
+  }
+}
