@@ -132,7 +132,9 @@ test "the keys shut the door, undo, hint and restart" {
   tab.press("z")
   expect shelf(tab, "middle shelf") == "pickles pickles tomato milk flour"
   tab.press("h")
-  expect tab.is_visible("Try the pasta under the arrow. That makes dinner.")
+  expect tab.is_visible(
+    "Try the pasta under the arrow. Dinner takes 2 openings in all, for three stars."
+  )
   tab.press("r")
   expect shelf(tab, "middle shelf") == "pickles pickles soup flour"
 }

@@ -4,9 +4,8 @@ import ./bookmarks
 import ./rules/cooking { Item }
 import ./rules/forecast { forecast_for }
 import ./rules/game { Game, Logbook, Puzzle }
-import ./rules/hindsight { dishes_taken, last_hope_in }
+import ./rules/hindsight { Plan, dishes_taken, last_hope_in, plan_for }
 import ./rules/nights { all_nights }
-import ./rules/solver { Hint, hint_for }
 import ./scene { Scene, scene_of }
 import ./sound
 import ./staging { Beat, cooking_beats, spreading_beats }
@@ -19,7 +18,7 @@ pub var game = Game(all_nights[0].puzzle())
 var passing_scene: Scene? = none
 
 // A hint lasts until the game next changes.
-pub var hint: Hint? = none
+pub var hint: Plan? = none
 
 // This is true from the return to a half-played evening, or to a place in the log, until the player
 // does something. What's drawn meanwhile was there all along, so it makes no entrance.
@@ -127,10 +126,11 @@ pub fn go_to(place: Int) {
   if @game.logbook() != before { keep_log() }
 }
 
-// A hint is about the whole opening, so any dish that's been taken apart goes back first.
+// A hint is about the whole opening, so any dish that's been taken apart goes back first. At a
+// dead end there's none, and the notice stands.
 pub fn ask_for_hint() {
   if not @can_hint { return }
   cut_short()
   @game.put_back()
-  @hint = hint_for(@game.as_opened, @game.puzzle.dinner)
+  @hint = plan_for(@game)
 }

@@ -1,10 +1,11 @@
 // What can be said of each place in a night's log. Start is place 0, and each entry's number is the
 // place just after its opening.
+import ./cooking { Item }
 import ./food { Food }
-import ./fridge { Fridge }
-import ./game { Puzzle }
+import ./fridge { Fridge, Spot }
+import ./game { Game, Puzzle }
 import ./moves { Move, after_moves, dish_at, is_hopeless, layout_of, makes_dinner }
-import ./solver { after, solve }
+import ./solver { after, hint_for, is_best_move, solve }
 
 spec fn layout_at(puzzle: Puzzle, log: [Move], place: Int) -> [[Food]] {
   require 0 <= place <= log.size
@@ -81,4 +82,44 @@ pub fn last_hope_in(puzzle: Puzzle, log: [Move]) -> Int {
   }
 
   last_to_finish(puzzle, log, none)
+}
+
+// What Hint says. `dish` is none if the best move is just to shut the door. `openings` is how many
+// dinner then takes in all, and if that's over par, `back_to` is the latest place where it isn't.
+pub data Plan { dish: Item?, openings: Int, back_to: Int? = none }
+
+// There's none at a dead end, or once dinner is made.
+pub fn plan_for(game: Game) -> Plan? {
+  spec here = layout_of(game.as_opened.shelves)
+  spec dinner = game.puzzle.dinner
+  claim (result is none) == (game.is_won() or is_hopeless(here, dinner))
+  claim if result is some(plan) {
+    left = plan.openings - game.moves.size
+    if plan.dish is some(dish) {
+      any spot: Spot {
+        game.as_opened.has_dish_at(spot)
+          and game.as_opened.shelves[spot.level][spot.at] == dish
+          and is_best_move(here, :uncook(spot), dinner, left)
+      }
+    } else {
+      is_best_move(here, :just_shut, dinner, left)
+    }
+  }
+
+  claim if result is some(plan) { (plan.back_to is none) == (plan.openings <= game.puzzle.par) }
+  claim if result is some(plan) and plan.back_to is some(back) {
+    0 <= back <= game.moves.size and every place in 1..=game.moves.size {
+      can_finish(game.puzzle, game.moves, place, game.puzzle.par) == (place <= back)
+    }
+  }
+
+  var plan = match try hint_for(game.as_opened, game.puzzle.dinner) {
+    :uncook(dish, left) => Plan { dish, openings: game.openings() + left }
+    :just_shut(left) => Plan { dish: none, openings: game.openings() + left }
+    :hopeless => return none
+  }
+
+  par = game.puzzle.par
+  if plan.openings > par { plan.back_to = last_to_finish(game.puzzle, game.moves, par) }
+  plan
 }

@@ -30,3 +30,19 @@ test "the dead ends are just the places where a plain search finds no dinner" (s
     expect (place > last) == (fewest_openings(layout, game.puzzle.dinner) is none)
   }
 }
+
+test "a hint's count and its way back to par agree with a plain search" (seed: u32) {
+  set_time_limit(5m)
+  (game, layouts) = wander(seed)
+  totals = List.filled_by(
+    layouts.size,
+    place => fewest_openings(layouts[place], game.puzzle.dinner).map(left => place + left),
+  )
+  plan = plan_for(game) else {
+    expect game.is_won() or totals[game.openings()] is none
+    return
+  }
+
+  expect totals[game.openings()] == plan.openings and plan.back_to != game.openings()
+  expect (plan.back_to else game.openings()) == totals.find_last_where(it => it == game.puzzle.par)
+}

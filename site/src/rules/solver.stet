@@ -160,7 +160,7 @@ pub type Hint = uncook(dish: Item, openings: Int) | just_shut(openings: Int) | h
 
 // Whether one of the shortest ways to the dinner begins with this move, and takes this many
 // openings.
-spec fn is_best_move(start: [[Food]], move: Move, dinner: [Food], openings: Int) -> Bool {
+pub spec fn is_best_move(start: [[Food]], move: Move, dinner: [Food], openings: Int) -> Bool {
   any moves: List<Move> {
     is_shortest(start, moves, dinner) and moves.first() == move and moves.size == openings
   }

@@ -10,3 +10,4 @@
 
 .notice { background: var(--ketchup); color: white; }
 .key { min-height: 2.4rem; padding-inline: 0.4rem; font-size: inherit; line-height: 1.05; white-space: normal; }
+.hint-slot:not(:has(.advice)) { position: absolute; }

@@ -1,5 +1,7 @@
-// The notice of a dead end, with the way back.
+// The notice of a dead end, or a hint, each with its way back.
 import ../play
+import ../rules/game { stars_for }
+import ../rules/hindsight { Plan }
 import ./night_log
 
 pub view Advice() {
@@ -9,10 +11,37 @@ pub view Advice() {
       <WayBack to={play.last_hope}/>
     </div>
   }
+
+  // A screen reader only reads out changes to a status that was already there.
+  <div class="hint-slot" role="status">
+    if play.hint is some(plan) { <Hint plan={plan}/> }
+  </div>
 }
 
-view WayBack(to: Int) {
+view Hint(plan: Plan) {
+  move = if plan.dish is some(dish) {
+    "Try the {dish.food.label} under the arrow."
+  } else {
+    "Touch nothing, and shut the door."
+  }
+
+  openings = plan.openings.with_noun("opening", "openings")
+  stars = in_words(stars_for(plan.openings, play.game.puzzle.par))
+
+  <div class="advice">
+    <p>"{move} Dinner takes {openings} in all, for {stars}."</p>
+    if plan.back_to is some(place) { <WayBack to={place} purpose=" for par"/> }
+  </div>
+}
+
+table in_words(stars: Int) -> Str {
+  3    => "three stars"
+  2    => "two stars"
+  else => "one star"
+}
+
+view WayBack(to: Int, purpose: Str = "") {
   <button class="key" on.click={night_log.go_to(to)}>
-    "Go back {(play.place - to).with_noun("opening", "openings")}"
+    "Go back {(play.place - to).with_noun("opening", "openings")}{purpose}"
   </button>
 }

@@ -1,6 +1,7 @@
 import test_tabs { BrowserTab, css, role, wait }
 import ../player {
   choose_entry, log_shown, make_move, open_kitchen, opening, shelf, shut_door, take_apart,
+  toggle_the_omelet,
 }
 
 with test_tabs
@@ -53,4 +54,47 @@ test "the notice waits for the cooking to end, and a dead end has the usual prev
   take_apart(tab, "soup, middle shelf")
   expect tab.is_visible("When the door shuts") and tab.count(css(".bracket")) > 0
   expect_a_dead_end(tab, "Go back 1 opening")
+}
+
+fn expect_a_hint(tab: BrowserTab, dish: Str, outcome: Str, offers: [Text]) {
+  tab.click("Hint")
+  expect tab.texts(css(".hinted .name")) == [dish]
+  expect tab.texts(css("[role=status] .advice p"))
+    == ["Try the {dish} under the arrow. Dinner takes {outcome}."]
+  expect tab.texts(css(".advice button")) == offers
+}
+
+test "a hint says what dinner will take, and if that's over par, offers the way back" {
+  set_time_limit(120s)
+  tab = two_openings_into_a_dead_end()
+  tab.click("Go back 2 openings")
+  expect_a_hint(tab, "macaroni", "9 openings in all, for two stars", ["Go back 1 opening for par"])
+  tab.click("Go back 1 opening for par")
+  expect opening(tab) == "2" and log_shown(tab) == "Start [pizza] (salad) (cake✗) (omelet✗)"
+  expect tab.count(css(".advice")) == 0
+  expect_a_hint(tab, "macaroni", "8 openings in all, for three stars", [])
+}
+
+test "at a dead end, Hint puts back the pick and just shows the notice" {
+  tab = open_kitchen("/#night-3")
+  make_move(tab, "bread, top shelf")
+  take_apart(tab, "soup, middle shelf")
+  tab.click("Hint")
+  expect_a_dead_end(tab, "Go back 1 opening")
+  expect tab.count(css(".advice")) == 1 and tab.count(css(".hinted, .piece")) == 0
+}
+
+test "200 openings that get nowhere are no dead end, and a hint offers to go back through them all" {
+  set_time_limit(120s)
+  tab = open_kitchen("/#night-21")
+  toggle_the_omelet(tab, 100)
+  for _ in 0..2 {
+    expect opening(tab) == "201" and tab.count(css(".advice, .cross")) == 0
+    tab.reload()
+  }
+
+  expect_a_hint(tab, "pizza", "208 openings in all, for one star", ["Go back 200 openings for par"])
+  tab.click("Go back 200 openings for par")
+  expect opening(tab) == "1" and tab.count(css(".entry.faded")) == 200
+  expect tab.bounding_box("Start").x >= tab.bounding_box(css(".log")).x
 }

@@ -2,7 +2,6 @@
 import ../play
 import ../rules/food { Food }
 import ../rules/forecast { Step }
-import ../rules/solver { Hint }
 
 pub view Commentary() {
   <section class="commentary" role="status">
@@ -12,8 +11,6 @@ pub view Commentary() {
       <p>"That's dinner made."</p>
     } else if play.game.dish_taken() is some(dish) {
       <AfterUncooking dish={dish.food}/>
-    } else if play.hint is some(hint) and hint != :hopeless {
-      <Advice hint={hint}/>
     } else if play.game.fridge.dish_spots().is_empty() and not play.can_shut {
       <p>"There's nothing to uncook, and nothing will cook."</p>
     } else if play.game.fridge.dish_spots().is_empty() {
@@ -28,24 +25,6 @@ pub view Commentary() {
       if not play.forecast.steps.is_empty() { <Steps heading="If these stay together"/> }
     }
   </section>
-}
-
-view Advice(hint: Hint) {
-  <p class="advice">
-    match hint {
-      :uncook(dish, openings) => "Try the {dish.food.label} under the arrow. {distance(openings)}"
-      :just_shut(openings) => "Touch nothing, and shut the door. {distance(openings)}"
-      :hopeless => "Dinner can't be made from here. Undo, or restart."
-    }
-  </p>
-}
-
-fn distance(openings: Int) -> Text {
-  if openings == 1 {
-    "That makes dinner."
-  } else {
-    "Dinner takes {openings - 1} more after this opening."
-  }
 }
 
 view AfterUncooking(dish: Food) {

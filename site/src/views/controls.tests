@@ -23,7 +23,9 @@ test "a hint puts back a wrong choice, points at the right one, and goes once th
   take_apart(tab, "bread, top shelf")
   tab.click("Hint")
   expect shelf(tab, "top shelf") == "mustard egg tomato bread pasta"
-  expect tab.is_visible("Try the soup under the arrow. Dinner takes 1 more after this opening.")
+  expect tab.is_visible(
+    "Try the soup under the arrow. Dinner takes 2 openings in all, for three stars."
+  )
   expect tab.attribute(css(".hinted"), "aria-label") == "soup, middle shelf"
   make_move(tab, "soup, middle shelf")
   expect tab.count(css(".hinted, .advice")) == 0

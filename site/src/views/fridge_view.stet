@@ -47,7 +47,7 @@ table whereabouts(level: Int) -> Str {
 view Thing(prop: Prop, corner: (Int, Int)) {
   food = prop.item.food
   can_uncook = play.can_pick(prop.item)
-  is_hinted = play.hint is some(:uncook(dish, _)) and dish.id == prop.item.id
+  is_hinted = play.hint is some(hint) and hint.dish?.id == prop.item.id
 
   <button
     class="thing plain {prop.heat.name}"
