@@ -20,6 +20,9 @@ var passing_scene: Scene? = none
 // A hint lasts until the game next changes.
 pub var hint: Plan? = none
 
+// Asking again has to show the same answer again, even at a dead end, where nothing else changes.
+pub var hints_asked = 0
+
 // This is true from the return to a half-played evening, or to a place in the log, until the player
 // does something. What's drawn meanwhile was there all along, so it makes no entrance.
 pub var is_as_left = false
@@ -133,4 +136,5 @@ pub fn ask_for_hint() {
   cut_short()
   @game.put_back()
   @hint = plan_for(@game)
+  @hints_asked += 1
 }

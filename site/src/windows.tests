@@ -1,7 +1,7 @@
 // What's in view in a short window. These tests need layout, so they run in Chromium.
 import test_tabs { BrowserTab, css, wait }
 import ./evenings { Evening }
-import ./player { make_move, open_kitchen }
+import ./player { make_move, open_kitchen, toggle_the_omelet }
 import ./rules/nights { all_nights }
 
 with test_tabs
@@ -62,6 +62,56 @@ test "every evening's dinner, fridge and buttons are in view together, with noth
   for (width, height) in windows {
     tab.resize(width, height)
     expect_the_game_in_view(tab, width, height)
+  }
+}
+
+fn expect_the_advice_in_view(tab: BrowserTab, width: Int, height: Int) {
+  expect_the_game_in_view(tab, width, height)
+  expect tab.count(css(".advice button")) == 1 and tab.count(css(".controls button")) == 5
+  expect is_in_view(tab, css(".advice, .advice button"), width, height)
+  advice = tab.bounding_box(css(".advice"))
+  expect not tab.bounding_boxes(css(".course, .fridge")).any(food => food.overlaps(advice))
+}
+
+const phones: List<(Int, Int)> = [(375, 553), (844, 390), (390, 800)]
+
+test "on a phone, a notice is in view with its button, and neither covers nor moves the food" {
+  set_time_limit(120s)
+  (width, height) = each(phones)
+  (night, dish) = each((3, "bread, top shelf"), (16, "shake, top shelf"))
+  tab = open_kitchen("/#night-{night}")
+  tab.resize(width, height)
+  fridge = tab.bounding_box(css(".fridge"))
+  make_move(tab, dish)
+  expect_the_advice_in_view(tab, width, height)
+  expect tab.bounding_box(css(".fridge")) == fridge
+  tab.click("Go back 1 opening")
+  expect tab.count(css(".advice")) == 0
+}
+
+test "a notice or a hint comes into view on a page that's scrolled down to the log" {
+  set_time_limit(120s)
+  tab = open_kitchen("/#night-3")
+  tab.resize(375, 553)
+  make_move(tab, "bread, top shelf")
+  for keys in ["h", "z h", "y"] {
+    tab.scroll_by(css(".controls"), 0.0, 200.0)
+    wait(1s)
+    expect tab.bounding_box(css(".order")).y < 0.0
+    for key in keys.words() { tab.press(key) }
+    wait(1s)
+    expect tab.count(css(".advice")) == 1 and is_in_view(tab, css(".advice, .fridge"), 375, 553)
+  }
+}
+
+test "the longest hint, beside the largest dinner, is in view with its button" {
+  set_time_limit(120s)
+  tab = open_kitchen("/#night-21")
+  toggle_the_omelet(tab, 100)
+  tab.click("Hint")
+  for (width, height) in windows + phones {
+    tab.resize(width, height)
+    expect_the_advice_in_view(tab, width, height)
   }
 }
 

@@ -6,7 +6,13 @@ import ./night_log
 
 pub view Advice() {
   if play.is_dead_end(play.place) and not play.scene.is_shut {
-    <div class="advice notice" role="alert">
+    <div
+      class="advice notice"
+      role="alert"
+      key="{play.place} {play.hints_asked}"
+      id="advice"
+      on.mount={come_into_view()}
+    >
       <p><b>"Dead end."</b> " Dinner can't be made from here."</p>
       <WayBack to={play.last_hope}/>
     </div>
@@ -14,9 +20,12 @@ pub view Advice() {
 
   // A screen reader only reads out changes to a status that was already there.
   <div class="hint-slot" role="status">
-    if play.hint is some(plan) { <Hint plan={plan}/> }
+    if play.hint is some(plan) { <Hint key={play.hints_asked} plan={plan}/> }
   </div>
 }
+
+// On a phone, the player may have scrolled down to the log.
+fn come_into_view() { Window.scroll_into_view("advice") }
 
 view Hint(plan: Plan) {
   move = if plan.dish is some(dish) {
@@ -28,7 +37,7 @@ view Hint(plan: Plan) {
   openings = plan.openings.with_noun("opening", "openings")
   stars = in_words(stars_for(plan.openings, play.game.puzzle.par))
 
-  <div class="advice">
+  <div class="advice" id="advice" on.mount={come_into_view()}>
     <p>"{move} Dinner takes {openings} in all, for {stars}."</p>
     if plan.back_to is some(place) { <WayBack to={place} purpose=" for par"/> }
   </div>

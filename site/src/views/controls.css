@@ -10,12 +10,12 @@
 }
 
 @container (width < 25rem) {
-  .key:not(.main) { padding-inline: 0.35rem; }
+  .key:not(.main) { min-width: 2.7rem; padding-inline: 0.35rem; }
   .key.main { padding-inline: 0.35rem; font-size: 0.9rem; }
 }
 
 @container (width < 21rem) {
-  .key:not(.main) { padding-inline: 0.2rem; font-size: 0.7rem; }
+  .key:not(.main) { min-width: 0; padding-inline: 0.2rem; font-size: 0.7rem; }
   .key.main { padding-inline: 0.2rem; line-height: 1.1; white-space: normal; }
 }
 

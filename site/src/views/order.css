@@ -31,15 +31,16 @@ ul { display: flex; justify-content: center; gap: 0.5rem; margin: 0; padding: 0;
 @media (width < 67rem) or (height < 36rem) {
   .order { grid-area: order; grid-template-columns: 1fr auto; align-items: center; padding: 0.7rem 0.8rem; rotate: none; }
   .order::before { content: none; }
+  hgroup { grid-area: 1 / 1; }
   h2 { font-size: 1.05rem; }
   .note { font-size: 0.85rem; }
-  .request { padding: 0; border: none; text-align: center; }
+  .request { grid-area: 1 / 2; padding: 0; border: none; text-align: center; }
   ul { gap: 0.2rem; }
   .course { flex: none; width: 3.5rem; font-size: 0.72rem; }
 }
 
 @media (width < 47rem) and (height < 45rem) {
-  .order { gap: 0.3rem; padding: 0.35rem 0.6rem; }
+  .order { gap: 0.3rem; min-height: 6.7rem; padding: 0.35rem 0.6rem; }
   hgroup { gap: 0; }
   h2 { font-size: 0.92rem; }
   .note, .best { font-size: 0.78rem; line-height: 1.2; }
