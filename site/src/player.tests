@@ -69,7 +69,10 @@ pub fn log_shown(tab: BrowserTab) -> Text {
   for place in 0..tab.count(css(".entry")) {
     picture = css("{entry(place)} .picture")
     var word: Text = if place == 0 { "Start" } else { "door" }
-    if tab.count(picture) > 0 { word = tab.attribute(picture, "data-food") else panic("it's no food") }
+    if tab.count(picture) > 0 {
+      word = tab.attribute(picture, "data-food") else panic("it's no food")
+    }
+
     if tab.count(css("{entry(place)} .cross")) > 0 { word += "✗" }
     if tab.count(css("{entry(place)}[aria-current]")) > 0 { word = "[{word}]" }
     if tab.count(css("{entry(place)}.faded")) > 0 { word = "({word})" }

@@ -1,7 +1,7 @@
 // What's in view in a short window. These tests need layout, so they run in Chromium.
 import test_tabs { BrowserTab, css, wait }
 import ./evenings { Evening }
-import ./player { make_move, open_kitchen, toggle_the_omelet }
+import ./player { log_shown, make_move, open_kitchen, shelf, take_apart, toggle_the_omelet }
 import ./rules/nights { all_nights }
 
 with test_tabs
@@ -113,6 +113,30 @@ test "the longest hint, beside the largest dinner, is in view with its button" {
     tab.resize(width, height)
     expect_the_advice_in_view(tab, width, height)
   }
+}
+
+test "on a phone, one tap shows every recipe, and another returns to the pick and the log" {
+  set_time_limit(120s)
+  (width, height) = each(phones)
+  tab = open_kitchen("/#night-3")
+  tab.resize(width, height)
+  make_move(tab, "bread, top shelf")
+  tab.click("Go back 1 opening")
+  take_apart(tab, "soup, middle shelf")
+  recipes = tab.texts(css(".recipe"))
+  expect is_in_view(tab, "Recipes", width, height)
+  tab.click("Recipes")
+  expect tab.texts(css("dialog .recipe")) == recipes
+  tab.click("Close")
+  expect shelf(tab, "middle shelf") == "pickles pickles tomato milk flour"
+  expect log_shown(tab) == "[Start] (bread✗)" and tab.count(css(".piece")) == 2
+  expect_the_game_in_view(tab, width, height)
+
+  tab.visit("/#night-21")
+  tab.click("Recipes")
+  wait(1s)
+  expect tab.count(css("dialog .recipe")) == 12
+  expect is_in_view(tab, css("dialog .recipe, dialog button"), width, height)
 }
 
 type Way = address | back | forward | meal_plan

@@ -33,3 +33,11 @@ li { margin: 0; }
 h3.eyebrow { padding-inline: 0.4rem; }
 .stock { display: flex; gap: 0.2rem; padding-inline: 0.2rem; }
 .stock li { flex: 0 1 1.9rem; font-size: 0.85rem; font-weight: 700; text-align: center; }
+
+/* All twelve recipes fit a small phone either way up, and Close stays in view if the rest scrolls. */
+dialog.held-open { --row: clamp(2rem, 5.2dvh, 3rem); width: 46rem; max-height: calc(100dvh - 1rem); padding: 0 0.6rem 0.5rem; }
+dialog.paper.held-open[open] { gap: 0; }
+.held-open header { position: sticky; top: 0; display: flex; align-items: center; justify-content: space-between; padding-block: 0.4rem 0.1rem; background: var(--paper); }
+dialog.paper.held-open h2 { font-size: 1.15rem; }
+.held-open .recipes { columns: 15rem; }
+.held-open .recipe { break-inside: avoid; }

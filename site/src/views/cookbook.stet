@@ -1,3 +1,4 @@
+import widgets/dialog
 import ../art/picture { Picture }
 import ../play
 import ../rules/food { Food }
@@ -18,17 +19,32 @@ pub fn forget(id: Int) {
   if @item_in_question == id { @item_in_question = none }
 }
 
-pub view Cookbook() {
-  live dishes = possible_dishes(play.game.puzzle.fridge)
+live dishes = possible_dishes(play.game.puzzle.fridge)
 
+pub view Cookbook() {
   <section class="cookbook paper" class.packed={@dishes.size > 8} aria-labelledby="cookbook-title">
     <h2 id="cookbook-title">"Tonight's cookbook"</h2>
-    <p class="preface">"Neighbors cook in any order. A dish comes apart in the order shown."</p>
-    <ul class="recipes">
-      for dish in @dishes { <Recipe dish={dish}/> }
-    </ul>
-    <Stocktake/>
+    <Pages/>
   </section>
+}
+
+// This is for windows where the cookbook is a scroll away from the fridge.
+pub view CookbookDialog(on.close) {
+  <dialog.Dialog class="held-open paper" aria-labelledby="recipes-title" on.close={on.close()}>
+    <header>
+      <h2 id="recipes-title">"Tonight's cookbook"</h2>
+      <button class="key" on.click={on.close()}>"Close"</button>
+    </header>
+    <div><Pages/></div>
+  </dialog.Dialog>
+}
+
+view Pages() {
+  <p class="preface">"Neighbors cook in any order. A dish comes apart in the order shown."</p>
+  <ul class="recipes">
+    for dish in @dishes { <Recipe dish={dish}/> }
+  </ul>
+  <Stocktake/>
 }
 
 view Recipe(dish: Food) {

@@ -10,7 +10,12 @@ import ./cookbook
 pub view FridgeView() {
   var is_still = play.is_as_left
 
-  <section class="fridge" class.shut={play.scene.is_shut} class.at-once={play.is_as_left} aria-label="The fridge">
+  <section
+    class="fridge"
+    class.shut={play.scene.is_shut}
+    class.at-once={play.is_as_left}
+    aria-label="The fridge"
+  >
     <Cabinet/>
     <div class="darkness"></div>
     <Dashboard/>

@@ -29,3 +29,16 @@ button:focus-visible { outline: 3px solid #6aa7ff; }
 @media (width < 47rem) {
   .caption { display: none; }
 }
+
+/* These are the windows where style.css doesn't put the cookbook beside the fridge. */
+.recipes-button { display: none; }
+
+@media (width < 47rem) or (height < 36rem) or ((width < 67rem) and (height < 45rem)) {
+  .recipes-button { display: flex; flex-direction: column; gap: 0.1rem; padding: 0 0.3rem; font-size: 0.65rem; line-height: 1; }
+  .recipes-button :global(svg) { width: 1rem; height: 1rem; }
+  .masthead { container-type: inline-size; }
+
+  @container (width < 21rem) {
+    h1 { font-size: 0.78rem; }
+  }
+}
