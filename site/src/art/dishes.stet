@@ -62,12 +62,23 @@ pub view Macaroni() {
   <path d="M22 80q7 -7 14 0t14 0t14 0t14 0" stroke="#fff"/>
 }
 
+// This is a half moon seen from above, since any dome with a layer under it passes for a burger.
 pub view Omelet() {
-  <path d="M12 74Q10 86 18 86H82Q90 86 88 74Z" fill="#f59b23"/>
-  <path d="M10 79C12 56 30 44 50 44S88 56 90 79C76 75 66 81 50 78S24 76 10 79Z" fill="#ffdd55"/>
-  <path d="M24 66C27 60 32 56 37 54" stroke="#fff5bd" stroke-width="4"/>
-  <path d="M46 58l4 -2M58 55l3 3M53 67l4 1M68 64l3 -2M39 68l2 2" stroke="#4c9a3f"/>
-  <Plate/>
+  <ellipse cx="50" cy="62" rx="46" ry="34" fill="#5b8fd6"/>
+  <ellipse cx="50" cy="61" rx="38" ry="26" fill="#dcebfb" stroke="none"/>
+  <g transform="rotate(-18 50 60)">
+    <path
+      d="M9 46Q50 38 91 46Q93 55 86 60Q85 70 75 72Q70 82 59 80Q50 86 41 80Q30 82 25 72Q15 70 14 60Q7 55 9 46Z"
+      fill="#fff0a0"
+    />
+    <path d="M9 46Q50 36 91 46C84 64 68 72 50 72S16 64 9 46Z" fill="#ffd63d"/>
+    <path d="M30 52l5 6M47 50l6 9M65 50l4 6" stroke="#e59a24" stroke-width="4"/>
+  </g>
+  <path
+    d="M76 84C68 82 68 74 75 75C74 67 84 67 83 74C91 73 90 83 82 82Z"
+    fill="#58a84a"
+    stroke-width="2"
+  />
 }
 
 pub view Salad() {

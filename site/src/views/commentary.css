@@ -12,6 +12,7 @@
 
 h3.eyebrow { margin-top: 0.2rem; color: #ffab91; }
 b { color: var(--butter); }
+.china { color: #8dbbff; }
 ul { display: grid; gap: 0.2rem; margin: 0; padding: 0; list-style: none; }
 li { margin: 0; }
 .reason { color: #a9c9c5; font-size: 0.82rem; }

@@ -20,7 +20,11 @@ pub view Commentary() {
       if play.is_dead_end(play.place) {
         <p>"You can play on, but it won't make dinner."</p>
       } else {
-        <p>"Pick a dish on " <b>"blue china"</b> " to uncook it. You get one for each opening."</p>
+        <p>
+          "Pick a dish on "
+          <b class="china">"blue china"</b>
+          " to uncook it. You get one for each opening."
+        </p>
       }
       if not play.forecast.steps.is_empty() { <Steps heading="If these stay together"/> }
     }
