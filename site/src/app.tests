@@ -144,6 +144,8 @@ test "reading the rules leaves the game as it was" {
   take_apart(tab, "pancake, top shelf")
   tab.click("Rules")
   expect tab.is_visible("How to play")
+  expect tab.texts(css(".help h3"))[4..7] == ["The log", "Dead ends", "Hints"]
+  expect tab.has_text(css(".help .shortcuts"), "Redo")
   tab.press("r")
   tab.click("Close")
   expect shelf(tab, "top shelf") == "pickles cheese egg milk flour"

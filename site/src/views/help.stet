@@ -28,6 +28,19 @@ pub view Help(on.close) {
     <Rule title="No snapping back" before={[:egg, :milk, :flour]} after={[:egg, :milk, :flour]}>
       "A dish can't re-form from the same pieces on the move that took it apart. On the next, it can."
     </Rule>
+    <Topic title="The log">
+      "Each opening gets an entry. Choose one to go to just after it, or step with Undo and Redo. "
+      "Openings and stars count up to your place. Later entries stay, faded, until you make a different move. "
+      "Restart clears the log, and Undo brings it back. Your browser keeps the log until dinner is served."
+    </Topic>
+    <Topic title="Dead ends">
+      "If no moves can make dinner any more, a notice says so once the cooking ends, and the log crosses that entry. "
+      "Its button goes back to the latest place from which dinner can be made. You may also play on."
+    </Topic>
+    <Topic title="Hints">
+      "Hint points at a best move, and says how many openings dinner then takes, for how many stars. "
+      "If that's over par, it offers to go back to where par is still possible. All of this help is free."
+    </Topic>
     <shortcuts.Sheet commands={keys.commands}/>
   </dialog.Dialog>
 }
@@ -40,5 +53,11 @@ view Rule(title: Str, before: [Food], after: [Food], children: view()) {
       "→"
       for food in after { <span><Picture food={food}/></span> }
     </div>
+  </section>
+}
+
+view Topic(title: Str, children: view()) {
+  <section class="rule">
+    <div><h3 class="eyebrow">{title}</h3><p>children()</p></div>
   </section>
 }
