@@ -273,6 +273,8 @@ pub fn Game.shut_door(edit self) -> Bool {
   @as_opened = @fridge
   made = if @choice is some(spot) { Move.uncook(spot) } else { Move.just_shut }
   @moves.push(made)
+  prove foods_in(@as_opened.drawer)
+    == lost_by_all(@puzzle.start(), @moves) + foods_in(@puzzle.fridge.drawer)
   if @later.first() == made { _ = @later.remove(0) } else { @later.clear() }
   @choice = none
   true

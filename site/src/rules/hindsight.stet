@@ -4,7 +4,9 @@ import ./cooking { Item }
 import ./food { Food }
 import ./fridge { Fridge, Spot }
 import ./game { Game, Puzzle }
-import ./moves { Move, after_moves, dish_at, is_hopeless, layout_of, makes_dinner }
+import ./moves {
+  Move, Series, after_moves, dish_at, is_hopeless, is_par, layout_of, makes_dinner, moves_join,
+}
 import ./solver { after, hint_for, is_best_move, solve }
 
 spec fn layout_at(puzzle: Puzzle, log: [Move], place: Int) -> [[Food]] {
@@ -34,24 +36,51 @@ pub fn dishes_taken(puzzle: Puzzle, log: [Move]) -> List<Food?> {
   }
 
   fridges = fridges_along(puzzle, log)
-  List.filled_by(log.size, place => {
-    :uncook(spot) = log[place] else return none
-    some(fridges[place].item_at(spot).food)
-  })
+  List.filled_by(log.size, place => dish_taken(fridges[place], log[place]))
 }
 
-// Whether dinner can be made from a place, and if there's a limit, in that many openings in all.
+fn dish_taken(fridge: Fridge, move: Move) -> Food? {
+  claim result
+    == if move is :uncook(spot) { dish_at(layout_of(fridge.shelves), spot) } else { none }
+
+  if move is :uncook(spot) and fridge.has_dish_at(spot) { fridge.item_at(spot).food } else { none }
+}
+
+// Whether these moves make dinner from a place, and if there's a limit, in that many openings in
+// all.
+spec fn finishes(puzzle: Puzzle, log: [Move], place: Int, rest: Series, limit: Int?) -> Bool {
+  require 0 <= place <= log.size
+
+  makes_dinner(layout_at(puzzle, log, place), rest.moves, puzzle.dinner)
+    and if limit is some(most) { place + rest.moves.size <= most }
+}
+
 spec fn can_finish(puzzle: Puzzle, log: [Move], place: Int, limit: Int?) -> Bool {
   require 0 <= place <= log.size
 
-  any rest: List<Move> {
-    makes_dinner(layout_at(puzzle, log, place), rest, puzzle.dinner)
-      and if limit is some(most) { place + rest.size <= most }
+  any rest: Series { finishes(puzzle, log, place, rest, limit) }
+}
+
+// Whatever can be done from one place can be done from any before it, by making the same moves.
+proof fn earlier_is_no_worse(puzzle: Puzzle, log: [Move], early: Int, late: Int, limit: Int?) {
+  require 0 <= early <= late <= log.size
+  claim if can_finish(puzzle, log, late, limit) { can_finish(puzzle, log, early, limit) }
+
+  between = log[early..late]
+  moves_join(puzzle.start(), log[..early], between)
+  prove log[..early] + between == log[..late]
+  prove every rest: Series {
+    if finishes(puzzle, log, late, rest, limit) { can_finish(puzzle, log, early, limit) }
+  } by {
+    moves_join(layout_at(puzzle, log, early), between, rest.moves)
+    prove if finishes(puzzle, log, late, rest, limit) {
+      finishes(puzzle, log, early, Series { moves: between + rest.moves }, limit)
+    }
   }
 }
 
-// The latest entry that can be finished from, or else Start. Whatever can be done from one place
-// can be done from any before it, so a long log takes only a few searches.
+// The latest entry that can be finished from, or else Start. Those all come before the others, so
+// a long log takes only a few searches.
 fn last_to_finish(puzzle: Puzzle, log: [Move], limit: Int?) -> Int {
   claim 0 <= result <= log.size
   claim every place in 1..=log.size { can_finish(puzzle, log, place, limit) == (place <= result) }
@@ -61,6 +90,10 @@ fn last_to_finish(puzzle: Puzzle, log: [Move], limit: Int?) -> Int {
   // The last entry goes first, since that usually settles it.
   var good = 0, bad = log.size + 1, place = log.size
   while good + 1 < bad {
+    invariant 0 <= good < bad <= log.size + 1 and if good + 1 < bad { good < place < bad }
+    invariant good == 0 or can_finish(puzzle, log, good, limit)
+    invariant bad > log.size or not can_finish(puzzle, log, bad, limit)
+
     if solve(fridges[place], puzzle.dinner) is some(rest)
         and (limit is not some(most) or place + rest.size <= most) {
       good = place
@@ -71,6 +104,16 @@ fn last_to_finish(puzzle: Puzzle, log: [Move], limit: Int?) -> Int {
     place = (good + bad) / 2
   }
 
+  prove every other in 1..=log.size {
+    can_finish(puzzle, log, other, limit) == (other <= good)
+  } by {
+    if other <= good {
+      earlier_is_no_worse(puzzle, log, other, good, limit)
+    } else {
+      earlier_is_no_worse(puzzle, log, bad, other, limit)
+    }
+  }
+
   good
 }
 
@@ -79,6 +122,11 @@ pub fn last_hope_in(puzzle: Puzzle, log: [Move]) -> Int {
   claim 0 <= result <= log.size
   claim every place in 1..=log.size {
     is_hopeless(layout_at(puzzle, log, place), puzzle.dinner) == (place > result)
+  }
+
+  // The way back never lands on another dead end. Start isn't searched, since it has a par.
+  claim if is_par(puzzle.start(), puzzle.dinner, puzzle.par) {
+    not is_hopeless(layout_at(puzzle, log, result), puzzle.dinner)
   }
 
   last_to_finish(puzzle, log, none)
@@ -113,6 +161,15 @@ pub fn plan_for(game: Game) -> Plan? {
     }
   }
 
+  // The way back to par does go back, and par is possible from where it lands, even if that's
+  // Start.
+  claim if result is some(plan)
+      and plan.back_to is some(back)
+      and is_par(game.puzzle.start(), dinner, game.puzzle.par) {
+    back < game.moves.size and can_finish(game.puzzle, game.moves, back, game.puzzle.par)
+  }
+
+  if game.is_won() { return none }
   var plan = match try hint_for(game.as_opened, game.puzzle.dinner) {
     :uncook(dish, left) => Plan { dish, openings: game.openings() + left }
     :just_shut(left) => Plan { dish: none, openings: game.openings() + left }

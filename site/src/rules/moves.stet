@@ -45,6 +45,13 @@ pub spec fn after_moves(start: [[Food]], moves: [Move]) -> [[Food]] {
   after_move(after_moves(start, moves[..moves.size - 1]), last)
 }
 
+pub proof fn moves_join(start: [[Food]], first: [Move], then: [Move]) {
+  decreases then.size
+  claim after_moves(after_moves(start, first), then) == after_moves(start, first + then)
+
+  if not then.is_empty() { moves_join(start, first, then[..then.size - 1]) }
+}
+
 // What a move tips into the drawer, in the drawer's order.
 pub spec fn lost_by(layout: [[Food]], move: Move) -> [Food] {
   opaque
@@ -97,9 +104,13 @@ pub proof fn one_more_move(start: [[Food]], moves: [Move], move: Move, dinner: [
   claim is_legal(start, moves + [move], dinner)
 }
 
+// Any moves at all. A claim about every List only covers those that would fit in memory, and two of
+// them joined might not.
+pub spec data Series { moves: [Move] }
+
 pub spec fn is_shortest(start: [[Food]], moves: [Move], dinner: [Food]) -> Bool {
-  makes_dinner(start, moves, dinner) and every other: List<Move> {
-    if makes_dinner(start, other, dinner) { moves.size <= other.size }
+  makes_dinner(start, moves, dinner) and every other: Series {
+    if makes_dinner(start, other.moves, dinner) { moves.size <= other.moves.size }
   }
 }
 
@@ -108,7 +119,7 @@ pub spec fn is_par(start: [[Food]], dinner: [Food], openings: Int) -> Bool {
 }
 
 pub spec fn is_hopeless(start: [[Food]], dinner: [Food]) -> Bool {
-  every moves: List<Move> { not makes_dinner(start, moves, dinner) }
+  every series: Series { not makes_dinner(start, series.moves, dinner) }
 }
 
 // A real move does what `after_move` says, whatever ids its items have and whatever is in the

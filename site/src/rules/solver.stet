@@ -4,8 +4,8 @@ import ./food { Food }
 import ./fridge { Fridge, Spot }
 import ./game { has_dinner }
 import ./moves {
-  Move, after_move, after_moves, dish_at, is_hopeless, is_shortest, layout_of, only_foods_matter,
-  serves,
+  Move, Series, after_move, after_moves, dish_at, is_hopeless, is_shortest, layout_of,
+  only_foods_matter, serves,
 }
 
 // A fridge, and one of the shortest ways to it.
@@ -37,8 +37,8 @@ pub type Search {
   // Nothing has been overlooked.
   claim (@passed + layouts_of(@frontier)).has(@start)
   claim leads_only_to(@passed, @passed + layouts_of(@frontier))
-  claim every moves: List<Move> {
-    if moves.size < @depth { @passed.has(after_moves(@start, moves)) }
+  claim every series: Series {
+    if series.moves.size < @depth { @passed.has(after_moves(@start, series.moves)) }
   }
 
 spec fn leads_only_to(layouts: [[[Food]]], known: [[[Food]]]) -> Bool {
@@ -94,9 +94,28 @@ pub fn Search.deepen(edit self) {
 // The search has met whatever as many moves as its depth lead to. Once its frontier is empty, it
 // has met whatever any number of them do.
 proof fn nothing_is_missed(search: Search) {
-  claim every moves: List<Move> {
-    if moves.size <= search.depth or search.frontier.is_empty() {
-      (search.passed + layouts_of(search.frontier)).has(after_moves(search.start, moves))
+  claim every series: Series { is_met_if_in_reach(search, series.moves) }
+
+  prove every series: Series { is_met_if_in_reach(search, series.moves) } by {
+    is_not_missed(search, series.moves)
+  }
+}
+
+spec fn is_met_if_in_reach(search: Search, moves: [Move]) -> Bool {
+  if moves.size <= search.depth or search.frontier.is_empty() {
+    (search.passed + layouts_of(search.frontier)).has(after_moves(search.start, moves))
+  }
+}
+
+proof fn is_not_missed(search: Search, moves: [Move]) {
+  decreases moves.size
+  claim is_met_if_in_reach(search, moves)
+
+  if not moves.is_empty() {
+    earlier = Series { moves: moves[..moves.size - 1] }
+    is_not_missed(search, earlier.moves)
+    prove if earlier.moves.size < search.depth {
+      search.passed.has(after_moves(search.start, earlier.moves))
     }
   }
 }
