@@ -79,6 +79,30 @@ proof fn earlier_is_no_worse(puzzle: Puzzle, log: [Move], early: Int, late: Int,
   }
 }
 
+// How many more openings each layout needs. A long log goes round in circles, so this saves most of
+// its searches.
+type Needs { dinner: List<Food>, known: Map<List<List<Food>>, Int?> = Map() }
+  claim every method { @dinner == old @dinner }
+  claim every layout, left in @known { is_needed(layout, @dinner, left) }
+
+spec fn is_needed(layout: [[Food]], dinner: [Food], left: Int?) -> Bool {
+  if left is some(openings) {
+    is_par(layout, dinner, openings)
+  } else {
+    is_hopeless(layout, dinner)
+  }
+}
+
+fn Needs.openings_from(edit self, fridge: Fridge) -> Int? {
+  proved require fridge.has_no_marks()
+  claim is_needed(layout_of(fridge.shelves), @dinner, result)
+
+  if @known.get(fridge.foods()) is some(left) { return left }
+  left: Int? = solve(fridge, @dinner)?.size
+  @known[fridge.foods()] = left
+  left
+}
+
 // The latest entry that can be finished from, or else Start. Those all come before the others, so
 // a long log takes only a few searches.
 fn last_to_finish(puzzle: Puzzle, log: [Move], limit: Int?) -> Int {
@@ -86,6 +110,7 @@ fn last_to_finish(puzzle: Puzzle, log: [Move], limit: Int?) -> Int {
   claim every place in 1..=log.size { can_finish(puzzle, log, place, limit) == (place <= result) }
 
   fridges = fridges_along(puzzle, log)
+  var needs = Needs { dinner: puzzle.dinner }
 
   // The last entry goes first, since that usually settles it.
   var good = 0, bad = log.size + 1, place = log.size
@@ -94,8 +119,8 @@ fn last_to_finish(puzzle: Puzzle, log: [Move], limit: Int?) -> Int {
     invariant good == 0 or can_finish(puzzle, log, good, limit)
     invariant bad > log.size or not can_finish(puzzle, log, bad, limit)
 
-    if solve(fridges[place], puzzle.dinner) is some(rest)
-        and (limit is not some(most) or place + rest.size <= most) {
+    if needs.openings_from(fridges[place]) is some(left)
+        and (limit is not some(most) or place + left <= most) {
       good = place
     } else {
       bad = place
