@@ -128,8 +128,14 @@ dialog.paper h2 { font: 700 1.6rem / 1.2 var(--font-heading); }
   .kitchen > .fridge { justify-self: center; width: clamp(15rem, (100dvh - var(--others, 18rem)) * 660 / 740, 100%); }
 }
 
+/* The commentary is below the edge here anyway, so the log comes first, where it won't be nudged. */
 @media (width < 47rem) and (height < 45rem) {
-  .kitchen { --others: 14rem; row-gap: 0.35rem; padding-top: 0.35rem; }
+  .kitchen {
+    --others: 14rem;
+    grid-template-areas: "masthead" "order" "fridge" "controls" "log" "commentary" "book";
+    row-gap: 0.35rem;
+    padding-top: 0.35rem;
+  }
 }
 
 /* In a short, wide window, the fridge has the whole height, and the rest scrolls beside it. */

@@ -20,8 +20,8 @@ view Page() {
     </div>
     <FridgeView key={tonight.evening.fragment()}/>
     <Controls/>
-    <Cookbook/>
     <NightLog/>
+    <Cookbook/>
     if play.is_served { <Served/> }
     <tooltips.Tooltips/>
   </main>

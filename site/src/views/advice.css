@@ -6,7 +6,7 @@
   background: #fff0bf;
   font-size: 0.92rem;
   line-height: 1.3;
-  scroll-margin: 4rem;
+  scroll-margin-top: 4rem;
 }
 
 .notice { background: var(--ketchup); color: white; }

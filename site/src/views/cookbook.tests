@@ -48,7 +48,7 @@ test "the marks are always for a thing that has the pointer or the focus" {
 test "the keyboard can find out the names of a recipe's parts, and of what's counted" {
   set_time_limit(120s)
   tab = open_kitchen("/#night-2")
-  tab.focus("Shut the door")
+  tab.focus("Start")
   var tips = List<Text>()
   for _ in 0..4 {
     tab.press("tab")

@@ -97,7 +97,8 @@ test "the keyboard reaches the player's place, and chooses other entries from th
   set_time_limit(120s)
   tab = the_four_moves()
   expect tab.count(css(".entry[tabindex='0']")) == 1
-  tab.focus(css(".entry[tabindex='0']"))
+  tab.press_in("Shut the door", "tab")
+  expect tab.is_focused("Entry 4: pasta")
   for (key, number) in [("left", 4), ("home", 1), ("left", 1), ("right", 2), ("end", 5)] {
     tab.press(key)
     expect opening(tab) == "{number}" and tab.is_focused(css(".entry[aria-current]"))
