@@ -68,14 +68,10 @@ proof fn earlier_is_no_worse(puzzle: Puzzle, log: [Move], early: Int, late: Int,
 
   between = log[early..late]
   moves_join(puzzle.start(), log[..early], between)
-  prove log[..early] + between == log[..late]
   prove every rest: Series {
     if finishes(puzzle, log, late, rest, limit) { can_finish(puzzle, log, early, limit) }
   } by {
     moves_join(layout_at(puzzle, log, early), between, rest.moves)
-    prove if finishes(puzzle, log, late, rest, limit) {
-      finishes(puzzle, log, early, Series { moves: between + rest.moves }, limit)
-    }
   }
 }
 
@@ -115,7 +111,6 @@ fn last_to_finish(puzzle: Puzzle, log: [Move], limit: Int?) -> Int {
   // The last entry goes first, since that usually settles it.
   var good = 0, bad = log.size + 1, place = log.size
   while good + 1 < bad {
-    invariant 0 <= good < bad <= log.size + 1 and if good + 1 < bad { good < place < bad }
     invariant good == 0 or can_finish(puzzle, log, good, limit)
     invariant bad > log.size or not can_finish(puzzle, log, bad, limit)
 
@@ -135,6 +130,7 @@ fn last_to_finish(puzzle: Puzzle, log: [Move], limit: Int?) -> Int {
     if other <= good {
       earlier_is_no_worse(puzzle, log, other, good, limit)
     } else {
+      // If this one could be finished from, so could `bad`.
       earlier_is_no_worse(puzzle, log, bad, other, limit)
     }
   }

@@ -111,13 +111,7 @@ proof fn is_not_missed(search: Search, moves: [Move]) {
   decreases moves.size
   claim is_met_if_in_reach(search, moves)
 
-  if not moves.is_empty() {
-    earlier = Series { moves: moves[..moves.size - 1] }
-    is_not_missed(search, earlier.moves)
-    prove if earlier.moves.size < search.depth {
-      search.passed.has(after_moves(search.start, earlier.moves))
-    }
-  }
+  if not moves.is_empty() { is_not_missed(search, moves[..moves.size - 1]) }
 }
 
 pub proof fn first_found_is_shortest(search: Search, route: Route, dinner: [Food]) {
