@@ -28,7 +28,7 @@ Where the brief is silent:
 - Dinner is made when the cooking ends with all of its dishes on the shelves.
 - Par is the fewest openings possible, and earns three stars. Up to two more earns two, and anything else one. Undo, Redo, the log, hints and the ways back are free.
 - In a short window, such as 375x553 or 844x390, the requested dinner, the fridge, the five buttons and any notice or hint are in view together, with no food covered. The fridge shrinks to fit, and in a wide window the rest scrolls beside it. The log may be below the edge.
-- A notice or a hint is written on the dinner's note. In a small window it takes the place of the note's words while it lasts, so that the fridge needn't shrink or move.
+- A notice or a hint is written on the dinner's note. In a small window it takes the place of the note's words while it lasts, so that the fridge needn't shrink or move. If the page is scrolled past it when it appears, it scrolls back.
 - Where the cookbook isn't beside the fridge, "Recipes" opens it and "Close" returns, with any pick intact.
 - Going to another evening, by any way, shows the top of the page.
 - Picking a dish moves the focus to "Shut the door", but never scrolls the page. Nothing can be picked while the door is shut, and a dimmed button or its key does nothing.
@@ -63,40 +63,43 @@ The proofs are about the code in rules/, for any fridge, and the noting of a bes
 - **Picking.** No two things in the fridge share an id, so the dish that comes apart is the very one that was picked. Changing your pick gives pieces with other ids.
 - **Cooking.** When the door shuts, the longest and then leftmost recipe on each shelf turns into its dish, again and again, and nothing else on the shelves or in the drawer changes. That always comes to an end, and only when nothing more can cook.
 - **No snapping back.** Wherever a dish's pieces land, no step of that move's cooking makes the dish from those same pieces. Nothing holds them back on the next move.
-- **Returning.** A game's shelves, drawer and counts are always just what its moves make from the start, and those moves are legal play. A list of moves is taken up whole if it's legal and hasn't made dinner, and otherwise the game starts fresh. Storing that list and reading it back are only tested.
-- **Undo and Restart.** Undo puts back the pick, or else drops the last move, or else brings back the moves that the last Restart cleared. After dinner, Restart leaves nothing to bring back.
-- **Best results.** A game is won only if its own moves make the dinner, and neither returning nor Undo makes one. Noting a result keeps the smaller number of openings, and changes no other evening's. That the page notes the right number for the right evening is only tested.
-- **Hints.** A hint's move begins one of the shortest ways to dinner, and its number of openings is right. A hint says that dinner can't be made only if no series of moves, however long, makes it.
+- **The log.** A game's shelves, drawer and counts are always just what the log's moves up to your place make from the start, and the whole log is legal play. Going to an entry puts back the pick, and changes nothing in the log but your place. The next faded entry's move keeps the entries after it, any other drops them, and a pick drops nothing. The dish that's worked out for an entry is the one that came apart.
+- **Returning.** A log is taken up whole, at its place, if all of it is legal and dinner isn't made at that place. Otherwise the game starts fresh. Storing the log and reading it back are only tested.
+- **Undo and Restart.** Undo puts back the pick, or else steps back one entry, or else brings back the log and the place that the last Restart cleared. After dinner, Restart leaves nothing to bring back.
+- **Best results.** A game is won only if its own moves make the dinner, and only at the log's last entry. Neither returning nor Undo makes one. Noting a result keeps the smaller number of openings, and changes no other evening's. That the page notes the right number for the right evening is only tested.
+- **Dead ends.** An entry comes after the place that the way back leads to exactly when no series of moves, however long, makes dinner from it. Start is never searched, and is no dead end so long as the night's par is right, which is proved for potlucks and tested for the planned nights. That the notice, its button and the crosses go by that place is only tested.
+- **Hints.** A hint's move begins one of the shortest ways to dinner, and its number of openings in all is right. There's no hint exactly at a dead end or after dinner. It has a way back exactly when that number is over par, and given a right par, that's the latest place from which par is possible. Its stars are only tested.
 - **Potlucks.** Every potluck's dinner can be made in its par, which is from 3 to 5, and no fewer.
 - **The preview.** Its list of parts and dishes is exactly what will cook, in order from the top shelf down.
 - **The cookbook.** It has just the dishes that the fridge has enough ingredients for, so it has every dish that can turn up on a shelf that night.
 
-It isn't proved that the solver or the making of a potluck comes to an end, or how soon. A test checks that no planned night gives a hint more than 1,000 fridges to look through, and the generator passes over any potluck with more than 600. All 99,999 potlucks have been made once, outside the tests. Making one holds up the page, usually for about a tenth of a second, and for a second in the slowest that was timed.
+It isn't proved that the solver or the making of a potluck comes to an end, or how soon. A test checks that no planned night gives a hint more than 1,000 fridges to look through, and the generator passes over any potluck with more than 600. All 99,999 potlucks have been made once, outside the tests. Making one holds up the page, usually for about a tenth of a second, and for a second in the slowest that was timed. Finding the dead ends takes one search after each new move, or up to nine in a log of 200 that has one. With 200 entries on night 21, the longest pause that was timed was 0.4 s, on loading. With the processor slowed four times, loading took 1.8 s and the rest under a second.
 
 ## What's only tested
 
-Several tests compare the game with a plain version of the rules, in rules/plain.tests, which has its own search and shares only the table of recipes. That version also checks the proved moves, hints and potlucks on random games, in case a claim says the wrong thing.
+Several tests compare the game with a plain version of the rules, in rules/plain.tests, which has its own search and shares only the table of recipes. That version also checks the proved moves, hints, dead ends, ways back and potlucks on random games, in case a claim says the wrong thing.
 
 - The par of each of the 21 planned nights, by both the solver and the plain search.
 - That a potluck's address keeps its puzzle. 104 of the 99,999 are pinned, one of them on the page itself. A change to the recipes, the rules or the generator that alters those has broken people's links.
 - The preview's rings and its "It beats…" lines, and each beat of the animation, on random games. No test sees how things glide from one beat to the next.
 - All that the page shows. One test takes up to ten random steps on each planned night and three potlucks, and compares the shelves, the preview, the ticks, the counts, the cookbook and the dishes on offer with the plain version. Another follows the hints through every planned night. Two more play at random, to check the dimmed buttons and the cookbook's marks. Fixed examples cover interrupted animations, dead ends, reaching each tooltip by Tab, addresses, stars and saved results.
-- What the browser keeps. Two tabs play, undo, restart, reload and change nights at random, and are compared with the plain version, stars included. Fixed examples cover a potluck, a closed tab, nonsense, illegal moves and storage that's full.
-- The layout. Every planned night and one potluck are measured in 14 windows, from 568x320 and 375x553 up, with one machine's fonts. Each way to another evening is tried on a scrolled page. A test checks that a returning evening's parts are marked as still, but none watches them.
+- The log, and what the browser keeps. Two tabs play, undo, redo, choose entries, restart, reload and change nights at random, and are compared with the plain version, stars included. The crosses and the notice are compared with the solver. Fixed examples cover a potluck, a closed tab, a log of 200, the keyboard, what the version before the log kept, nonsense, illegal moves and storage that's full.
+- The layout. Every planned night and one potluck are measured in 14 windows, from 568x320 and 375x553 up, with one machine's fonts. So is the longest hint. Notices and "Recipes" are measured on three phones. Each way to another evening is tried on a scrolled page. A test checks that a returning evening's parts are marked as still, and another that nothing moves once an entry is chosen.
+- The notice is an alert and a hint is a status, but no screen reader has been tried.
 - The sounds are run in a test, but nothing checks how they sound.
 
 ## What's checked as it runs
 
-A new fridge must have three shelves of at most five things, a puzzle can't start halfway through a move, and only a dish can be taken apart. Code that broke one of these would panic.
+A new fridge must have three shelves of at most five things, a puzzle can't start halfway through a move, only a dish can be taken apart, and only a place in the log can be gone to. Code that broke one of these would panic.
 
 ## The code
 
 | In site/src | What it has |
 |-|-|
-| rules/ | The foods, the fridge, a game, the solver and the puzzles, with no vars or views. moves.stet defines "legal", "shortest", "par" and "hopeless" for the claims |
+| rules/ | The foods, the fridge, a game with its log, the solver, dead ends and hints (hindsight.stet) and the puzzles, with no vars or views. moves.stet defines "legal", "shortest", "par" and "hopeless" for the claims |
 | scene.stet, staging.stet | Where things stand, and the beats of a move's animation |
-| play.stet, tonight.stet, diary.stet, bookmarks.stet | The state: the game, which evening it is, the best results, and the moves of half-played evenings |
+| play.stet, tonight.stet, diary.stet, bookmarks.stet | The state: the game, which evening it is, the best results, and the logs of half-played evenings |
 | evenings.stet, keys.stet, sound.stet | Addresses, shortcuts and noises |
 | views/, art/ | The page's parts with their styles, and the drawings |
 
-It uses Stet's look, icons, dialog, tooltips and shortcuts. It leaves out extra/undo, since a game has its own list of moves and goes back by replaying them, extra/data_table, since the cookbook and the meal plan are lists of pictures with no columns to sort or filter, and extra/sortable, since the player may not rearrange a shelf by hand.
+It uses Stet's look, icons, dialog, tooltips, shortcuts and list keys. It leaves out extra/undo, since a game has its own log of moves and goes back by replaying them, toasts, since a notice lasts as long as its dead end and a toast in the corner would cover a phone's buttons, tabs, since the log has no panels and the recipes have to be beside the fridge where there's room, extra/data_table, since the cookbook and the meal plan are lists of pictures with no columns to sort or filter, and extra/sortable, since the player may not rearrange a shelf by hand.
