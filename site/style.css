@@ -30,7 +30,7 @@ body {
 
 /* The fridge is as large as the window's height allows, with room for the buttons and the log below it. */
 .kitchen {
-  --fridge-width: clamp(27rem, min((100dvh - 10.75rem) * 660 / 740, 100vw - 44rem), 50rem);
+  --fridge-width: clamp(27rem, min((100dvh - 11.25rem) * 660 / 740, 100vw - 44rem), 50rem);
   display: grid;
   grid-template:
     "notices fridge book" auto
