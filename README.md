@@ -26,16 +26,16 @@ Where the brief is silent:
 - Nothing that lies in the drawer can be picked, even if your pick has only just tipped it in. It has no tag, offer or Tab stop, and clicking it does nothing. Undo puts such a dish back, and then it can be picked.
 - A recipe's parts cook in any order, and come apart in the cookbook's order. A new dish can cook again at once. A dish can form again on the same move if even one piece is different, as when it's swapped for its twin.
 - Dinner is made when the cooking ends with all of its dishes on the shelves.
-- Par is the fewest openings possible, and earns three stars. Up to two more earns two, and anything else one. Undo, Redo, the log, hints and the ways back are free.
+- Par is the fewest openings possible, and earns three stars. Up to two more earns two, and anything else one. A hint costs the third star. Undo, Redo, the log, the notice of a dead end and the ways back are free.
 - In a short window, such as 375x553 or 844x390, the requested dinner, the fridge, the five buttons and any notice or hint are in view together, with no food covered. The fridge shrinks to fit, and in a wide window the rest scrolls beside it. The log may be below the edge.
 - A notice or a hint is written on the dinner's note. In a small window it takes the place of the note's words while it lasts, so that the fridge needn't shrink or move. If the page is scrolled past it when it appears, it scrolls back.
 - Where the cookbook isn't beside the fridge, "Recipes" opens it and "Close" returns, with any pick intact.
 - Going to another evening, by any way, shows the top of the page.
 - Picking a dish moves the focus to "Shut the door", but never scrolls the page. Nothing can be picked while the door is shut, and a dimmed button or its key does nothing.
-- The note of a potluck that you've served shows your best result, as stars and a number of openings.
+- An evening's best result is its dinner with the most stars, and of those, the fewest openings. The meal plan shows its stars, and a potluck's note shows its stars and its openings. Results from when hints were free keep their stars.
 - An address that names no evening opens the first night that you haven't served. Once all 21 are served, it opens a random potluck.
 - Restart clears the whole log. Until you leave the evening, Undo at Start brings back that log and your place, replacing any newer entries. While dinner is served, Restart and "Cook it again" start fresh, with nothing to undo.
-- The browser keeps your best results, the sound switch, and the whole log and your place for every half-played evening, planned or potluck. However you return to one, it stands as you left it, with no animation, and Undo goes back through those openings one at a time. A dish that you'd only picked is whole again, and an evening that you left served opens fresh.
+- The browser keeps your best results, the sound switch, and for every half-played evening, planned or potluck, the whole log, your place and whether you've had a hint. However you return to one, it stands as you left it, with no animation, and Undo goes back through those openings one at a time. A dish that you'd only picked is whole again, and an evening that you left served opens fresh.
 - An opening is kept from the moment that the door shuts, and Restart or a change of place changes what's kept at once. Tabs on different evenings don't disturb each other. On the same evening the last change wins, and picking a dish, putting it back or choosing the entry that you're at isn't a change.
 - If what's kept for an evening can't be read or isn't legal play, even in a faded entry, it opens fresh. If the browser won't store the moves, the game plays on, and doesn't say so.
 - Reloading, leaving, Restart and moving through the log never earn stars that the moves behind the dinner didn't, and never worsen a best result.
@@ -53,6 +53,14 @@ Dead ends and hints:
 - A place is a dead end exactly when no series of moves makes dinner from it. The page says so unasked, to screen readers too, when the cooking ends and whenever you return there. The notice names no move, and its button goes back to the latest place from which dinner can be made.
 - The log crosses every dead-end entry, faded or not, from the moment that its door shuts. A pick never gives one away before that. You may play on in a dead end, with the usual preview, and the notice stays while the door is open.
 - Hint points at a best move, and says how many openings dinner then takes in all, and for how many stars. If that's over par, it offers to go back to the latest place from which par is possible. Nothing else makes that offer. At a dead end, Hint puts back any pick and just shows the notice.
+
+The price of a hint:
+
+- Once Hint has pointed at a move, even just shutting the door, that try at the dinner earns two stars at most, whether or not you follow it. One or two stars stay as they are, further hints cost nothing more, and other evenings pay nothing. At a dead end Hint is free.
+- Hint's words give the stars that you'd now get, so they never say three. The dinner's dialog mentions the hint only if that's what cost the star. The number of openings is always the true one.
+- Restart and "Cook it again" wipe the slate clean, so after a hint Restart isn't dimmed, even if the log has only Start. An evening that opens fresh is clean too. Undo, the log, reloading and leaving a half-played evening wipe nothing.
+- When Undo brings back a log that Restart cleared, that log's hint comes back with it, and a hint since the Restart still counts. If the log had only Start, there's nothing to bring back.
+- Each tab has its own try. A hint is kept at once, and is added to whatever log is kept for that evening, so it never erases another tab's moves. A Restart that wipes a hint is a change, and the last change wins, with its hint or without.
 
 ## What's proved
 
