@@ -133,7 +133,7 @@ test "the keys shut the door, undo, hint and restart" {
   expect shelf(tab, "middle shelf") == "pickles pickles tomato milk flour"
   tab.press("h")
   expect tab.is_visible(
-    "Try the pasta under the arrow. Dinner takes 2 openings in all, for three stars."
+    "Try the pasta under the arrow. Dinner takes 2 openings in all, for two stars."
   )
   tab.press("r")
   expect shelf(tab, "middle shelf") == "pickles pickles soup flour"

@@ -2,8 +2,8 @@
 import json { Json }
 import storage
 import ./evenings { Evening }
-import ./rules/game { stars_for }
 import ./rules/nights { all_nights }
+import ./rules/score { Score }
 
 // The keys are the evenings' fragments, such as "night-3".
 data Diary { fewest_openings: Map<Text, Int> = Map() }
@@ -30,7 +30,7 @@ live diary = storage.slot("uncooking-fridge.diary", Diary {})
 // The stars that each planned night has earned, in order.
 pub live stars = List.filled_by(all_nights.size, at => {
   openings = fewest_openings(:planned(at + 1)) else return 0
-  stars_for(openings, all_nights[at].par)
+  Score { openings }.stars(all_nights[at].par)
 })
 
 pub live first_unserved = @stars.find(0).map(at => Evening.planned(at + 1))

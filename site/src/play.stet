@@ -4,7 +4,7 @@ import ./bookmarks
 import ./rules/cooking { Item }
 import ./rules/forecast { forecast_for }
 import ./rules/game { Game, Logbook, Puzzle }
-import ./rules/hindsight { Plan, dishes_taken, last_hope_in, plan_for }
+import ./rules/hindsight { Plan, buy_hint, dishes_taken, last_hope_in }
 import ./rules/nights { all_nights }
 import ./scene { Scene, scene_of }
 import ./sound
@@ -135,6 +135,6 @@ pub fn ask_for_hint() {
   if not @can_hint { return }
   cut_short()
   @game.put_back()
-  @hint = plan_for(@game)
+  @hint = buy_hint(edit @game)
   @hints_asked += 1
 }

@@ -98,7 +98,7 @@ test "a potluck's address gives a friend the same fridge, and leads on to anothe
     shut_door(tab)
   }
 
-  expect stars_shown(tab) == 3
+  expect stars_shown(tab) == 2 and tab.has_text(css(".verdict"), "with a hint")
   tab.click("On to tomorrow")
   expect tab.address().starts_with("/#potluck-") and tab.address() != friend.address()
 }

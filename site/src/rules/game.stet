@@ -9,15 +9,18 @@ import ./moves {
   Move, after_move, after_moves, foods_in, is_allowed, is_legal, layout_of, lost_by_all,
   makes_dinner, one_more_move, only_foods_cook, only_foods_fall, only_foods_matter, serves,
 }
+import ./score { Score }
 
 // `par` is the fewest openings in which the dinner can be made.
 pub data Puzzle { fridge: Fridge, dinner: List<Food>, par: Int } where fridge.has_no_marks()
 
 pub spec fn Puzzle.start(self) -> [[Food]] { layout_of(@fridge.shelves) }
 
-// A night's log, split at the player's place. `later` has the moves of the faded entries.
-pub data Logbook { moves: List<Move> = [], later: List<Move> = [] }
+// A night's log, split at the player's place. `later` has the moves of the faded entries, and
+// `is_hinted` says whether Hint has pointed at a move in this try.
+pub data Logbook { moves: List<Move> = [], later: List<Move> = [], is_hinted: Bool = false }
 
+// Whether it has only Start, with a hint or without.
 pub fn Logbook.is_empty(self) -> Bool { @moves.is_empty() and @later.is_empty() }
 
 // Whether a player could make all of this log's moves, and at its place still have the dinner to
@@ -51,8 +54,16 @@ pub type Game {
   pub readonly moves: List<Move> = [],
   pub readonly later: List<Move> = [],
   pub readonly cleared: List<Logbook> = [],
+  pub readonly is_hinted: Bool = false,
 }
   claim every method { @puzzle == old @puzzle }
+  // Nothing but a restart sheds a hint, and nothing but a hint, or undoing a restart, brings one.
+  claim every method except [start_over] {
+    if old @is_hinted { @is_hinted }
+  }
+  claim every method except [note_a_hint, take_back] {
+    if @is_hinted { old @is_hinted }
+  }
   // Whatever the player does, the count of each basic ingredient stays what it was at the start.
   claim every basic: Food { stock(@fridge, basic) == stock(@puzzle.fridge, basic) }
   claim every basic: Food { stock(@as_opened, basic) == stock(@puzzle.fridge, basic) }
@@ -79,7 +90,7 @@ pub type Game {
 
 pub fn Game.new(puzzle: Puzzle) -> Game {
   claim result.puzzle == puzzle and result.as_opened == puzzle.fridge
-  claim result.choice is none and result.logbook().is_empty() and result.cleared.is_empty()
+  claim result.choice is none and result.logbook() == Logbook {} and result.cleared.is_empty()
 
   Game { puzzle, as_opened: puzzle.fridge, fridge: puzzle.fridge }
 }
@@ -137,7 +148,7 @@ pub fn Game.resumed(puzzle: Puzzle, log: Logbook) -> Game {
   claim if puzzle.is_half_played_by(log) {
     result.logbook() == log
   } else {
-    result.logbook().is_empty()
+    result.logbook() == Logbook {}
   }
 
   // Whatever was kept, coming back never makes a dinner.
@@ -145,13 +156,23 @@ pub fn Game.resumed(puzzle: Puzzle, log: Logbook) -> Game {
 
   var game = replayed(puzzle, log.moves + log.later) else return Game(puzzle)
   game.go_to(log.moves.size)
-  if game.is_won() { Game(puzzle) } else { game }
+  if game.is_won() { Game(puzzle) } else { Game { ..game, is_hinted: log.is_hinted } }
 }
 
 // This is also the player's place in the log, where Start is 0.
 pub fn Game.openings(self) -> Int { @moves.size }
 
-pub fn Game.logbook(self) -> Logbook { Logbook { moves: @moves, later: @later } }
+pub fn Game.logbook(self) -> Logbook {
+  Logbook { moves: @moves, later: @later, is_hinted: @is_hinted }
+}
+
+pub fn Game.score(self) -> Score { Score { openings: @openings(), is_hinted: @is_hinted } }
+
+pub fn Game.note_a_hint(edit self) {
+  claim self == Game { ..old self, is_hinted: true }
+
+  @is_hinted = true
+}
 
 pub fn Game.all_moves(self) -> List<Move> { @moves + @later }
 
@@ -292,14 +313,16 @@ pub fn Game.go_to(edit self, place: Int) {
 
   moves = @all_moves()
   there = replayed(@puzzle, moves[..place]) else panic("those moves were made once")
-  self = Game { ..there, later: moves[place..], cleared: @cleared }
+  self = Game { ..there, later: moves[place..], cleared: @cleared, is_hinted: @is_hinted }
 }
 
-pub fn Game.can_start_over(self) -> Bool { @choice is not none or not @logbook().is_empty() }
+pub fn Game.can_start_over(self) -> Bool {
+  @choice is not none or @is_hinted or not @logbook().is_empty()
+}
 
 // This is a step that can be taken back, unless dinner is made.
 pub fn Game.start_over(edit self) {
-  claim @logbook().is_empty() and @choice is none
+  claim @logbook() == Logbook {} and @choice is none
   claim if (old self).is_won() {
     @cleared.is_empty()
   } else if (old self).logbook().is_empty() {
@@ -316,6 +339,7 @@ pub fn Game.start_over(edit self) {
   @as_opened = @puzzle.fridge
   @fridge = @puzzle.fridge
   @choice = none
+  @is_hinted = false
 }
 
 pub fn Game.can_take_back(self) -> Bool {
@@ -323,7 +347,7 @@ pub fn Game.can_take_back(self) -> Bool {
 }
 
 // Puts back the dish that's been taken apart, or else goes back one opening, or else brings back
-// the log that the last restart cleared.
+// the log that the last restart cleared. That log's hint comes with it, and any since still counts.
 pub fn Game.take_back(edit self) {
   claim @choice is none
   claim if old @choice is not none {
@@ -333,7 +357,14 @@ pub fn Game.take_back(edit self) {
   } else if (old @cleared).is_empty() {
     @moves.is_empty() and @later == old @later and @cleared.is_empty()
   } else {
-    @cleared + [@logbook()] == old @cleared
+    log = (old @cleared)[(old @cleared).size - 1]
+    @cleared + [log] == old @cleared
+      and @logbook() == Logbook { ..log, is_hinted: log.is_hinted or old @is_hinted }
+  }
+
+  // Until it reaches a restart, Undo is free.
+  claim if old @choice is not none or not (old @moves).is_empty() or (old @cleared).is_empty() {
+    @is_hinted == old @is_hinted
   }
 
   // Going back never makes a dinner.
@@ -343,11 +374,5 @@ pub fn Game.take_back(edit self) {
   if not @moves.is_empty() { return @go_to(@moves.size - 1) }
   log = @cleared.pop() else return
   earlier = Game.resumed(@puzzle, log)
-  self = Game { ..earlier, cleared: @cleared }
-}
-
-pub const most_stars = 3
-
-pub fn stars_for(openings: Int, par: Int) -> Int {
-  if openings <= par { 3 } else if openings <= par + 2 { 2 } else { 1 }
+  self = Game { ..earlier, cleared: @cleared, is_hinted: earlier.is_hinted or @is_hinted }
 }

@@ -124,5 +124,3 @@ test "taking back a restart brings back the log and the place, in place of newer
   game.take_back()
   expect game == before
 }
-
-expect [3, 4, 5, 6].map(openings => stars_for(openings, 3)) == [3, 2, 2, 1]

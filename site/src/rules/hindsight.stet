@@ -7,6 +7,7 @@ import ./game { Game, Puzzle }
 import ./moves {
   Move, Series, after_moves, dish_at, is_hopeless, is_par, layout_of, makes_dinner, moves_join,
 }
+import ./score { Score }
 import ./solver { after, hint_for, is_best_move, solve }
 
 spec fn layout_at(puzzle: Puzzle, log: [Move], place: Int) -> [[Food]] {
@@ -157,8 +158,25 @@ pub fn last_hope_in(puzzle: Puzzle, log: [Move]) -> Int {
 // dinner then takes in all, and if that's over par, `back_to` is the latest place where it isn't.
 pub data Plan { dish: Item?, openings: Int, back_to: Int? = none }
 
+// A plan is only given once its price is paid, so this is the score that following it ends with.
+pub fn Plan.score(self) -> Score { Score { openings: @openings, is_hinted: true } }
+
+// This is the only way to get a plan. With no move to point at, it's free.
+pub fn buy_hint(edit game: Game) -> Plan? {
+  claim result == plan_for(old game)
+  claim game.is_hinted == (old game.is_hinted or result is not none)
+  claim game.moves == old game.moves and game.later == old game.later
+  claim if result is some(plan) {
+    plan.score().stars(game.puzzle.par) < 3 and game.score().stars(game.puzzle.par) < 3
+  }
+
+  plan = try plan_for(game)
+  game.note_a_hint()
+  plan
+}
+
 // There's none at a dead end, or once dinner is made.
-pub fn plan_for(game: Game) -> Plan? {
+fn plan_for(game: Game) -> Plan? {
   spec here = layout_of(game.as_opened.shelves)
   spec dinner = game.puzzle.dinner
   claim (result is none) == (game.is_won() or is_hopeless(here, dinner))

@@ -1,6 +1,5 @@
 // The notice of a dead end, or a hint, each with its way back.
 import ../play
-import ../rules/game { stars_for }
 import ../rules/hindsight { Plan }
 import ./night_log
 
@@ -35,7 +34,7 @@ view Hint(plan: Plan) {
   }
 
   openings = plan.openings.with_noun("opening", "openings")
-  stars = in_words(stars_for(plan.openings, play.game.puzzle.par))
+  stars = in_words(plan.score().stars(play.game.puzzle.par))
 
   <div class="advice" id="advice" on.mount={come_into_view()}>
     <p>"{move} Dinner takes {openings} in all, for {stars}."</p>
@@ -43,8 +42,8 @@ view Hint(plan: Plan) {
   </div>
 }
 
+// A hint has already cost the third.
 table in_words(stars: Int) -> Str {
-  3    => "three stars"
   2    => "two stars"
   else => "one star"
 }

@@ -72,7 +72,7 @@ test "a hint says what dinner will take, and if that's over par, offers the way 
   tab.click("Go back 1 opening for par")
   expect opening(tab) == "2" and log_shown(tab) == "Start [pizza] (salad) (cake✗) (omelet✗)"
   expect tab.count(css(".advice")) == 0
-  expect_a_hint(tab, "macaroni", "8 openings in all, for three stars", [])
+  expect_a_hint(tab, "macaroni", "8 openings in all, for two stars", [])
 }
 
 test "at a dead end, Hint puts back the pick and just shows the notice" {

@@ -4,7 +4,7 @@ import widgets/dialog
 import ../art/picture { Picture }
 import ../diary
 import ../evenings { Evening, NightNumber, random_potluck, weekdays }
-import ../rules/game { most_stars }
+import ../rules/score { most_stars }
 import ../tonight
 import ./stars { Stars }
 

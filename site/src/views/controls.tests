@@ -5,17 +5,21 @@ import ../rules/nights { all_nights }
 
 with test_tabs
 
-test "following the hints serves every night's dinner at par" {
+test "following the hints serves every night's dinner at par, for the two stars that they promise" {
   set_time_limit(5m)
   number = each(1..=all_nights.size)
   tab = open_kitchen("/#night-{number}")
-  for _ in 0..all_nights[number - 1].par {
+  par = all_nights[number - 1].par
+  openings = par.with_noun("opening", "openings")
+  for _ in 0..par {
     tab.click("Hint")
+    expect tab.has_text(css(".advice p"), "Dinner takes {openings} in all, for two stars.")
     if tab.count(css(".hinted")) > 0 { tab.click(css(".hinted")) }
     shut_door(tab)
   }
 
-  expect tab.count(css(".award .earned")) == 3
+  expect tab.count(css(".award .earned")) == 2
+  expect tab.is_visible("{openings}, with a hint. Cook it again without one for three stars.")
 }
 
 test "a hint puts back a wrong choice, points at the right one, and goes once that's taken" {
@@ -24,7 +28,7 @@ test "a hint puts back a wrong choice, points at the right one, and goes once th
   tab.click("Hint")
   expect shelf(tab, "top shelf") == "mustard egg tomato bread pasta"
   expect tab.is_visible(
-    "Try the soup under the arrow. Dinner takes 2 openings in all, for three stars."
+    "Try the soup under the arrow. Dinner takes 2 openings in all, for two stars."
   )
   expect tab.attribute(css(".hinted"), "aria-label") == "soup, middle shelf"
   make_move(tab, "soup, middle shelf")
@@ -48,10 +52,10 @@ test "Undo goes back one opening at a time" {
   expect tab.texts(css("#opening")) == ["Opening 2"]
 }
 
-test "a hint stays when there's nothing to undo or restart" {
+test "a hint stays when there's nothing to undo or redo" {
   tab = open_kitchen("/#night-3")
   tab.click("Hint")
-  tab.press(each("z", "r"))
+  tab.press(each("z", "y"))
   expect tab.count(css(".hinted")) == 1
 }
 

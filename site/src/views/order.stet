@@ -3,7 +3,7 @@ import ../art/picture { Picture }
 import ../diary
 import ../play
 import ../rules/food { Food }
-import ../rules/game { stars_for }
+import ../rules/score { Score }
 import ../tonight
 import ./advice { Advice }
 import ./stars { Stars }
@@ -33,7 +33,7 @@ view BestResult() {
 
   <p class="best">
     "Your best: "
-    <Stars count={stars_for(openings, tonight.night.par)}/>
+    <Stars count={Score { openings }.stars(tonight.night.par)}/>
     {openings.with_noun("opening", "openings")}
   </p>
 }

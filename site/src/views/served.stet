@@ -2,7 +2,7 @@
 import widgets/dialog
 import ../art/picture { Picture }
 import ../play
-import ../rules/game { Game, stars_for }
+import ../rules/game { Game }
 import ../sound
 import ../tonight
 import ./stars { Stars }
@@ -27,7 +27,7 @@ pub view Served() {
         }
       </div>
       <div class="award">
-        <Stars count={stars_for(play.game.openings(), play.game.puzzle.par)}/>
+        <Stars count={play.game.score().stars(play.game.puzzle.par)}/>
       </div>
       <p class="verdict">{verdict(play.game)}</p>
       <div class="choices">
@@ -40,6 +40,7 @@ pub view Served() {
 
 fn verdict(game: Game) -> Text {
   spent = game.openings().with_noun("opening", "openings")
-  if game.openings() <= game.puzzle.par { return "{spent}. Nobody could do it in fewer." }
-  "{spent}. It can be done in {game.puzzle.par}."
+  if game.openings() > game.puzzle.par { return "{spent}. It can be done in {game.puzzle.par}." }
+  if game.is_hinted { return "{spent}, with a hint. Cook it again without one for three stars." }
+  "{spent}. Nobody could do it in fewer."
 }

@@ -1,5 +1,5 @@
 import icons { Icon }
-import ../rules/game { most_stars }
+import ../rules/score { most_stars }
 
 pub view Stars(count: Int) {
   <span class="stars" role="img" aria-label="{count} of {most_stars} stars">

@@ -1,0 +1,127 @@
+// What a hint costs, and what doesn't pay for it.
+import test_tabs { BrowserTab, css }
+import ./player { choose_entry, log_shown, make_move, open_kitchen, shut_door }
+
+with test_tabs
+
+const at_par = "2 openings. Nobody could do it in fewer."
+const with_a_hint = "2 openings, with a hint. Cook it again without one for three stars."
+
+fn expect_a_hint(tab: BrowserTab, dish: Str, outcome: Str) {
+  tab.click("Hint")
+  expect tab.texts(css(".advice p")) == ["Try the {dish} under the arrow. Dinner takes {outcome}."]
+}
+
+fn expect_served(tab: BrowserTab, stars: Int, verdict: Str) {
+  expect tab.count(css(".award .earned")) == stars and tab.texts(css(".verdict")) == [verdict]
+}
+
+// These are night 3's two best moves.
+fn make_the_pancake(tab: BrowserTab) {
+  make_move(tab, "soup, middle shelf")
+  make_move(tab, "pasta, top shelf")
+}
+
+test "two hints cost the third star, and cooking it again without one earns it" {
+  tab = open_kitchen("/#night-3")
+  expect_a_hint(tab, "soup", "2 openings in all, for two stars")
+  make_move(tab, "soup, middle shelf")
+  expect_a_hint(tab, "pasta", "2 openings in all, for two stars")
+  make_move(tab, "pasta, top shelf")
+  expect_served(tab, 2, with_a_hint)
+
+  tab.click("Cook it again")
+  make_the_pancake(tab)
+  expect_served(tab, 3, at_par)
+}
+
+test "Hint is free at a dead end, and so is the way back" {
+  tab = open_kitchen("/#night-3")
+  make_move(tab, "bread, top shelf")
+  tab.click("Hint")
+  expect tab.texts(css(".advice p")) == ["Dead end. Dinner can't be made from here."]
+  tab.click("Go back 1 opening")
+  make_the_pancake(tab)
+  expect_served(tab, 3, at_par)
+}
+
+test "over par, the dialog doesn't blame the hint, but going back for par doesn't refund it" {
+  tab = open_kitchen("/#night-3")
+  make_move(tab, "pasta, top shelf")
+  tab.click("Hint")
+  expect tab.has_text(css(".advice p"), "Dinner takes 3 openings in all, for two stars.")
+  expect tab.texts(css(".advice button")) == ["Go back 1 opening for par"]
+  if each(false, true) {
+    tab.click("Go back 1 opening for par")
+    make_the_pancake(tab)
+    expect_served(tab, 2, with_a_hint)
+  } else {
+    make_move(tab, "soup, middle shelf")
+    make_move(tab, "pasta, middle shelf")
+    expect_served(tab, 2, "3 openings. It can be done in 2.")
+  }
+}
+
+test "a dinner that earns one star still earns it with hints" {
+  set_time_limit(120s)
+  tab = open_kitchen("/#night-21")
+  for _ in 0..2 {
+    make_move(tab, "omelet, top shelf")
+    shut_door(tab)
+  }
+
+  expect_a_hint(tab, "pizza", "12 openings in all, for one star")
+  for _ in 0..8 {
+    tab.click("Hint")
+    expect tab.has_text(css(".advice p"), "Dinner takes 12 openings in all, for one star.")
+    if tab.count(css(".hinted")) > 0 { tab.click(css(".hinted")) }
+    shut_door(tab)
+  }
+
+  expect_served(tab, 1, "12 openings. It can be done in 8.")
+}
+
+test "Restart wipes out a hint, even if the log has only Start" {
+  tab = open_kitchen("/#night-1")
+  expect tab.is_disabled("Restart")
+  tab.press_in("Hint", "h")
+  expect tab.is_enabled("Restart") and tab.count(css(".hinted, .advice")) == 2
+  tab.press("r")
+  expect tab.is_disabled("Restart") and tab.count(css(".hinted, .advice")) == 0
+  expect tab.is_disabled("Undo")
+  make_move(tab, "pancake, top shelf")
+  expect_served(tab, 3, "1 opening. Nobody could do it in fewer.")
+}
+
+test "a hint on one evening costs nothing on another" {
+  tab = open_kitchen("/#night-1")
+  tab.click("Hint")
+  tab.click("Meal plan")
+  tab.click("Tuesday, week 1: Over the edge, 0 stars")
+  make_move(tab, "salad, top shelf")
+  expect_served(tab, 3, "1 opening. Nobody could do it in fewer.")
+}
+
+test "neither Undo, Redo nor the log sheds a hint, even after dinner" {
+  tab = open_kitchen("/#night-3")
+  make_move(tab, "soup, middle shelf")
+  tab.click("Hint")
+  tab.click("Undo")
+  make_the_pancake(tab)
+  expect_served(tab, 2, with_a_hint)
+  tab.press("escape")
+  choose_entry(tab, 0)
+  tab.click("Redo")
+  make_move(tab, "pasta, top shelf")
+  expect_served(tab, 2, with_a_hint)
+}
+
+test "undoing a Restart counts a hint from before it, or since" {
+  tab = open_kitchen("/#night-3")
+  make_move(tab, "soup, middle shelf")
+  (keys, stars) = each(("h r z", 2), ("r h z", 2), ("r z", 3), ("r h r z", 3))
+  for key in keys.words() { tab.press(key) }
+  expect log_shown(tab) == "Start [soup]"
+  make_move(tab, "pasta, top shelf")
+  expect_served(tab, stars, if stars == 3 { at_par } else { with_a_hint })
+}
