@@ -16,6 +16,13 @@ fn expect_served(tab: BrowserTab, stars: Int, verdict: Str) {
   expect tab.count(css(".award .earned")) == stars and tab.texts(css(".verdict")) == [verdict]
 }
 
+fn expect_in_the_meal_plan(tab: BrowserTab, stars: Int, total: Str) {
+  tab.click("Meal plan")
+  expect tab.count(css(".day[aria-current=true] .earned")) == stars
+  expect tab.texts(css(".total")) == [total]
+  tab.click("Close")
+}
+
 // These are night 3's two best moves.
 fn make_the_pancake(tab: BrowserTab) {
   make_move(tab, "soup, middle shelf")
@@ -29,10 +36,18 @@ test "two hints cost the third star, and cooking it again without one earns it" 
   expect_a_hint(tab, "pasta", "2 openings in all, for two stars")
   make_move(tab, "pasta, top shelf")
   expect_served(tab, 2, with_a_hint)
+  if each(false, true) {
+    tab.press("escape")
+    expect_in_the_meal_plan(tab, 2, "2 of 63 stars")
+    tab.click("Restart")
+  } else {
+    tab.click("Cook it again")
+  }
 
-  tab.click("Cook it again")
   make_the_pancake(tab)
   expect_served(tab, 3, at_par)
+  tab.press("escape")
+  expect_in_the_meal_plan(tab, 3, "3 of 63 stars")
 }
 
 test "Hint is free at a dead end, and so is the way back" {
@@ -124,4 +139,45 @@ test "undoing a Restart counts a hint from before it, or since" {
   expect log_shown(tab) == "Start [soup]"
   make_move(tab, "pasta, top shelf")
   expect_served(tab, stars, if stars == 3 { at_par } else { with_a_hint })
+}
+
+test "three stars from when hints were free outlast a dinner with a hint" {
+  tab = open_kitchen("/#night-3")
+  tab.store(:local, "uncooking-fridge.diary", `{"fewest_openings":{"night-1":1,"night-3":2}}`)
+  tab.click("Hint")
+  make_the_pancake(tab)
+  expect_served(tab, 2, with_a_hint)
+  tab.reload()
+  expect_in_the_meal_plan(tab, 3, "6 of 63 stars")
+}
+
+test "a longer dinner without a hint doesn't lend its clean slate to a shorter one with" {
+  tab = open_kitchen("/#night-2")
+  first = each(false, true)
+  for is_hinted in [first, not first] {
+    if is_hinted { tab.click("Hint") } else { make_move(tab, "soup, middle shelf") }
+    make_move(tab, "salad, top shelf")
+    tab.click("Cook it again")
+  }
+
+  expect_in_the_meal_plan(tab, 2, "2 of 63 stars")
+}
+
+test "a potluck's note shows two stars and the true openings for a dinner with a hint" {
+  set_time_limit(120s)
+  tab = open_kitchen("/#potluck-4321")
+  if each(false, true) {
+    tab.store(:local, "uncooking-fridge.diary", `{"fewest_openings":{"potluck-4321":4}}`)
+  }
+
+  make_move(tab, "spaghetti, middle shelf")
+  make_move(tab, "macaroni, bottom shelf")
+  expect_a_hint(tab, "pasta", "3 openings in all, for two stars")
+  make_move(tab, css(".hinted"))
+  expect_served(tab, 2, "3 openings, with a hint. Cook it again without one for three stars.")
+  for _ in 0..2 {
+    expect tab.texts(css(".best")) == ["Your best: 3 openings"]
+    expect tab.count(css(".best .earned")) == 2
+    tab.reload()
+  }
 }

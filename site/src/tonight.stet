@@ -37,7 +37,7 @@ task wake_up {
 task record_dinner {
   run while play.game.is_won()
 
-  diary.record(@evening, play.game.openings())
+  diary.record(@evening, play.game.score())
 }
 
 pub fn go_to(other: Evening) { router.push("#{other.fragment()}") }

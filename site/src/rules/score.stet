@@ -13,5 +13,20 @@ pub fn Score.stars(self, par: Int) -> Int {
   if @openings <= par and not @is_hinted { 3 } else if @openings <= par + 2 { 2 } else { 1 }
 }
 
+pub fn Score.beats(self, other: Score) -> Bool {
+  // That's by stars and then by openings, for any two dinners that a par allows.
+  claim every par: Int {
+    if par <= @openings and par <= other.openings {
+      if result {
+        @stars(par) >= other.stars(par) and @openings <= other.openings
+      } else {
+        @stars(par) <= other.stars(par) and @openings >= other.openings
+      }
+    }
+  }
+
+  (@openings, @is_hinted) < (other.openings, other.is_hinted)
+}
+
 expect [3, 4, 5, 6].map(openings => Score { openings }.stars(3)) == [3, 2, 2, 1]
 expect [3, 4, 5, 6].map(openings => Score { openings, is_hinted: true }.stars(3)) == [2, 2, 2, 1]

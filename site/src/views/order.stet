@@ -3,7 +3,6 @@ import ../art/picture { Picture }
 import ../diary
 import ../play
 import ../rules/food { Food }
-import ../rules/score { Score }
 import ../tonight
 import ./advice { Advice }
 import ./stars { Stars }
@@ -29,12 +28,12 @@ pub view Order() {
 
 // A planned night's stars are in the meal plan, where a potluck has no place.
 view BestResult() {
-  openings = diary.fewest_openings(tonight.evening) else return
+  score = diary.best(tonight.evening) else return
 
   <p class="best">
     "Your best: "
-    <Stars count={Score { openings }.stars(tonight.night.par)}/>
-    {openings.with_noun("opening", "openings")}
+    <Stars count={score.stars(tonight.night.par)}/>
+    {score.openings.with_noun("opening", "openings")}
   </p>
 }
 
