@@ -5,8 +5,8 @@ import ./evenings { Evening }
 import ./rules/game { Logbook }
 import ./rules/moves { Move }
 
-// What was kept before there was a log has no `later`.
-data Bookmark { moves: List<Move>, later: List<Move> = [] }
+// What was kept before there was a log has no `later`, and a try with no hint has no `is_hinted`.
+data Bookmark { moves: List<Move>, later: List<Move> = [], is_hinted: Bool? = none }
 Bookmark is Json { is_saved = true }
 
 fn key_for(evening: Evening) -> Text { "uncooking-fridge.moves.{evening.fragment()}" }
@@ -15,12 +15,13 @@ fn key_for(evening: Evening) -> Text { "uncooking-fridge.moves.{evening.fragment
 pub fn log_for(evening: Evening) -> Logbook {
   text = Storage.get(:local, key_for(evening)) else return Logbook {}
   kept = json.try_decode<Bookmark>(text) else return Logbook {}
-  Logbook { moves: kept.moves, later: kept.later }
+  Logbook { moves: kept.moves, later: kept.later, is_hinted: kept.is_hinted == true }
 }
 
 // If the browser won't store it, the game goes on all the same.
 pub fn keep(evening: Evening, log: Logbook) {
-  kept = Bookmark { moves: log.moves, later: log.later }
-  text = if log.is_empty() { none } else { some(json.encode(kept)) }
+  is_hinted = if log.is_hinted { some(true) } else { none }
+  kept = Bookmark { moves: log.moves, later: log.later, is_hinted }
+  text = if log == Logbook {} { none } else { some(json.encode(kept)) }
   _ = Storage.set(:local, key_for(evening), text)
 }

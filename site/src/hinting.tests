@@ -1,5 +1,5 @@
 // What a hint costs, and what doesn't pay for it.
-import test_tabs { BrowserTab, css }
+import test_tabs { BrowserTab, css, open_tab }
 import ./player { choose_entry, log_shown, make_move, open_kitchen, shut_door }
 
 with test_tabs
@@ -180,4 +180,72 @@ test "a potluck's note shows two stars and the true openings for a dinner with a
     expect tab.count(css(".best .earned")) == 2
     tab.reload()
   }
+}
+
+const night_3_key = "uncooking-fridge.moves.night-3"
+
+test "a hint still counts on a return, even if the log has only Start" {
+  tab = open_kitchen("/#night-3")
+  tab.click("Hint")
+  has_moved = each(false, true)
+  if has_moved { make_move(tab, "soup, middle shelf") }
+  if each(false, true) {
+    tab.reload()
+  } else {
+    tab.visit("/#night-4")
+    tab.back()
+  }
+
+  expect tab.is_enabled("Restart")
+  if not has_moved { make_move(tab, "soup, middle shelf") }
+  make_move(tab, "pasta, top shelf")
+  expect_served(tab, 2, with_a_hint)
+
+  // An evening that's left served opens fresh.
+  tab.reload()
+  make_the_pancake(tab)
+  expect_served(tab, 3, at_par)
+}
+
+// Players' browsers have this text, so it has to go on meaning the same.
+test "a hint is kept at once, and so are the Restart that wipes it out and the Undo of that" {
+  tab = open_kitchen("/#night-3")
+  tab.click("Hint")
+  expect tab.stored(:local, night_3_key) == `{"moves":[],"later":[],"is_hinted":true}`
+  tab.click("Restart")
+  expect tab.stored(:local, night_3_key) is none
+
+  make_move(tab, "soup, middle shelf")
+  for key in ["h", "r", "z"] { tab.press(key) }
+  expect tab.stored(:local, night_3_key)
+    == `{"moves":[{"uncook":{"level":1,"at":2}}],"later":[],"is_hinted":true}`
+}
+
+test "a hint in an idle tab erases none of another tab's moves, and a reload doesn't shed it" {
+  idle = open_kitchen("/#night-3")
+  make_move(open_tab("/#night-3"), "soup, middle shelf")
+  idle.click("Hint")
+  idle.reload()
+  expect log_shown(idle) == "Start [soup]"
+  make_move(idle, "pasta, top shelf")
+  expect_served(idle, 2, with_a_hint)
+}
+
+test "a night whose log isn't legal play opens with a clean slate, and then keeps a new hint" {
+  tab = open_kitchen("/#night-3")
+  tab.store(:local, night_3_key, each(`{"moves":["just_shut"],"is_hinted":true}`, "spilled milk"))
+  tab.reload()
+  expect tab.is_disabled("Restart")
+  tab.click("Hint")
+  tab.reload()
+  make_the_pancake(tab)
+  expect_served(tab, 2, with_a_hint)
+}
+
+test "a hint costs the star even if the browser won't store it" {
+  tab = open_kitchen("/#night-3")
+  tab.set_storage_full(true)
+  tab.click("Hint")
+  make_the_pancake(tab)
+  expect_served(tab, 2, with_a_hint)
 }

@@ -73,10 +73,18 @@ pub fn begin(puzzle: Puzzle) {
   @is_as_left = not @game.logbook().is_empty()
 }
 
-// This is only for when the log or the place has changed, since another tab may have kept a newer
-// one.
+// This is only for when the log or the place has changed, or Restart has wiped out a hint, since
+// another tab may have kept a newer one.
 fn keep_log() {
   bookmarks.keep(tonight.evening, if @game.is_won() { Logbook {} } else { @game.logbook() })
+}
+
+// A hint goes onto whatever a return would take up, which may be another tab's newer log.
+fn keep_hint() {
+  kept = bookmarks.log_for(tonight.evening)
+  if kept == @game.logbook() { return }
+  taken_up = Game.resumed(@puzzle, kept).logbook()
+  bookmarks.keep(tonight.evening, Logbook { ..taken_up, is_hinted: true })
 }
 
 pub fn start_over() {
@@ -136,5 +144,6 @@ pub fn ask_for_hint() {
   cut_short()
   @game.put_back()
   @hint = buy_hint(edit @game)
+  if @hint is not none { keep_hint() }
   @hints_asked += 1
 }

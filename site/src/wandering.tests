@@ -1,6 +1,6 @@
-// Two tabs of one browser play, undo, redo, choose entries, restart, reload and change evenings at
-// random. After each step, the page has to show what the plain fridge makes of the openings that
-// should be left.
+// Two tabs of one browser play, undo, redo, choose entries, ask for hints, restart, reload and
+// change evenings at random. After each step, the page has to show what the plain fridge makes of
+// the openings that should be left.
 import random { Rng }
 import test_tabs { BrowserTab, css, open_tab, wait }
 import ./evenings { Evening }
@@ -20,7 +20,7 @@ const night_numbers: List<Int> = [2, 4, 21]
 // The fridge at the start of an evening or after an opening, and where a dish came apart for it.
 data Entry { model: Model, spot: (Int, Int)? = none, is_dead_end: Bool = false }
 
-data Trail { entries: List<Entry>, place: Int = 0 }
+data Trail { entries: List<Entry>, place: Int = 0, is_hinted: Bool = false }
 
 // `restarted` has the trail as it was before each Restart that Undo can reverse.
 data Visit {
@@ -32,7 +32,7 @@ data Visit {
 }
 
 // What the browser should have for each night.
-data Memory { trails: Map<Int, Trail> = Map(), fewest: Map<Int, Int> = Map() }
+data Memory { trails: Map<Int, Trail> = Map(), stars: Map<Int, Int> = Map() }
 
 fn Memory.visit(self, tab: BrowserTab, number: Int) -> Visit {
   start = Entry { model: Model(Evening.planned(number).night().shelves) }
@@ -45,12 +45,22 @@ fn Visit.is_served(self) -> Bool {
   Evening.planned(@number).night().dinner.all(dish => @as_opened().foods().any(it => it.has(dish)))
 }
 
+fn Visit.stars(self) -> Int {
+  stars = match @trail.place - Evening.planned(@number).night().par {
+    0 => 3
+    1 | 2 => 2
+    else => 1
+  }
+
+  if @trail.is_hinted { min(stars, 2) } else { stars }
+}
+
 fn Visit.go_on_to(edit self, trail: Trail, edit memory: Memory) {
   @trail = trail
   memory.trails[@number] = trail
   if @is_served() {
     _ = memory.trails.swap_remove(@number)
-    memory.fewest[@number] = min(trail.place, memory.fewest.get(@number) else trail.place)
+    memory.stars[@number] = max(@stars(), memory.stars.get(@number) else 0)
   }
 }
 
@@ -91,7 +101,9 @@ fn Visit.undo(edit self, edit memory: Memory) {
   @tab.press("z")
   if @picked.take() is not none { return }
   if @trail.place > 0 { return @move_to(@trail.place - 1, edit memory) }
-  if @restarted.pop() is some(trail) and trail != @trail { @go_on_to(trail, edit memory) }
+  var trail = @restarted.pop() else return
+  if @trail.is_hinted { trail.is_hinted = true }
+  if trail != @trail { @go_on_to(trail, edit memory) }
 }
 
 fn Visit.redo(edit self, edit memory: Memory) {
@@ -104,11 +116,20 @@ fn Visit.choose(edit self, place: Int, edit memory: Memory) {
   @move_to(place, edit memory)
 }
 
+fn Visit.ask_for_hint(edit self, edit memory: Memory) {
+  @tab.press("h")
+  @picked = none
+  if @is_served() or @trail.entries[@trail.place].is_dead_end { return }
+  @trail.is_hinted = true
+  memory.trails[@number] = Trail { ..memory.visit(@tab, @number).trail, is_hinted: true }
+}
+
 fn Visit.restart(edit self, edit memory: Memory) {
   @tab.press("r")
   @picked = none
-  if @trail.entries.size == 1 { return }
-  if @is_served() { @restarted.clear() } else { @restarted.push(@trail) }
+  has_entries = @trail.entries.size > 1
+  if not has_entries and not @trail.is_hinted { return }
+  if @is_served() { @restarted.clear() } else if has_entries { @restarted.push(@trail) }
   @go_on_to(Trail { entries: @trail.entries[..1] }, edit memory)
 }
 
@@ -132,7 +153,8 @@ fn Visit.check(self) {
   expect log_shown(@tab) == @trail.sketch()
   dead_ends = @trail.entries[..@trail.place + 1].count(entry => entry.is_dead_end)
   offer = "Go back {dead_ends.with_noun("opening", "openings")}"
-  expect @tab.texts(css(".advice button")) == if dead_ends > 0 { [offer] } else { List<Text>() }
+  expect @tab.texts(css(".notice button")) == if dead_ends > 0 { [offer] } else { List<Text>() }
+  expect @trail.is_hinted or @tab.count(css(".advice:not(.notice)")) == 0
   model = @picked?.model else @as_opened()
   for level, name in shelf_names {
     // This is far quicker than `shelf`, but the page lists the middle shelf from the right.
@@ -151,20 +173,15 @@ fn Visit.check(self) {
   expect @tab.is_enabled("Undo")
     == (@picked is not none or @trail.place > 0 or not @restarted.is_empty())
   expect @tab.is_enabled("Redo") == (@trail.place + 1 < @trail.entries.size)
+  expect @tab.is_enabled("Restart")
+    == (@picked is not none or @trail.entries.size > 1 or @trail.is_hinted)
 }
 
 fn check_stars(tab: BrowserTab, memory: Memory) {
   tab.click("Meal plan")
   for number in night_numbers {
     evening = Evening.planned(number)
-    extra = memory.fewest.get(number).map(fewest => fewest - evening.night().par)
-    stars = match extra {
-      none => 0
-      some(0) => 3
-      some(1 | 2) => 2
-      else => 1
-    }
-
+    stars = memory.stars.get(number) else 0
     expect tab.count(css(".day[aria-label^='{evening.caption()}'] .earned")) == stars
   }
 
@@ -179,15 +196,17 @@ test "wherever two tabs wander, no opening is lost and no star is gained or lost
     memory.visit(open_tab("/#night-21"), 21),
   ]
 
-  for _ in 0..30 {
+  for _ in 0..35 {
     edit visit = visits[if rng.below(4) == 0 { 1 } else { 0 }]
-    match rng.below(20) {
+    was_served = visit.is_served()
+    match rng.below(23) {
       0 => visit.pick(edit rng)
       1 => visit.shut_door(edit memory)
       2 | 3 | 4 => visit.undo(edit memory)
       5 | 6 => visit.restart(edit memory)
       7 | 8 => visit.redo(edit memory)
       9 | 10 => visit.choose(rng.below(visit.trail.entries.size), edit memory)
+      11 | 12 | 13 => visit.ask_for_hint(edit memory)
       else => {
         visit.pick(edit rng)
         visit.shut_door(edit memory)
@@ -203,6 +222,10 @@ test "wherever two tabs wander, no opening is lost and no star is gained or lost
     }
 
     wait(10s)
+    if visit.is_served() and not was_served {
+      expect visit.tab.count(css(".award .earned")) == visit.stars()
+    }
+
     if visit.is_served() { visit.tab.press("escape") }
     visit.check()
     if visit.is_served() { check_stars(visit.tab, memory) }
