@@ -1,5 +1,5 @@
 // What a hint costs, and what doesn't pay for it.
-import test_tabs { BrowserTab, css, open_tab }
+import test_tabs { BrowserTab, css, open_tab, role, wait }
 import ./player { choose_entry, log_shown, make_move, open_kitchen, shut_door }
 
 with test_tabs
@@ -248,4 +248,14 @@ test "a hint costs the star even if the browser won't store it" {
   tab.click("Hint")
   make_the_pancake(tab)
   expect_served(tab, 2, with_a_hint)
+}
+
+test "Hint's tooltip and the rules give the price" {
+  set_time_limit(120s)
+  tab = open_kitchen("/#night-3")
+  tab.hover("Hint")
+  wait(1s)
+  expect tab.texts(role(:tooltip)) == ["Costs the third star"] and tab.is_disabled("Restart")
+  tab.click("Rules")
+  expect tab.has_text(css(".help"), "A hint costs the third star")
 }

@@ -14,7 +14,12 @@ pub view Controls() {
     <button class="key" aria-disabled={not play.can_start_over} on.click={play.start_over()}>
       <Icon name={icons.rotate_ccw}/>"Restart"
     </button>
-    <button class="key" aria-disabled={not play.can_hint} on.click={play.ask_for_hint()}>
+    <button
+      class="key"
+      aria-disabled={not play.can_hint}
+      data-tip="Costs the third star"
+      on.click={play.ask_for_hint()}
+    >
       <Icon name={icons.lightbulb}/>"Hint"
     </button>
     <button

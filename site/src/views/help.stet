@@ -39,7 +39,9 @@ pub view Help(on.close) {
     </Topic>
     <Topic title="Hints">
       "Hint points at a best move, and says how many openings dinner then takes, for how many stars. "
-      "If that's over par, it offers to go back to where par is still possible. All of this help is free."
+      "If that's over par, it offers to go back to where par is still possible. "
+      "A hint costs the third star: once it has pointed at a move, that try earns two stars at most. "
+      "Restart and “Cook it again” wipe the slate clean. Hint at a dead end is free, as are the notice, Undo, Redo and the log."
     </Topic>
     <shortcuts.Sheet commands={keys.commands}/>
   </dialog.Dialog>
