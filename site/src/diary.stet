@@ -25,7 +25,7 @@ fn Diary.record(edit self, evening: Str, score: Score) {
   // No best result is ever lost, or gets worse. No dinner takes fewer openings than par.
   claim every other: Text {
     if (old self).best(other) is some(was) {
-      @best(other) is some(now) and now.openings <= was.openings and every par: Int {
+      @best(other) is some(now) and now.openings <= was.openings and every par: Size {
         if par <= now.openings { now.stars(par) >= was.stars(par) }
       }
     }

@@ -77,6 +77,19 @@ test "over par, the dialog doesn't blame the hint, but going back for par doesn'
   }
 }
 
+test "a hint just to shut the door costs the star too, though it isn't followed" {
+  set_time_limit(120s)
+  tab = open_kitchen("/#night-16")
+  make_move(tab, "pancake, middle shelf")
+  make_move(tab, "cake, middle shelf")
+  tab.click("Hint")
+  expect tab.texts(css(".advice p"))
+    == ["Touch nothing, and shut the door. Dinner takes 7 openings in all, for two stars."]
+  tab.click("Go back 1 opening for par")
+  for dish in ["spaghetti", "shake", "spaghetti", "pasta"] { make_move(tab, "{dish}, top shelf") }
+  expect_served(tab, 2, "5 openings, with a hint. Cook it again without one for three stars.")
+}
+
 test "a dinner that earns one star still earns it with hints" {
   set_time_limit(120s)
   tab = open_kitchen("/#night-21")

@@ -46,3 +46,18 @@ test "a hint's count and its way back to par agree with a plain search" (seed: u
   expect totals[game.openings()] == plan.openings and plan.back_to != game.openings()
   expect (plan.back_to else game.openings()) == totals.find_last_where(it => it == game.puzzle.par)
 }
+
+test "from anywhere, following Hint to the end earns just the stars that it promised" (seed: u32) {
+  set_time_limit(5m)
+  var game = wander(seed).0, promises = List<Score>()
+  while buy_hint(edit game) is some(plan) {
+    promises.push(plan.score())
+    if plan.dish is some(dish) { expect game.uncook(dish.id) }
+    expect game.shut_door()
+  }
+
+  expect game.is_hinted == not promises.is_empty()
+  for promise in promises {
+    expect game.is_won() and game.score() == promise and promise.stars(game.puzzle.par) < 3
+  }
+}

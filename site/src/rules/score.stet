@@ -15,7 +15,7 @@ pub fn Score.stars(self, par: Int) -> Int {
 
 pub fn Score.beats(self, other: Score) -> Bool {
   // That's by stars and then by openings, for any two dinners that a par allows.
-  claim every par: Int {
+  claim every par: Size {
     if par <= @openings and par <= other.openings {
       if result {
         @stars(par) >= other.stars(par) and @openings <= other.openings

@@ -41,6 +41,9 @@ pub view Served() {
 fn verdict(game: Game) -> Text {
   spent = game.openings().with_noun("opening", "openings")
   if game.openings() > game.puzzle.par { return "{spent}. It can be done in {game.puzzle.par}." }
-  if game.is_hinted { return "{spent}, with a hint. Cook it again without one for three stars." }
+  if game.is_hinted {
+    return "{spent}, with a hint. Cook it again without one for three stars."
+  }
+
   "{spent}. Nobody could do it in fewer."
 }
