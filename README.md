@@ -74,9 +74,10 @@ The proofs are about the code in rules/, for any fridge, and the noting of a bes
 - **The log.** A game's shelves, drawer and counts are always just what the log's moves up to your place make from the start, and the whole log is legal play. Going to an entry puts back the pick, and changes nothing in the log but your place. The next faded entry's move keeps the entries after it, any other drops them, and a pick drops nothing. The dish that's worked out for an entry is the one that came apart.
 - **Returning.** A log is taken up whole, at its place, if all of it is legal and dinner isn't made at that place. Otherwise the game starts fresh. Storing the log and reading it back are only tested.
 - **Undo and Restart.** Undo puts back the pick, or else steps back one entry, or else brings back the log and the place that the last Restart cleared. After dinner, Restart leaves nothing to bring back.
-- **Best results.** A game is won only if its own moves make the dinner, and only at the log's last entry. Neither returning nor Undo makes one. Noting a result keeps the smaller number of openings, and changes no other evening's. That the page notes the right number for the right evening is only tested.
+- **Best results.** A game is won only if its own moves make the dinner, and only at the log's last entry. Neither returning nor Undo makes one. Noting a result keeps the better score, with its hint or without, and changes no other evening's. A best result never gains openings or, given a right par, loses stars. That the page notes the right score for the right evening is only tested.
 - **Dead ends.** An entry comes after the place that the way back leads to exactly when no series of moves, however long, makes dinner from it. Start is never searched, and is no dead end so long as the night's par is right, which is proved for potlucks and tested for the planned nights. That the notice, its button and the crosses go by that place is only tested.
-- **Hints.** A hint's move begins one of the shortest ways to dinner, and its number of openings in all is right. There's no hint exactly at a dead end or after dinner. It has a way back exactly when that number is over par, and given a right par, that's the latest place from which par is possible. Its stars are only tested.
+- **Hints.** A hint's move begins one of the shortest ways to dinner, and its number of openings in all is right. There's no hint exactly at a dead end or after dinner. It has a way back exactly when that number is over par, and given a right par, that's the latest place from which par is possible.
+- **The price of a hint.** A score has three stars exactly when it's within par and had no hint, and one exactly when it's more than two over, hint or none. Getting a hint marks the try, and asking at a dead end doesn't. Only Restart removes that mark, and nothing else adds it, except taking up a log that had it, by a return or by undoing a Restart. A hint never promises three stars. That following it earns what it promised, that the browser keeps the mark, and that the page shows those stars are only tested.
 - **Potlucks.** Every potluck's dinner can be made in its par, which is from 3 to 5, and no fewer.
 - **The preview.** Its list of parts and dishes is exactly what will cook, in order from the top shelf down.
 - **The cookbook.** It has just the dishes that the fridge has enough ingredients for, so it has every dish that can turn up on a shelf that night.
@@ -90,8 +91,8 @@ Several tests compare the game with a plain version of the rules, in rules/plain
 - The par of each of the 21 planned nights, by both the solver and the plain search.
 - That a potluck's address keeps its puzzle. 104 of the 99,999 are pinned, one of them on the page itself. A change to the recipes, the rules or the generator that alters those has broken people's links.
 - The preview's rings and its "It beats…" lines, and each beat of the animation, on random games. No test sees how things glide from one beat to the next.
-- All that the page shows. One test takes up to ten random steps on each planned night and three potlucks, and compares the shelves, the preview, the ticks, the counts, the cookbook and the dishes on offer with the plain version. Another follows the hints through every planned night. Two more play at random, to check the dimmed buttons and the cookbook's marks. Fixed examples cover interrupted animations, dead ends, reaching each tooltip by Tab, addresses, stars and saved results.
-- The log, and what the browser keeps. Two tabs play, undo, redo, choose entries, restart, reload and change nights at random, and are compared with the plain version, stars included. The crosses and the notice are compared with the solver. Fixed examples cover a potluck, a closed tab, a log of 200, the keyboard, what the version before the log kept, nonsense, illegal moves and storage that's full.
+- All that the page shows. One test takes up to ten random steps on each planned night and three potlucks, and compares the shelves, the preview, the ticks, the counts, the cookbook and the dishes on offer with the plain version. Another follows the hints through every planned night, for the two stars that they promise. Two more play at random, to check the dimmed buttons and the cookbook's marks. Fixed examples cover interrupted animations, dead ends, reaching each tooltip by Tab, addresses, stars, what a hint costs and saved results.
+- The log, and what the browser keeps. Two tabs play, undo, redo, choose entries, ask for hints, restart, reload and change nights at random, and are compared with the plain version, stars included. The crosses and the notice are compared with the solver. Fixed examples cover a potluck, a closed tab, a log of 200, the keyboard, what the version before the log kept, nonsense, illegal moves and storage that's full.
 - The layout. Every planned night and one potluck are measured in 14 windows, from 568x320 and 375x553 up, with one machine's fonts. So is the longest hint. Notices and "Recipes" are measured on three phones. Each way to another evening is tried on a scrolled page. A test checks that a returning evening's parts are marked as still, and another that nothing moves once an entry is chosen.
 - The notice is an alert and a hint is a status, but no screen reader has been tried.
 - The sounds are run in a test, but nothing checks how they sound.
@@ -104,7 +105,7 @@ A new fridge must have three shelves of at most five things, a puzzle can't star
 
 | In site/src | What it has |
 |-|-|
-| rules/ | The foods, the fridge, a game with its log, the solver, dead ends and hints (hindsight.stet) and the puzzles, with no vars or views. moves.stet defines "legal", "shortest", "par" and "hopeless" for the claims |
+| rules/ | The foods, the fridge, a game with its log, its stars (score.stet), the solver, dead ends and hints (hindsight.stet) and the puzzles, with no vars or views. moves.stet defines "legal", "shortest", "par" and "hopeless" for the claims |
 | scene.stet, staging.stet | Where things stand, and the beats of a move's animation |
 | play.stet, tonight.stet, diary.stet, bookmarks.stet | The state: the game, which evening it is, the best results, and the logs of half-played evenings |
 | evenings.stet, keys.stet, sound.stet | Addresses, shortcuts and noises |
