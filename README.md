@@ -64,23 +64,38 @@ The price of a hint:
 
 ## What's proved
 
-The proofs are about the code in rules/, for any fridge, and the noting of a best result. They take the table of recipes as given, and none says what the page draws.
+These hold for any fridge, taking the cookbook's recipes as given. The proofs cover the code in rules/ and the choice of a best result. They leave three things to the tests:
 
-- **Counts.** No move changes the count of any basic ingredient, and no shelf ever holds more than five things. The count that's worked out for the cookbook is that same count.
-- **Uncooking.** Until dinner is made, any dish that was on a shelf when the door opened can be picked, unless it now lies in the drawer. Nothing there can be. A dish's parts take its place in the cookbook's order, and everything lands just where the zigzag sends it, down to the drawer.
-- **Picking.** No two things in the fridge share an id, so the dish that comes apart is the very one that was picked. Changing your pick gives pieces with other ids.
-- **Cooking.** When the door shuts, the longest and then leftmost recipe on each shelf turns into its dish, again and again, and nothing else on the shelves or in the drawer changes. That always comes to an end, and only when nothing more can cook.
-- **No snapping back.** Wherever a dish's pieces land, no step of that move's cooking makes the dish from those same pieces. Nothing holds them back on the next move.
-- **The log.** A game's shelves, drawer and counts are always just what the log's moves up to your place make from the start, and the whole log is legal play. Going to an entry puts back the pick, and changes nothing in the log but your place. The next faded entry's move keeps the entries after it, any other drops them, and a pick drops nothing. The dish that's worked out for an entry is the one that came apart.
-- **Returning.** A log is taken up whole, at its place, if all of it is legal and dinner isn't made at that place. Otherwise the game starts fresh. Storing the log and reading it back are only tested.
-- **Undo and Restart.** Undo puts back the pick, or else steps back one entry, or else brings back the log and the place that the last Restart cleared. After dinner, Restart leaves nothing to bring back.
-- **Best results.** A game is won only if its own moves make the dinner, and only at the log's last entry. Neither returning nor Undo makes one. Noting a result keeps the better score, with its hint or without, and changes no other evening's. A best result never gains openings or, given a right par, loses stars. That the page notes the right score for the right evening is only tested.
-- **Dead ends.** An entry comes after the place that the way back leads to exactly when no series of moves, however long, makes dinner from it. Start is never searched, and is no dead end so long as the night's par is right, which is proved for potlucks and tested for the planned nights. That the notice, its button and the crosses go by that place is only tested.
-- **Hints.** A hint's move begins one of the shortest ways to dinner, and its number of openings in all is right. There's no hint exactly at a dead end or after dinner. It has a way back exactly when that number is over par, and given a right par, that's the latest place from which par is possible.
-- **The price of a hint.** A score has three stars exactly when it's within par and had no hint, and one exactly when it's more than two over, hint or none. Getting a hint marks the try, and asking at a dead end doesn't. Only Restart removes that mark, and nothing else adds it, except taking up a log that had it, by a return or by undoing a Restart. A hint never promises three stars. That following it earns what it promised, that the browser keeps the mark, and that the page shows those stars are only tested.
-- **Potlucks.** Every potluck's dinner can be made in its par, which is from 3 to 5, and no fewer.
-- **The preview.** Its list of parts and dishes is exactly what will cook, in order from the top shelf down.
-- **The cookbook.** It has just the dishes that the fridge has enough ingredients for, so it has every dish that can turn up on a shelf that night.
+- **The page:** what it shows, and that each button and key does the right thing.
+- **What the browser keeps:** storing the log, its hint and the best results, and reading them back. [REVIEWS.md](REVIEWS.md) shows how full storage or a second tab can lose moves or a hint.
+- **The par of each planned night.** Whatever is said of par below relies on it, and so does Start's never being a dead end.
+
+The fridge:
+
+- **Counts.** No move changes the count of any basic ingredient, and the cookbook's counts are the true ones. No shelf ever holds more than five things.
+- **Picking.** Until dinner is made, you can pick any dish that was on a shelf when the door opened, unless it now lies in the drawer. Nothing there can be picked. The dish that comes apart is the very one that you picked, and never its twin.
+- **Uncooking.** A dish's parts take its place in the cookbook's order, and everything lands just where the zigzag of shelves sends it, down to the drawer.
+- **Cooking.** When the door shuts, the longest and then leftmost recipe on each shelf turns into its dish, again and again, and nothing else changes. That always comes to an end, and only when nothing more can cook.
+- **No snapping back.** Wherever a dish's pieces land, they don't remake it on that move. Nothing holds them back on the next.
+- **The preview** lists exactly what will cook, in order from the top shelf down.
+- **The cookbook** has just the dishes that the fridge has enough ingredients for, so it has every dish that can turn up that night.
+- **Potlucks.** Every potluck's dinner can be made in its par, which is from 3 to 5, and in no fewer openings.
+
+The log:
+
+- **Your place.** The shelves, the drawer and the counts are always just what the log's moves up to your place make from the start, apart from a dish that you've picked. The whole log is legal play, and each entry has the dish that really came apart.
+- **Moving through it.** Going to an entry puts back your pick, and changes nothing in the log but your place. Making the next faded entry's move keeps the entries after it, any other move drops them, and a pick drops nothing.
+- **Undo and Restart.** Undo puts back your pick, or else steps back one entry, or else brings back the log and the place that the last Restart cleared. After dinner, Restart leaves nothing to bring back.
+- **Returning.** A kept log is taken up whole, at its place, if all of it is legal and dinner isn't made at that place. Otherwise the evening starts fresh.
+- **Dinner** counts only if the log's own moves make it, and only at the last entry. Neither returning nor Undo makes one.
+
+Dead ends, hints and stars:
+
+- **Dead ends.** An entry counts as a dead end exactly when no series of moves, however long, makes dinner from it. The way back leads to the latest place that isn't one.
+- **Hints.** There's always a hint, except at a dead end or after dinner. Its move begins one of the shortest ways to dinner, and its number of openings is right. Just when that's over par, it offers a way back, to the latest place from which par is possible.
+- **Stars.** Par with no hint earns three, more than two over par earns one, and anything else two. That a finished dinner is scored by its own openings and its own try's hint is only tested.
+- **The price of a hint.** A hint counts against your try as soon as it's given, and asking at a dead end is free. While you stay on the evening, only Restart wipes it. A try has a hint only if you got one, or if the log that you returned to or brought back with Undo had one. A hint never promises three stars. That following it earns what it promised is only tested.
+- **Best results.** An evening keeps the better of its best result and a new one, so its best never loses a star or gains an opening. No other evening's changes. That it's noted under the right evening is only tested.
 
 It isn't proved that the solver or the making of a potluck comes to an end, or how soon. A test checks that no planned night gives a hint more than 1,000 fridges to look through, and the generator passes over any potluck with more than 600. All 99,999 potlucks have been made once, outside the tests. Making one holds up the page, usually for about a tenth of a second, and for a second in the slowest that was timed. Finding the dead ends takes one search after each new move, or up to nine in a log of 200 that has one. With 200 entries on night 21, the longest pause that was timed was 0.4 s, on loading. With the processor slowed four times, loading took 1.8 s and the rest under a second.
 
