@@ -35,3 +35,37 @@ README.md allows each of these, but a player could mind. I saw them all.
 3. **Hint and then Restart in an idle tab erase another tab's kept moves.** Open night 3 in A and B, and move with the soup in B. In A, whose log has only Start, press H and R. Reload B, and its log has only Start too. Undo in A doesn't bring the move back. Should wiping a hint leave those moves alone?
 4. **A touch screen doesn't show the price before it's paid.** At 375x553, tapping Hint takes the star with no tooltip. Beforehand, the price is only near the end of "How to play". Should the button itself show it?
 5. **With storage full, moves are lost without a word.** Fill it, move with the soup on night 3, and reload: the log has only Start. Should the page warn, as it does when a best result can't be saved?
+
+## 2027-01-08, of 4db44b8 (a second look)
+
+I found one small bug, which needs a light high-contrast theme. I saw no wrong star and no lost move. The code hasn't changed since the review above, so its bug and its five questions still stand.
+
+### What I tried
+
+I looked where that review didn't. All of it was on the built page, in Chromium, with touch and the display settings emulated. No real screen reader was used, and I didn't listen to the sounds.
+
+- About 2,100 hurried clicks, taps and keys over the 21 nights, without waiting for the animations. After each 25, the shelves and the drawer agreed with my own model's replay of the kept log, and a reload showed the same log.
+- 1,000 potlucks. Each par agreed with my own search, no two had the same fridge, and the slowest took 0.5 s to open.
+- 77 moves where one shelf cooks more than once. The preview's steps and its "It beats…" lines were right, and no ring's label covered another label or a tag. In my model, each of the first seven nights has just one way to par, and it uses the rule that the night's note teaches.
+- The site in a subfolder, at index.html, with a query in its address, and with a slow script. Going back five evenings quickly, four of them potlucks.
+- Best results that are cut short or garbled. Play goes on from no stars, and the old text is set aside. A page woken by Back after another tab had served a dinner kept both results.
+- A dinner by the keyboard alone, Caps Lock, a held Enter, and dinner being served while the meal plan or the rules are open.
+- Dark mode, high contrast, reduced motion, larger text, the dialogs on four phones, and night 21 with a hint in 180 windows from 320x300 to 2560x1080. Nothing overlapped. The buttons fell below the edge only in windows both under 544 wide and at most 480 high.
+
+### Bugs
+
+**1. In a light high-contrast theme, Hint takes the star, but its arrow can hardly be seen.**
+
+- Input: turn on forced colors with a light scheme, as Windows' light contrast theme does. (In Chromium's developer tools, that's `forced-colors: active` with `prefers-color-scheme: light`.) Open night 8, which has a salad on the middle shelf and another on the bottom one. Press Hint.
+- Right answer: a clear arrow over the middle shelf's salad, as in the usual colors and in a dark high-contrast theme. README.md says that Hint points at a best move, and the words don't say which salad.
+- What it did: it said "Try the salad under the arrow. Dinner takes 3 openings in all, for two stars.", and drew a white arrow on the fridge's nearly white wall. The only other sign is that this salad's tag goes. Moving with the other salad makes it 4 openings.
+
+### For the owner to decide
+
+I saw each of these, and none is plainly against README.md.
+
+1. **A screen reader is given the middle shelf backward.** On night 4, that shelf is cheese, shake, omelet, soup, egg from the left. The accessibility tree has egg, soup, omelet, shake, cheese, while the other two shelves run from the left, and no label says so. That night's lesson is "the one on the left wins", and it happens on that shelf. Should every shelf be read from the left, or each thing give its position?
+2. **Nothing says that a try you've returned to has had a hint.** On night 1, press Hint and close the tab. On the next visit the page reads just like a fresh one, and only the undimmed Restart differs. Moving with the pancake earns two stars, "with a hint". On a long night, a player would learn that only after solving it. Should the page show that the third star is gone?
+3. **Larger text pushes a phone's buttons out of view.** At 390x664 on night 21, with a hint showing and the browser's font size at 20 px, the buttons end 31 px below the edge. At 24 px they end 190 px below it, and the fridge 106 px. The page scrolls to them. Should README.md's rule for short windows hold for larger text too?
+4. **Impatient clicks skip the dinner's dialog.** On night 1, pick the pancake, and click "Shut the door" about three times a second. It turns into "Next dinner" 0.7 s before the dialog opens, so you land on night 2 without seeing your stars. They are saved. Should the button wait for the dialog?
+5. **H does nothing in a Russian layout.** The key in its place, which types "р", gives no hint. Should the shortcuts go by the key's place when it types no Latin letter?
