@@ -1,6 +1,6 @@
 // What a hint costs, and what doesn't pay for it.
 import test_tabs { BrowserTab, css, open_tab, role, wait }
-import ./player { choose_entry, log_shown, make_move, open_kitchen, shut_door }
+import ./player { choose_entry, log_shown, make_move, open_kitchen, shut_door, take_apart }
 
 with test_tabs
 
@@ -152,6 +152,40 @@ test "undoing a Restart counts a hint from before it, or since" {
   expect log_shown(tab) == "Start [soup]"
   make_move(tab, "pasta, top shelf")
   expect_served(tab, stars, if stars == 3 { at_par } else { with_a_hint })
+}
+
+test "once the door has shut on a new try, Undo stops at Start and leaves its moves for Redo" {
+  set_time_limit(120s)
+  tab = open_kitchen("/#night-21")
+  make_move(tab, "pizza, bottom shelf")
+  for button in ["Hint", "Restart"] { tab.click(button) }
+  for dish in ["pizza", "macaroni", "macaroni"] { make_move(tab, "{dish}, bottom shelf") }
+  for _ in 0..6 { tab.press("z") }
+  expect log_shown(tab) == "[Start] (pizza) (macaroni) (macaroni)" and tab.is_disabled("Undo")
+  for _ in 0..3 { tab.press("y") }
+  expect log_shown(tab) == "Start pizza macaroni [macaroni]"
+}
+
+test "one Undo too many doesn't bring an old hint into a new try" {
+  tab = open_kitchen("/#night-3")
+  make_move(tab, "pasta, top shelf")
+  for button in ["Hint", "Restart"] { tab.click(button) }
+  make_move(tab, "soup, middle shelf")
+  for key in ["z", "z", "y"] { tab.press(key) }
+  expect log_shown(tab) == "Start [soup]"
+  make_move(tab, "pasta, top shelf")
+  expect_served(tab, 3, at_par)
+}
+
+test "a pick doesn't end the chance to undo a Restart" {
+  tab = open_kitchen("/#night-3")
+  make_move(tab, "soup, middle shelf")
+  for button in ["Hint", "Restart"] { tab.click(button) }
+  take_apart(tab, "bread, top shelf")
+  for _ in 0..2 { tab.press("z") }
+  expect log_shown(tab) == "Start [soup]"
+  make_move(tab, "pasta, top shelf")
+  expect_served(tab, 2, with_a_hint)
 }
 
 test "three stars from when hints were free outlast a dinner with a hint" {
