@@ -64,6 +64,10 @@ pub type Game {
   claim every method except [note_a_hint, take_back] {
     if @is_hinted { old @is_hinted }
   }
+  // A log only loses moves to a restart, or to another move that's made in their place.
+  claim every method except [start_over, shut_door, make] {
+    (old self).logbook().is_empty() or @moves + @later == old @moves + old @later
+  }
   // Whatever the player does, the count of each basic ingredient stays what it was at the start.
   claim every basic: Food { stock(@fridge, basic) == stock(@puzzle.fridge, basic) }
   claim every basic: Food { stock(@as_opened, basic) == stock(@puzzle.fridge, basic) }
