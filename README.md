@@ -34,7 +34,7 @@ Where the brief is silent:
 - Picking a dish moves the focus to "Shut the door", but never scrolls the page. Nothing can be picked while the door is shut, and a dimmed button or its key does nothing.
 - An evening's best result is its dinner with the most stars, and of those, the fewest openings. The meal plan shows its stars, and a potluck's note shows its stars and its openings. Results from when hints were free keep their stars.
 - An address that names no evening opens the first night that you haven't served. Once all 21 are served, it opens a random potluck.
-- Restart clears the whole log. Until you leave the evening, Undo at Start brings back that log and your place, replacing any newer entries. While dinner is served, Restart and "Cook it again" start fresh, with nothing to undo.
+- Restart clears the whole log. Until the door next shuts or you leave the evening, Undo brings back that log and your place. A pick or a hint doesn't end that chance. Once the door has shut, Undo stops at Start and is dimmed there, and the new entries wait for Redo. While dinner is served, Restart and "Cook it again" start fresh, with nothing to undo.
 - The browser keeps your best results, the sound switch, and for every half-played evening, planned or potluck, the whole log, your place and whether you've had a hint. However you return to one, it stands as you left it, with no animation, and Undo goes back through those openings one at a time. A dish that you'd only picked is whole again, and an evening that you left served opens fresh.
 - An opening is kept from the moment that the door shuts, and Restart or a change of place changes what's kept at once. Tabs on different evenings don't disturb each other. On the same evening the last change wins, and picking a dish, putting it back or choosing the entry that you're at isn't a change.
 - If what's kept for an evening can't be read or isn't legal play, even in a faded entry, it opens fresh. If the browser won't store the moves, the game plays on, and doesn't say so.
@@ -85,7 +85,7 @@ The log:
 
 - **Your place.** The shelves, the drawer and the counts are always just what the log's moves up to your place make from the start, apart from a dish that you've picked. The whole log is legal play, and each entry has the dish that really came apart.
 - **Moving through it.** Going to an entry puts back your pick, and changes nothing in the log but your place. Making the next faded entry's move keeps the entries after it, any other move drops them, and a pick drops nothing.
-- **Undo and Restart.** Undo puts back your pick, or else steps back one entry, or else brings back the log and the place that the last Restart cleared. After dinner, Restart leaves nothing to bring back.
+- **Undo and Restart.** Undo puts back your pick, or else steps back one entry, or else brings back the log and the place that Restart cleared, if the door hasn't shut since. It never takes a move out of the log: only Restart does, or another move in its place. After dinner, Restart leaves nothing to bring back.
 - **Returning.** A kept log is taken up whole, at its place, if all of it is legal and dinner isn't made at that place. Otherwise the evening starts fresh.
 - **Dinner** counts only if the log's own moves make it, and only at the last entry. Neither returning nor Undo makes one.
 

@@ -22,12 +22,12 @@ data Entry { model: Model, spot: (Int, Int)? = none, is_dead_end: Bool = false }
 
 data Trail { entries: List<Entry>, place: Int = 0, is_hinted: Bool = false }
 
-// `restarted` has the trail as it was before each Restart that Undo can reverse.
+// `restarted` has the trail as it was before a Restart that Undo can still reverse.
 data Visit {
   tab: BrowserTab,
   number: Int,
   trail: Trail,
-  restarted: List<Trail> = [],
+  restarted: Trail? = none,
   picked: Entry? = none,
 }
 
@@ -89,6 +89,7 @@ fn Visit.shut_door(edit self, edit memory: Memory) {
   entry.model.shut_door()
   @tab.press("s")
   if @is_served() or (@picked is none and entry.model.events.is_empty()) { return }
+  @restarted = none
   entry.is_dead_end =
     solve(Fridge(entry.model.foods()), Evening.planned(@number).night().dinner) is none
   place = @trail.place + 1
@@ -101,7 +102,7 @@ fn Visit.undo(edit self, edit memory: Memory) {
   @tab.press("z")
   if @picked.take() is not none { return }
   if @trail.place > 0 { return @move_to(@trail.place - 1, edit memory) }
-  var trail = @restarted.pop() else return
+  var trail = @restarted.take() else return
   if @trail.is_hinted { trail.is_hinted = true }
   if trail != @trail { @go_on_to(trail, edit memory) }
 }
@@ -129,7 +130,7 @@ fn Visit.restart(edit self, edit memory: Memory) {
   @picked = none
   has_entries = @trail.entries.size > 1
   if not has_entries and not @trail.is_hinted { return }
-  if @is_served() { @restarted.clear() } else if has_entries { @restarted.push(@trail) }
+  if has_entries and not @is_served() { @restarted = @trail }
   @go_on_to(Trail { entries: @trail.entries[..1] }, edit memory)
 }
 
@@ -171,7 +172,7 @@ fn Visit.check(self) {
     .map(food => "{basics.count(it => it == food)} {food.label}")
   expect @tab.texts(css("#opening b")) == ["{@trail.place + if @is_served() { 0 } else { 1 }}"]
   expect @tab.is_enabled("Undo")
-    == (@picked is not none or @trail.place > 0 or not @restarted.is_empty())
+    == (@picked is not none or @trail.place > 0 or @restarted is not none)
   expect @tab.is_enabled("Redo") == (@trail.place + 1 < @trail.entries.size)
   expect @tab.is_enabled("Restart")
     == (@picked is not none or @trail.entries.size > 1 or @trail.is_hinted)

@@ -45,7 +45,7 @@ pub fn has_dinner(fridge: Fridge, dinner: [Food]) -> Bool {
 
 // `as_opened` is the fridge as this opening found it, and `choice` is where a dish has since been
 // taken apart. `moves` has the log up to the player's place, and `later` has the rest of it.
-// `cleared` has the log that each restart has cleared, with the latest last.
+// `cleared` has the log that a restart cleared, until the door next shuts.
 pub type Game {
   pub readonly puzzle: Puzzle,
   pub readonly as_opened: Fridge,
@@ -53,7 +53,7 @@ pub type Game {
   pub readonly choice: Spot? = none,
   pub readonly moves: List<Move> = [],
   pub readonly later: List<Move> = [],
-  pub readonly cleared: List<Logbook> = [],
+  pub readonly cleared: Logbook? = none,
   pub readonly is_hinted: Bool = false,
 }
   claim every method { @puzzle == old @puzzle }
@@ -78,7 +78,8 @@ pub type Game {
   claim layout_of(@as_opened.shelves) == after_moves(@puzzle.start(), @moves)
   claim foods_in(@as_opened.drawer)
     == lost_by_all(@puzzle.start(), @moves) + foods_in(@puzzle.fridge.drawer)
-  claim every log in @cleared { @puzzle.is_half_played_by(log) }
+  // A cleared log can only come back while there's no newer entry for it to replace.
+  claim if @cleared is some(log) { @puzzle.is_half_played_by(log) and @logbook().is_empty() }
   // Until the door shuts, nothing happens to the fridge but that one dish's coming apart.
   claim if @choice is some(spot) {
     @as_opened.has_dish_at(spot) and @fridge.is_uncooked_from(@as_opened, spot)
@@ -94,7 +95,7 @@ pub type Game {
 
 pub fn Game.new(puzzle: Puzzle) -> Game {
   claim result.puzzle == puzzle and result.as_opened == puzzle.fridge
-  claim result.choice is none and result.logbook() == Logbook {} and result.cleared.is_empty()
+  claim result.choice is none and result.logbook() == Logbook {} and result.cleared is none
 
   Game { puzzle, as_opened: puzzle.fridge, fridge: puzzle.fridge }
 }
@@ -107,7 +108,7 @@ fn replayed(puzzle: Puzzle, moves: [Move]) -> Game? {
       and game.moves == moves
       and game.later.is_empty()
       and game.choice is none
-      and game.cleared.is_empty()
+      and game.cleared is none
   }
 
   var game = Game(puzzle)
@@ -116,7 +117,7 @@ fn replayed(puzzle: Puzzle, moves: [Move]) -> Game? {
       and game.moves == moves[..at]
       and game.later.is_empty()
       and game.choice is none
-      and game.cleared.is_empty()
+      and game.cleared is none
 
     if not game.make(move) { return none }
   }
@@ -129,10 +130,7 @@ fn Game.make(edit self, move: Move) -> Bool {
   proved require @choice is none and @later.is_empty()
   claim result == is_allowed(layout_of((old @as_opened).shelves), move, @puzzle.dinner)
   claim if result {
-    @moves == old @moves + [move]
-      and @later.is_empty()
-      and @choice is none
-      and @cleared == old @cleared
+    @moves == old @moves + [move] and @later.is_empty() and @choice is none and @cleared is none
   }
 
   proof only_foods_cook(@as_opened)
@@ -148,7 +146,7 @@ fn Game.make(edit self, move: Move) -> Bool {
 // Takes up a game at its place in this log. If any of that isn't legal play, or the dinner is
 // already made there, it starts fresh.
 pub fn Game.resumed(puzzle: Puzzle, log: Logbook) -> Game {
-  claim result.puzzle == puzzle and result.choice is none and result.cleared.is_empty()
+  claim result.puzzle == puzzle and result.choice is none and result.cleared is none
   claim if puzzle.is_half_played_by(log) {
     result.logbook() == log
   } else {
@@ -266,7 +264,7 @@ pub fn Game.shut_door(edit self) -> Bool {
   claim terminates
   claim result == (old self).can_shut()
   claim result or identical(self, old self)
-  claim @cleared == old @cleared
+  claim if result { @cleared is none }
   claim if result {
     @fridge.shelves == (old @fridge).shelves.map(shelf => unmarked(fully_cooked(shelf)))
       and @fridge.drawer == unmarked((old @fridge).drawer)
@@ -302,6 +300,7 @@ pub fn Game.shut_door(edit self) -> Bool {
     == lost_by_all(@puzzle.start(), @moves) + foods_in(@puzzle.fridge.drawer)
   if @later.first() == made { _ = @later.remove(0) } else { @later.clear() }
   @choice = none
+  @cleared = none
   true
 }
 
@@ -324,19 +323,19 @@ pub fn Game.can_start_over(self) -> Bool {
   @choice is not none or @is_hinted or not @logbook().is_empty()
 }
 
-// This is a step that can be taken back, unless dinner is made.
+// This can be taken back until the door next shuts, unless dinner is made.
 pub fn Game.start_over(edit self) {
   claim @logbook() == Logbook {} and @choice is none
   claim if (old self).is_won() {
-    @cleared.is_empty()
+    @cleared is none
   } else if (old self).logbook().is_empty() {
     @cleared == old @cleared
   } else {
-    @cleared == old @cleared + [(old self).logbook()]
+    @cleared == (old self).logbook()
   }
 
   log = @logbook()
-  if @is_won() { @cleared.clear() } else if not log.is_empty() { @cleared.push(log) }
+  if @is_won() { @cleared = none } else if not log.is_empty() { @cleared = log }
 
   @moves.clear()
   @later.clear()
@@ -347,27 +346,26 @@ pub fn Game.start_over(edit self) {
 }
 
 pub fn Game.can_take_back(self) -> Bool {
-  @choice is not none or not @moves.is_empty() or not @cleared.is_empty()
+  @choice is not none or not @moves.is_empty() or @cleared is not none
 }
 
 // Puts back the dish that's been taken apart, or else goes back one opening, or else brings back
-// the log that the last restart cleared. That log's hint comes with it, and any since still counts.
+// the log that a restart has just cleared. That log's hint comes with it, and any since still
+// counts.
 pub fn Game.take_back(edit self) {
   claim @choice is none
   claim if old @choice is not none {
     @moves == old @moves and @later == old @later and @cleared == old @cleared
   } else if (old @moves).last() is some(last) {
     @moves + [last] == old @moves and @later == [last] + old @later and @cleared == old @cleared
-  } else if (old @cleared).is_empty() {
-    @moves.is_empty() and @later == old @later and @cleared.is_empty()
+  } else if old @cleared is some(log) {
+    @cleared is none and @logbook() == Logbook { ..log, is_hinted: log.is_hinted or old @is_hinted }
   } else {
-    log = (old @cleared)[(old @cleared).size - 1]
-    @cleared + [log] == old @cleared
-      and @logbook() == Logbook { ..log, is_hinted: log.is_hinted or old @is_hinted }
+    @moves.is_empty() and @later == old @later and @cleared is none
   }
 
   // Until it reaches a restart, Undo is free.
-  claim if old @choice is not none or not (old @moves).is_empty() or (old @cleared).is_empty() {
+  claim if old @choice is not none or not (old self).logbook().is_empty() or old @cleared is none {
     @is_hinted == old @is_hinted
   }
 
@@ -376,7 +374,7 @@ pub fn Game.take_back(edit self) {
 
   if @choice is not none { return @put_back() }
   if not @moves.is_empty() { return @go_to(@moves.size - 1) }
-  log = @cleared.pop() else return
+  log = @cleared else return
   earlier = Game.resumed(@puzzle, log)
-  self = Game { ..earlier, cleared: @cleared, is_hinted: earlier.is_hinted or @is_hinted }
+  self = Game { ..earlier, is_hinted: earlier.is_hinted or @is_hinted }
 }

@@ -52,12 +52,12 @@ test "a dinner needs all of its dishes, and one in the drawer doesn't count" {
   expect has_dinner(game.fridge, [:omelet]) and not game.is_won()
 }
 
-test "each restart can be taken back in its turn, without the dish that was only picked" {
+test "only the latest restart can be taken back, without the dish that was only picked" {
   var game = game_of("pancake / soup / egg", [:cake])
   expect game.uncook(id_of(game, :pancake)) and game.shut_door()
-  expect game.uncook(id_of(game, :soup))
   game.start_over()
   expect game.uncook(id_of(game, :soup)) and game.shut_door()
+  expect game.uncook(id_of(game, :pancake))
   game.start_over()
 
   var seen = List<Text>()
@@ -66,8 +66,7 @@ test "each restart can be taken back in its turn, without the dish that was only
     seen.push(sketch_of(game.fridge))
   }
 
-  start = "pancake / soup / egg"
-  expect seen == ["pancake / tomato milk / egg", start, "egg milk flour / soup / egg", start]
+  expect seen == ["pancake / tomato milk / egg", "pancake / soup / egg"]
 }
 
 test "a restart after dinner leaves nothing to take back, even of an earlier restart" {
@@ -111,16 +110,19 @@ test "shutting the door on an untouched fridge keeps the rest if that's the next
   expect game.shut_door() and game.later.size == 1
 }
 
-test "taking back a restart brings back the log and the place, in place of newer entries" {
+test "taking back a restart brings back the log and the place, until the door next shuts" {
   var game = game_of("pancake / soup / bread", [:cake])
   for food in [Food.pancake, :soup] { play(edit game, food) }
   game.go_to(each(0..=2))
   before = copy game
   game.start_over()
-  expect game.logbook().is_empty()
-  play(edit game, :bread)
-  game.take_back()
-  expect game.later.size == 1
-  game.take_back()
-  expect game == before
+  expect game.logbook().is_empty() and not game.shut_door()
+  expect game.uncook(id_of(game, :bread))
+  has_shut = each(false, true) and game.shut_door()
+  for _ in 0..2 { game.take_back() }
+  if has_shut {
+    expect game.later == [:uncook(Spot { level: 2, at: 0 })] and not game.can_take_back()
+  } else {
+    expect game == before
+  }
 }

@@ -31,7 +31,7 @@ pub view Help(on.close) {
     <Topic title="The log">
       "Each opening gets an entry. Choose one to go to just after it, or step with Undo and Redo. "
       "Openings and stars count up to your place. Later entries stay, faded, until you make a different move. "
-      "Restart clears the log, and Undo brings it back. Your browser keeps the log until dinner is served."
+      "Restart clears the log, and Undo brings it back until the door next shuts. Your browser keeps the log until dinner is served."
     </Topic>
     <Topic title="Dead ends">
       "If no moves can make dinner any more, a notice says so once the cooking ends, and the log crosses that entry. "
