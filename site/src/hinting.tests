@@ -297,6 +297,58 @@ test "a hint costs the star even if the browser won't store it" {
   expect_served(tab, 2, with_a_hint)
 }
 
+// Night 1 is served, night 21 is half played, and there's no room for night 3's hint.
+fn a_hint_that_cannot_be_kept() -> BrowserTab {
+  tab = open_kitchen("/#night-1")
+  make_move(tab, "pancake, top shelf")
+  tab.visit("/#night-21")
+  make_move(tab, "pizza, bottom shelf")
+  tab.visit("/#night-3")
+  make_move(tab, "soup, middle shelf")
+  tab.set_storage_full(true)
+  tab.click("Hint")
+  tab
+}
+
+test "if a hint can't be kept, that evening opens fresh, and nothing else is lost" {
+  set_time_limit(120s)
+  tab = a_hint_that_cannot_be_kept()
+  tab.reload()
+  expect log_shown(tab) == "[Start]" and tab.is_disabled("Restart")
+  expect_in_the_meal_plan(tab, 0, "3 of 63 stars")
+  tab.visit("/#night-21")
+  expect log_shown(tab) == "Start [pizza]"
+}
+
+test "if a hint can't be kept, the try on the screen plays on with its log and its hint" {
+  set_time_limit(120s)
+  tab = a_hint_that_cannot_be_kept()
+  expect log_shown(tab) == "Start [soup]"
+  make_move(tab, "pasta, top shelf")
+  expect_served(tab, 2, with_a_hint)
+}
+
+test "once there's room, the next hint is kept with the whole try, and not in place of it" {
+  set_time_limit(120s)
+  tab = a_hint_that_cannot_be_kept()
+  tab.set_storage_full(false)
+  tab.click("Hint")
+  tab.reload()
+  expect log_shown(tab) == "Start [soup]"
+  make_move(tab, "pasta, top shelf")
+  expect_served(tab, 2, with_a_hint)
+}
+
+test "a hint that was kept stays kept, when a later move can't be" {
+  tab = open_kitchen("/#night-3")
+  tab.click("Hint")
+  tab.set_storage_full(true)
+  make_move(tab, "soup, middle shelf")
+  tab.reload()
+  make_the_pancake(tab)
+  expect_served(tab, 2, with_a_hint)
+}
+
 test "Hint's tooltip and the rules give the price" {
   set_time_limit(120s)
   tab = open_kitchen("/#night-3")
