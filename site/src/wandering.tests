@@ -134,6 +134,22 @@ fn Visit.restart(edit self, edit memory: Memory) {
   @go_on_to(Trail { entries: @trail.entries[..1] }, edit memory)
 }
 
+fn Visit.take_any_step(edit self, edit rng: Rng, edit memory: Memory) {
+  match rng.below(23) {
+    0 => @pick(edit rng)
+    1 => @shut_door(edit memory)
+    2 | 3 | 4 => @undo(edit memory)
+    5 | 6 => @restart(edit memory)
+    7 | 8 => @redo(edit memory)
+    9 | 10 => @choose(rng.below(@trail.entries.size), edit memory)
+    11 | 12 | 13 => @ask_for_hint(edit memory)
+    else => {
+      @pick(edit rng)
+      @shut_door(edit memory)
+    }
+  }
+}
+
 fn names(foods: [Food]) -> Text { foods.map(food => food.label).join(" ") }
 
 fn Trail.sketch(self) -> Text {
@@ -200,19 +216,7 @@ test "wherever two tabs wander, no opening is lost and no star is gained or lost
   for _ in 0..35 {
     edit visit = visits[if rng.below(4) == 0 { 1 } else { 0 }]
     was_served = visit.is_served()
-    match rng.below(23) {
-      0 => visit.pick(edit rng)
-      1 => visit.shut_door(edit memory)
-      2 | 3 | 4 => visit.undo(edit memory)
-      5 | 6 => visit.restart(edit memory)
-      7 | 8 => visit.redo(edit memory)
-      9 | 10 => visit.choose(rng.below(visit.trail.entries.size), edit memory)
-      11 | 12 | 13 => visit.ask_for_hint(edit memory)
-      else => {
-        visit.pick(edit rng)
-        visit.shut_door(edit memory)
-      }
-    }
+    visit.take_any_step(edit rng, edit memory)
 
     // This comes in the middle of any animation.
     if rng.below(4) == 0 {
@@ -233,4 +237,19 @@ test "wherever two tabs wander, no opening is lost and no star is gained or lost
   }
 
   check_stars(visits[1].tab, memory)
+}
+
+test "whenever storage is full, a try with a hint is never kept without it" {
+  set_time_limit(5m)
+  var rng = random.new(each(0..12)), memory = Memory {}
+  var visit = memory.visit(open_kitchen("/#night-4"), 4)
+  for _ in 0..12 {
+    visit.tab.set_storage_full(rng.below(2) == 0)
+    visit.take_any_step(edit rng, edit memory)
+    wait(10s)
+    if visit.is_served() { visit.tab.press("escape") }
+    visit.check()
+    kept = visit.tab.stored(:local, "uncooking-fridge.moves.night-4") else continue
+    expect kept.contains(`"is_hinted":true`) == visit.trail.is_hinted
+  }
 }
