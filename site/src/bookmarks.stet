@@ -18,10 +18,16 @@ pub fn log_for(evening: Evening) -> Logbook {
   Logbook { moves: kept.moves, later: kept.later, is_hinted: kept.is_hinted == true }
 }
 
-// If the browser won't store it, the game goes on all the same.
-pub fn keep(evening: Evening, log: Logbook) {
+// Returns false if the browser won't store it. What was kept before then stays, unless a return
+// would take it up without this log's hint.
+pub fn keep(evening: Evening, log: Logbook) -> Bool {
   is_hinted = if log.is_hinted { some(true) } else { none }
   kept = Bookmark { moves: log.moves, later: log.later, is_hinted }
   text = if log == Logbook {} { none } else { some(json.encode(kept)) }
-  _ = Storage.set(:local, key_for(evening), text)
+  if Storage.set(:local, key_for(evening), text) { return true }
+  if log.is_hinted and not log_for(evening).is_hinted {
+    _ = Storage.set(:local, key_for(evening), none)
+  }
+
+  false
 }

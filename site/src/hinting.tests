@@ -349,6 +349,18 @@ test "a hint that was kept stays kept, when a later move can't be" {
   expect_served(tab, 2, with_a_hint)
 }
 
+test "a move that can't be kept doesn't leave another tab's log to come back to without the hint" {
+  tab = open_kitchen("/#night-3")
+  tab.click("Hint")
+  other = open_tab("/#night-3")
+  other.click("Restart")
+  make_move(other, "soup, middle shelf")
+  tab.set_storage_full(true)
+  make_move(tab, "soup, middle shelf")
+  tab.reload()
+  expect log_shown(tab) == "[Start]" and tab.is_disabled("Restart")
+}
+
 test "Hint's tooltip and the rules give the price" {
   set_time_limit(120s)
   tab = open_kitchen("/#night-3")

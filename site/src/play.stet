@@ -27,6 +27,9 @@ pub var hints_asked = 0
 // does something. What's drawn meanwhile was there all along, so it makes no entrance.
 pub var is_as_left = false
 
+// Whether the browser refused the last log that it was given, and that had a hint.
+var was_hint_refused = false
+
 pub live scene = @passing_scene else scene_of(@game.fridge)
 pub live is_at_rest = @passing_scene is none
 pub live is_served = @game.is_won() and @is_at_rest
@@ -71,20 +74,30 @@ pub fn begin(puzzle: Puzzle) {
   cut_short()
   @game = Game.resumed(puzzle, bookmarks.log_for(tonight.evening))
   @is_as_left = not @game.logbook().is_empty()
+  @was_hint_refused = false
+}
+
+// If the browser won't store it, the game goes on all the same.
+fn keep(log: Logbook) {
+  is_kept = bookmarks.keep(tonight.evening, log)
+  @was_hint_refused = log.is_hinted and not is_kept
 }
 
 // This is only for when the log or the place has changed, or Restart has wiped out a hint, since
 // another tab may have kept a newer one.
 fn keep_log() {
-  bookmarks.keep(tonight.evening, if @game.is_won() { Logbook {} } else { @game.logbook() })
+  keep(if @game.is_won() { Logbook {} } else { @game.logbook() })
 }
 
 // A hint goes onto whatever a return would take up, which may be another tab's newer log.
 fn keep_hint() {
   kept = bookmarks.log_for(tonight.evening)
   if kept == @game.logbook() { return }
+
+  // Dropping this try's log may have made room for a bare hint, which mustn't take its place.
+  if @was_hint_refused and kept == Logbook {} { return keep_log() }
   taken_up = Game.resumed(@puzzle, kept).logbook()
-  bookmarks.keep(tonight.evening, Logbook { ..taken_up, is_hinted: true })
+  keep(Logbook { ..taken_up, is_hinted: true })
 }
 
 pub fn start_over() {
