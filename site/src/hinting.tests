@@ -1,6 +1,8 @@
 // What a hint costs, and what doesn't pay for it.
 import test_tabs { BrowserTab, css, open_tab, role, wait }
-import ./player { choose_entry, log_shown, make_move, open_kitchen, shut_door, take_apart }
+import ./player {
+  choose_entry, log_shown, make_move, open_kitchen, says_hint_used, shut_door, take_apart,
+}
 
 with test_tabs
 
@@ -55,6 +57,7 @@ test "Hint is free at a dead end, and so is the way back" {
   make_move(tab, "bread, top shelf")
   tab.click("Hint")
   expect tab.texts(css(".advice p")) == ["Dead end. Dinner can't be made from here."]
+  expect not says_hint_used(tab)
   tab.click("Go back 1 opening")
   make_the_pancake(tab)
   expect_served(tab, 3, at_par)
@@ -162,6 +165,7 @@ test "once the door has shut on a new try, Undo stops at Start and leaves its mo
   for dish in ["pizza", "macaroni", "macaroni"] { make_move(tab, "{dish}, bottom shelf") }
   for _ in 0..6 { tab.press("z") }
   expect log_shown(tab) == "[Start] (pizza) (macaroni) (macaroni)" and tab.is_disabled("Undo")
+  expect not says_hint_used(tab)
   for _ in 0..3 { tab.press("y") }
   expect log_shown(tab) == "Start pizza macaroni [macaroni]"
 }
@@ -181,9 +185,10 @@ test "a pick doesn't end the chance to undo a Restart" {
   tab = open_kitchen("/#night-3")
   make_move(tab, "soup, middle shelf")
   for button in ["Hint", "Restart"] { tab.click(button) }
+  expect not says_hint_used(tab)
   take_apart(tab, "bread, top shelf")
   for _ in 0..2 { tab.press("z") }
-  expect log_shown(tab) == "Start [soup]"
+  expect log_shown(tab) == "Start [soup]" and says_hint_used(tab)
   make_move(tab, "pasta, top shelf")
   expect_served(tab, 2, with_a_hint)
 }
@@ -314,7 +319,7 @@ test "if a hint can't be kept, that evening opens fresh, and nothing else is los
   set_time_limit(120s)
   tab = a_hint_that_cannot_be_kept()
   tab.reload()
-  expect log_shown(tab) == "[Start]" and tab.is_disabled("Restart")
+  expect log_shown(tab) == "[Start]" and tab.is_disabled("Restart") and not says_hint_used(tab)
   expect_in_the_meal_plan(tab, 0, "3 of 63 stars")
   tab.visit("/#night-21")
   expect log_shown(tab) == "Start [pizza]"
@@ -323,7 +328,7 @@ test "if a hint can't be kept, that evening opens fresh, and nothing else is los
 test "if a hint can't be kept, the try on the screen plays on with its log and its hint" {
   set_time_limit(120s)
   tab = a_hint_that_cannot_be_kept()
-  expect log_shown(tab) == "Start [soup]"
+  expect log_shown(tab) == "Start [soup]" and says_hint_used(tab)
   make_move(tab, "pasta, top shelf")
   expect_served(tab, 2, with_a_hint)
 }
@@ -359,6 +364,16 @@ test "a move that can't be kept doesn't leave another tab's log to come back to 
   make_move(tab, "soup, middle shelf")
   tab.reload()
   expect log_shown(tab) == "[Start]" and tab.is_disabled("Restart")
+}
+
+test "a try that's returned to says that it has had a hint, and that two stars are the most" {
+  tab = open_kitchen("/#night-1")
+  tab.click("Hint")
+  tab.reload()
+  expect says_hint_used(tab)
+  expect tab.texts(css(".fridge [role=status]")) == ["Hint used at most"]
+  expect tab.name_of(css(".fridge [role=status] .stars")) == "2 of 3 stars"
+  expect tab.count(css(".fridge .earned")) == 2
 }
 
 test "Hint's tooltip and the rules give the price" {

@@ -58,6 +58,8 @@ pub fn make_move(tab: BrowserTab, dish: Str) {
 
 pub fn opening(tab: BrowserTab) -> Text { tab.texts(css("#opening b")).join("") }
 
+pub fn says_hint_used(tab: BrowserTab) -> Bool { tab.is_visible("Hint used") }
+
 fn entry(place: Int) -> Text { ".log li:nth-child({place + 1}) .entry" }
 
 pub fn choose_entry(tab: BrowserTab, place: Int) { tab.click(css(entry(place))) }

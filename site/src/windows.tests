@@ -1,7 +1,9 @@
 // What's in view in a short window. These tests need layout, so they run in Chromium.
 import test_tabs { BrowserTab, css, wait }
 import ./evenings { Evening }
-import ./player { log_shown, make_move, open_kitchen, shelf, take_apart, toggle_the_omelet }
+import ./player {
+  log_shown, make_move, open_kitchen, says_hint_used, shelf, take_apart, toggle_the_omelet,
+}
 import ./rules/nights { all_nights }
 
 with test_tabs
@@ -87,6 +89,32 @@ test "on a phone, a notice is in view with its button, and neither covers nor mo
   expect tab.bounding_box(css(".fridge")) == fridge
   tab.click("Go back 1 opening")
   expect tab.count(css(".advice")) == 0
+}
+
+test "on a phone, “Hint used” is in view for as long as that try lasts, and moves nothing" {
+  set_time_limit(120s)
+  (width, height) = each((375, 553), (844, 390))
+  tab = open_kitchen("/#night-1")
+  tab.resize(width, height)
+  parts = css(".fridge, .controls button")
+  places = tab.bounding_boxes(parts)
+  for step in ["hint", "reload", "leave", "return", "restart"] {
+    match step {
+      "hint" => tab.click("Hint")
+      "reload" => tab.reload()
+      "leave" => tab.visit("/#night-2")
+      "return" => tab.visit("/#night-1")
+      else => tab.click("Restart")
+    }
+
+    wait(1s)
+    expect says_hint_used(tab) == (step is "hint" | "reload" | "return")
+    if says_hint_used(tab) { expect is_in_view(tab, css(".hint-used"), width, height) }
+    if step != "leave" { expect tab.bounding_boxes(parts) == places }
+  }
+
+  make_move(tab, "pancake, top shelf")
+  expect tab.count(css(".award .earned")) == 3
 }
 
 test "a notice or a hint comes into view on a page that's scrolled down to the log" {
