@@ -4,7 +4,7 @@
 import random { Rng }
 import test_tabs { BrowserTab, css, open_tab, wait }
 import ./evenings { Evening }
-import ./player { choose_entry, drawn_on, log_shown, open_kitchen, shelf }
+import ./player { choose_entry, drawn_on, log_shown, open_kitchen, says_hint_used, shelf }
 import ./rules/food { Food }
 import ./rules/fridge { Fridge }
 import ./rules/plain { Model, raw }
@@ -171,6 +171,7 @@ fn Visit.check(self) {
   dead_ends = @trail.entries[..@trail.place + 1].count(entry => entry.is_dead_end)
   offer = "Go back {dead_ends.with_noun("opening", "openings")}"
   expect @tab.texts(css(".notice button")) == if dead_ends > 0 { [offer] } else { List<Text>() }
+  expect says_hint_used(@tab) == @trail.is_hinted
   expect @trail.is_hinted or @tab.count(css(".advice:not(.notice)")) == 0
   model = @picked?.model else @as_opened()
   for level, name in shelf_names {

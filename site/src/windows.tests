@@ -1,5 +1,5 @@
 // What's in view in a short window. These tests need layout, so they run in Chromium.
-import test_tabs { BrowserTab, css, wait }
+import test_tabs { BrowserTab, css, open_tab, wait }
 import ./evenings { Evening }
 import ./player {
   log_shown, make_move, open_kitchen, says_hint_used, shelf, take_apart, toggle_the_omelet,
@@ -115,6 +115,27 @@ test "on a phone, “Hint used” is in view for as long as that try lasts, and 
 
   make_move(tab, "pancake, top shelf")
   expect tab.count(css(".award .earned")) == 3
+}
+
+test "in any window, “Hint used” is in view, covers nothing and moves nothing" {
+  set_time_limit(120s)
+  tab = open_kitchen("/#night-21")
+
+  // This makes the count of openings as wide as it gets.
+  toggle_the_omelet(tab, 100)
+  hinted = open_tab("/#night-21")
+  hinted.click("Hint")
+  hinted.reload()
+  for (width, height) in windows + phones {
+    for it in [tab, hinted] { it.resize(width, height) }
+    expect says_hint_used(hinted) and not says_hint_used(tab)
+    expect is_in_view(hinted, css(".hint-used"), width, height)
+    parts = css(".fridge, .thing, .tag, .course, .gauge, .controls button")
+    expect hinted.bounding_boxes(parts) == tab.bounding_boxes(parts)
+    sign = hinted.bounding_box(css(".hint-used"))
+    expect not hinted.bounding_boxes(css(".thing, .tag, .course, .gauge"))
+      .any(part => part.overlaps(sign))
+  }
 }
 
 test "a notice or a hint comes into view on a page that's scrolled down to the log" {
