@@ -57,6 +57,7 @@ Dead ends and hints:
 The price of a hint:
 
 - Once Hint has pointed at a move, even just shutting the door, that try at the dinner earns two stars at most, whether or not you follow it. One or two stars stay as they are, further hints cost nothing more, and other evenings pay nothing. At a dead end Hint is free.
+- For exactly as long as the try has a hint, however you came to it, the top of the fridge says "Hint used" and shows that two stars are the most. Screen readers get that too. It covers no food, and moves neither the fridge nor the buttons.
 - Hint's words give the stars that you'd now get, so they never say three. The dinner's dialog mentions the hint only if that's what cost the star. The number of openings is always the true one.
 - Restart and "Cook it again" wipe the slate clean, so after a hint Restart isn't dimmed, even if the log has only Start. An evening that opens fresh is clean too. Undo, the log, reloading and leaving a half-played evening wipe nothing.
 - There's one limit: if the browser can't keep a hint, as when its storage is full, nothing is kept for that evening, so it next opens fresh. The try on the screen plays on with its log and its hint, and is kept whole at its next change or hint if there's room by then. Best results and other evenings are untouched. A hint that's already kept stays so, even if later moves can't be.
@@ -108,9 +109,9 @@ Several tests compare the game with a plain version of the rules, in rules/plain
 - That a potluck's address keeps its puzzle. 104 of the 99,999 are pinned, one of them on the page itself. A change to the recipes, the rules or the generator that alters those has broken people's links.
 - The preview's rings and its "It beats…" lines, and each beat of the animation, on random games. No test sees how things glide from one beat to the next.
 - All that the page shows. One test takes up to ten random steps on each planned night and three potlucks, and compares the shelves, the preview, the ticks, the counts, the cookbook and the dishes on offer with the plain version. Another follows the hints through every planned night, for the two stars that they promise. Two more play at random, to check the dimmed buttons and the cookbook's marks. Fixed examples cover interrupted animations, dead ends, reaching each tooltip by Tab, addresses, stars, what a hint costs and saved results.
-- The log, and what the browser keeps. Two tabs play, undo, redo, choose entries, ask for hints, restart, reload and change nights at random, and are compared with the plain version, stars included. The crosses and the notice are compared with the solver. In another test storage fills and empties at random, and a try is never kept without its hint. Fixed examples cover a potluck, a closed tab, a log of 200, the keyboard, what the version before the log kept, nonsense, illegal moves and storage that's full.
-- The layout. Every planned night and one potluck are measured in 14 windows, from 568x320 and 375x553 up, with one machine's fonts. So is the longest hint. Notices and "Recipes" are measured on three phones. Each way to another evening is tried on a scrolled page. A test checks that a returning evening's parts are marked as still, and another that nothing moves once an entry is chosen.
-- The notice is an alert and a hint is a status, but no screen reader has been tried.
+- The log, and what the browser keeps. Two tabs play, undo, redo, choose entries, ask for hints, restart, reload and change nights at random, and are compared with the plain version, stars and "Hint used" included. The crosses and the notice are compared with the solver. In another test storage fills and empties at random, and a try is never kept without its hint. Fixed examples cover a potluck, a closed tab, a log of 200, the keyboard, what the version before the log kept, nonsense, illegal moves and storage that's full.
+- The layout. Every planned night and one potluck are measured in 14 windows, from 568x320 and 375x553 up, with one machine's fonts. So are the longest hint and "Hint used". Notices and "Recipes" are measured on three phones. Each way to another evening is tried on a scrolled page. A test checks that a returning evening's parts are marked as still, and another that nothing moves once an entry is chosen.
+- The notice is an alert, and a hint and "Hint used" are statuses, but no screen reader has been tried.
 - The sounds are run in a test, but nothing checks how they sound.
 
 ## What's checked as it runs

@@ -3,9 +3,11 @@ import ../art/cabinet { Cabinet }
 import ../art/picture { Picture }
 import ../play
 import ../rules/food { Food }
+import ../rules/score { most_stars }
 import ../scene { Prop }
 import ./brackets { Brackets }
 import ./cookbook
+import ./stars { Stars }
 
 pub view FridgeView() {
   var is_still = play.is_as_left
@@ -37,8 +39,22 @@ view Dashboard() {
 
   <div class="dashboard">
     <p class="gauge" id="opening">"Opening " <b>"{@opening}"</b></p>
-    <span class="make" aria-hidden="true">"Uncook-o-Matic"</span>
+    // A screen reader only reads out changes to a status that was already there.
+    <div role="status">
+      if play.game.is_hinted {
+        <HintUsed/>
+      } else {
+        <span class="make" aria-hidden="true">"Uncook-o-Matic"</span>
+      }
+    </div>
     <p class="gauge" id="par">"Par " <b>"{play.game.puzzle.par}"</b></p>
+  </div>
+}
+
+view HintUsed() {
+  <div class="hint-used">
+    <p>"Hint used"</p>
+    <div class="ceiling"><Stars count={most_stars - 1}/>" at most"</div>
   </div>
 }
 
