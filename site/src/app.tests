@@ -1,5 +1,5 @@
 import test_tabs { css, open_tab, wait }
-import ./player { make_move, open_kitchen, shelf, shut_door, style_number, take_apart }
+import ./player { make_move, open_kitchen, read_aloud, shelf, shut_door, style_number, take_apart }
 
 with test_tabs
 
@@ -249,4 +249,18 @@ test "Tab reaches everything that has a tooltip" {
   }
 
   expect reached == tab.count(css("[data-tip]"))
+}
+
+test "the middle shelf is read and tabbed through from the left, like the others" {
+  tab = open_kitchen("/#night-4")
+  expect read_aloud(tab, "middle shelf") == "cheese shake omelet soup egg"
+  tab.focus("shake, middle shelf")
+  for next in ["omelet", "soup"] {
+    tab.press("tab")
+    expect tab.is_focused("{next}, middle shelf")
+  }
+
+  take_apart(tab, "omelet, middle shelf")
+  expect read_aloud(tab, "middle shelf") == "shake egg cheese soup egg"
+  expect read_aloud(tab, "bottom shelf") == "cheese pickles pickles berry cheese"
 }

@@ -31,6 +31,11 @@ pub fn shelf(tab: BrowserTab, which: Str) -> Text {
   drawn_on(tab, which).map(it => it.name).join(" ")
 }
 
+// A shelf's items in the page's own order, which a screen reader and Tab follow.
+pub fn read_aloud(tab: BrowserTab, which: Str) -> Text {
+  tab.texts(css("[aria-label$=', {which}'] .name")).join(" ")
+}
+
 // A target for each dish that can be picked.
 pub fn dishes_offered(tab: BrowserTab) -> List<Text> {
   List.filled_by(tab.count(css(".dish")), at => css(":nth-child({at + 1} of .dish)"))
