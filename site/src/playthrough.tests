@@ -45,6 +45,18 @@ fn check_shelves(tab: BrowserTab, model: Model) {
   expect shown.sorted() == rings.sorted()
 }
 
+// A screen reader and Tab get each row from the left, from the top shelf down to the drawer.
+fn check_reading_order(tab: BrowserTab, model: Model) {
+  var labels = List<Text>()
+  for level, name in shelf_names {
+    labels += model.foods()[level].map(food => "{food.label}, {name}")
+  }
+
+  labels += model.drawer.reversed().map(food => "{food.label}, drawer")
+  things = List.filled_by(tab.count(css(".thing")), at => css(".thing:nth-of-type({at + 1})"))
+  expect things.map(thing => tab.name_of(thing)) == labels
+}
+
 // The page offers to uncook these dishes and nothing else, by its look, a tag, a tooltip or Tab.
 fn check_offers(tab: BrowserTab, dishes: [Food]) {
   for offer in [".dish", "[data-tip]", "[tabindex='0']"] {
@@ -146,6 +158,7 @@ test "after any step of any night, the page shows what the plain fridge says" {
 
     // This has to change nothing.
     for thing in drawn_on(tab, "drawer") { tab.fire_event(thing.target, "click") }
+    check_reading_order(tab, model)
     check_cookbook(tab, night.shelves.flat_map(row => raw(row)))
     ready = night.dinner.filter(dish => model.foods().any(row => row.has(dish)))
     expect tab.texts(css(".course.ready")) == ready.map(dish => "{dish.label}")

@@ -4,7 +4,7 @@
 import random { Rng }
 import test_tabs { BrowserTab, css, open_tab, wait }
 import ./evenings { Evening }
-import ./player { choose_entry, drawn_on, log_shown, open_kitchen, says_hint_used, shelf }
+import ./player { choose_entry, drawn_on, log_shown, open_kitchen, read_aloud, says_hint_used, shelf }
 import ./rules/food { Food }
 import ./rules/fridge { Fridge }
 import ./rules/plain { Model, raw }
@@ -175,10 +175,7 @@ fn Visit.check(self) {
   expect @trail.is_hinted or @tab.count(css(".advice:not(.notice)")) == 0
   model = @picked?.model else @as_opened()
   for level, name in shelf_names {
-    // This is far quicker than `shelf`, but the page lists the middle shelf from the right.
-    shown = @tab.texts(css("[aria-label$=', {name}'] .name"))
-    expect (if level == 1 { shown.reversed() } else { shown }).join(" ")
-      == names(model.foods()[level])
+    expect read_aloud(@tab, name) == names(model.foods()[level])
   }
 
   expect shelf(@tab, "drawer") == names(model.drawer.reversed())
