@@ -31,6 +31,7 @@ Where the brief is silent:
 - A notice or a hint is written on the dinner's note. In a small window it takes the place of the note's words while it lasts, so that the fridge needn't shrink or move. If the page is scrolled past it when it appears, it scrolls back.
 - Where the cookbook isn't beside the fridge, "Recipes" opens it and "Close" returns, with any pick intact.
 - Going to another evening, by any way, shows the top of the page.
+- A screen reader gets each shelf from left to right, the top one first and the drawer last, also after a pick or a move. Tab visits the dishes in that order.
 - Picking a dish moves the focus to "Shut the door", but never scrolls the page. Nothing can be picked while the door is shut, and a dimmed button or its key does nothing.
 - An evening's best result is its dinner with the most stars, and of those, the fewest openings. The meal plan shows its stars, and a potluck's note shows its stars and its openings. Results from when hints were free keep their stars.
 - An address that names no evening opens the first night that you haven't served. Once all 21 are served, it opens a random potluck.
@@ -107,7 +108,8 @@ Several tests compare the game with a plain version of the rules, in rules/plain
 
 - The par of each of the 21 planned nights, by both the solver and the plain search.
 - That a potluck's address keeps its puzzle. 104 of the 99,999 are pinned, one of them on the page itself. A change to the recipes, the rules or the generator that alters those has broken people's links.
-- The preview's rings and its "It beats…" lines, and each beat of the animation, on random games. No test sees how things glide from one beat to the next.
+- The preview's rings and its "It beats…" lines, and each beat of the animation, on random games. A script in test/ checks on three nights that whatever changes its place glides there.
+- The order in which the fridge is read, after random steps on every night and at each beat of random games. Tab's order is tried on one shelf.
 - All that the page shows. One test takes up to ten random steps on each planned night and three potlucks, and compares the shelves, the preview, the ticks, the counts, the cookbook and the dishes on offer with the plain version. Another follows the hints through every planned night, for the two stars that they promise. Two more play at random, to check the dimmed buttons and the cookbook's marks. Fixed examples cover interrupted animations, dead ends, reaching each tooltip by Tab, addresses, stars, what a hint costs and saved results.
 - The log, and what the browser keeps. Two tabs play, undo, redo, choose entries, ask for hints, restart, reload and change nights at random, and are compared with the plain version, stars and "Hint used" included. The crosses and the notice are compared with the solver. In another test storage fills and empties at random, and a try is never kept without its hint. Fixed examples cover a potluck, a closed tab, a log of 200, the keyboard, what the version before the log kept, nonsense, illegal moves and storage that's full.
 - The layout. Every planned night and one potluck are measured in 14 windows, from 568x320 and 375x553 up, with one machine's fonts. So are the longest hint and "Hint used". Notices and "Recipes" are measured on three phones. Each way to another evening is tried on a scrolled page. A test checks that a returning evening's parts are marked as still, and another that nothing moves once an entry is chosen.

@@ -34,6 +34,18 @@ pub fn scene_of(fridge: Fridge, is_shut: Bool = false) -> Scene {
   Scene { props, is_shut }
 }
 
+// Each row from the left, from the top shelf down to the drawer. The props themselves are in the
+// order that a shove travels.
+pub fn Scene.in_reading_order(self) -> List<Prop> {
+  var props = List<Prop>()
+  for level in 0..=shelf_count {
+    row = @props.filter(prop => prop.level() == level)
+    props.append(if tips_to_the_right(level) { row } else { row.reversed() })
+  }
+
+  props
+}
+
 // The height of a shelf's surface, from the top of the picture.
 pub fn shelf_y(level: Int) -> Int { 226 + 160 * level }
 

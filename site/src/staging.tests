@@ -107,3 +107,20 @@ test "any cooking is shown as the plain fridge does it, and ends on the real res
       == scene_of(turn.after).props.map(prop => (prop.item.id, prop.item.food, prop.place))
   }
 }
+
+test "at every beat, each thing is read once, row by row and from the left" (seed: u32) {
+  for turn in random_turns(seed) {
+    var beats = cooking_beats(turn.open)
+    if turn.choice is some(spot) {
+      beats += spreading_beats(turn.before, turn.before.item_at(spot), turn.open)
+    }
+
+    for beat in beats {
+      props = beat.scene.in_reading_order()
+      corners = props.map(prop => beat.scene.corner_of(prop))
+      expect corners == corners.sorted_by(((x, y)) => (y, x))
+      expect props.map(prop => prop.item.id).sorted()
+        == beat.scene.props.map(prop => prop.item.id).sorted()
+    }
+  }
+}

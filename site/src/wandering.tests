@@ -4,7 +4,9 @@
 import random { Rng }
 import test_tabs { BrowserTab, css, open_tab, wait }
 import ./evenings { Evening }
-import ./player { choose_entry, drawn_on, log_shown, open_kitchen, read_aloud, says_hint_used, shelf }
+import ./player {
+  choose_entry, drawn_on, log_shown, open_kitchen, read_aloud, says_hint_used, shelf,
+}
 import ./rules/food { Food }
 import ./rules/fridge { Fridge }
 import ./rules/plain { Model, raw }
@@ -174,9 +176,7 @@ fn Visit.check(self) {
   expect says_hint_used(@tab) == @trail.is_hinted
   expect @trail.is_hinted or @tab.count(css(".advice:not(.notice)")) == 0
   model = @picked?.model else @as_opened()
-  for level, name in shelf_names {
-    expect read_aloud(@tab, name) == names(model.foods()[level])
-  }
+  for level, name in shelf_names { expect read_aloud(@tab, name) == names(model.foods()[level]) }
 
   expect shelf(@tab, "drawer") == names(model.drawer.reversed())
 

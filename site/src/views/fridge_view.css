@@ -83,6 +83,14 @@
   animation: appear 380ms ease-out;
 }
 
+/* A thing that changes shelves also moves in the page's order, and some browsers then take it for
+   a new one. It glides from where it was all the same, and makes no second entrance. */
+@starting-style {
+  .thing { --x: var(--last-x) !important; --y: var(--last-y) !important; }
+}
+
+.appeared { animation: none; }
+
 .lost .figure { scale: 0.68; }
 .lost .name { visibility: hidden; }
 

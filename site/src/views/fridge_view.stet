@@ -23,7 +23,7 @@ pub view FridgeView() {
     <Dashboard/>
     if play.is_at_rest and not play.game.is_won() { <Brackets/> }
     <div class="contents">
-      for prop in play.scene.props key prop.item.id {
+      for prop in play.scene.in_reading_order() key prop.item.id {
         <Thing prop={prop} corner={play.scene.corner_of(prop)}/>
       }
     </div>
@@ -66,6 +66,16 @@ table whereabouts(level: Int) -> Str {
 }
 
 view Thing(prop: Prop, corner: (Int, Int)) {
+  var last_corner = corner
+
+  // The pause lets the browser start its glide from the last corner.
+  task note_the_corner {
+    restart on corner
+
+    await sleep(100ms)
+    @last_corner = corner
+  }
+
   food = prop.item.food
   can_uncook = play.can_pick(prop.item)
   is_hinted = play.hint is some(hint) and hint.dish?.id == prop.item.id
@@ -78,6 +88,8 @@ view Thing(prop: Prop, corner: (Int, Int)) {
     class.lost={prop.is_in_drawer()}
     style.--x="{corner.0}"
     style.--y="{corner.1}"
+    style.--last-x="{@last_corner.0}"
+    style.--last-y="{@last_corner.1}"
     aria-label="{food.label}, {whereabouts(prop.level())}"
     aria-description={if is_hinted { "Under the arrow" }}
     tabindex={if can_uncook { 0 } else { -1 }}
@@ -101,8 +113,16 @@ view Thing(prop: Prop, corner: (Int, Int)) {
 
 view Figure(food: Food) {
   var is_still = play.is_as_left
+  var has_appeared = false
 
-  <span class="figure" class.still={@is_still}><Picture food={food}/></span>
+  <span
+    class="figure"
+    class.still={@is_still}
+    class.appeared={@has_appeared}
+    on.animationend={@has_appeared = true}
+  >
+    <Picture food={food}/>
+  </span>
 }
 
 // Shows what's inside a dish, so that a player can plan without turning to the cookbook.
