@@ -2,12 +2,13 @@
 // With forced colors the fridge's wall stays nearly white, so each mark on it has to stand out from
 // that in both schemes. A mark is measured by comparing pictures with it and without it.
 import assert from "node:assert/strict";
-import { withTab } from "./support/chromium.mjs";
+import { withChromium } from "./support/chromium.mjs";
 
 // Each mark, and a style that takes it away.
 const marks = {
   arrow: ".hinted::before { visibility: hidden }",
   ring: ".bracket { visibility: hidden } .outcome { visibility: visible }",
+  "focus ring": ".thing { outline: none !important }",
 };
 
 // The share of the pixels that differ whose contrast is at least 3 to 1.
@@ -36,7 +37,7 @@ async function plainShare(...pictures) {
 async function pictureWith(tab, style) {
   await tab.run((style) => {
     const sheet = document.head.appendChild(document.createElement("style"));
-    sheet.textContent = `::before { animation: none !important } ${style}`;
+    sheet.textContent = `[role=tooltip] { opacity: 0 !important } ${style}`;
   }, style);
   const { data } = await tab.send("Page.captureScreenshot");
   await tab.run(() => document.head.lastChild.remove());
@@ -47,23 +48,37 @@ const faint = [];
 
 // A mark's edges are blended with the wall, so not every pixel can stand out.
 async function measure(tab, mark, where) {
-  const pictures = [await pictureWith(tab, ""), await pictureWith(tab, marks[mark])];
-  const share = await tab.run(plainShare, ...pictures);
-  const line = `${where}: ${Math.round(100 * share)}% of the ${mark} stands out`;
-  console.log(line);
-  if (share < 0.6) faint.push(line);
+  for (const [width, height] of [[375, 553], [1280, 800]]) {
+    const window = { width, height, deviceScaleFactor: 1, mobile: false };
+    await tab.send("Emulation.setDeviceMetricsOverride", window);
+    const pictures = [await pictureWith(tab, ""), await pictureWith(tab, marks[mark])];
+    const share = await tab.run(plainShare, ...pictures);
+    const line = `${where}, ${width} wide: ${Math.round(100 * share)}% of the ${mark} stands out`;
+    console.log(line);
+    if (share < 0.6) faint.push(line);
+  }
 }
 
-await withTab(async (tab) => {
+// The wall gets darker toward the bottom, so there's a hint and a ring for each shelf.
+const hints = [[1, "pancake, top shelf"], [8, "salad, middle shelf"], [21, "pizza, bottom shelf"]];
+
+await withChromium(async (openNight) => {
   for (const scheme of ["light", "dark"]) {
-    await tab.send("Emulation.setEmulatedMedia", { features: [
-      { name: "forced-colors", value: "active" }, { name: "prefers-color-scheme", value: scheme },
-    ] });
-    await tab.open(8);
-    await tab.press("Hint");
-    await measure(tab, "arrow", scheme);
-    await tab.press("salad, middle shelf");
-    await measure(tab, "ring", scheme);
+    for (const [night, dish] of hints) {
+      const where = `${scheme}, night ${night}`;
+      const tab = await openNight(night);
+      await tab.send("Emulation.setEmulatedMedia", { features: [
+        { name: "forced-colors", value: "active" }, { name: "prefers-color-scheme", value: scheme },
+        { name: "prefers-reduced-motion", value: "reduce" },
+      ] });
+      await tab.press("Hint");
+      assert.equal(await tab.run(() => document.querySelector(".hinted").ariaLabel), dish);
+      await measure(tab, "arrow", where);
+      await tab.run(() => document.querySelector(".hinted").focus({ focusVisible: true }));
+      await measure(tab, "focus ring", where);
+      await tab.press(dish);
+      await measure(tab, "ring", where);
+    }
   }
 });
 

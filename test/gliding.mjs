@@ -2,7 +2,7 @@
 // A thing that changes shelves also changes its place in the page's order. It still has to glide
 // there, and mustn't pop up as if it were new.
 import assert from "node:assert/strict";
-import { withTab } from "./support/chromium.mjs";
+import { withChromium } from "./support/chromium.mjs";
 
 function watchTheThings() {
   window.seen = { glides: 0, jumps: [], pops: [] };
@@ -38,11 +38,11 @@ const games = [
   [20, ["cake, middle shelf", "pizza, bottom shelf", "Hint"]],
 ];
 
-await withTab(async (tab) => {
+await withChromium(async (openNight) => {
   // A browser with no moveBefore takes an element out of the page to move it.
   for (const hasMoveBefore of [true, false]) {
     for (const [night, buttons] of games) {
-      await tab.open(night);
+      const tab = await openNight(night);
       if (!hasMoveBefore) await tab.run(() => delete Element.prototype.moveBefore);
       await tab.run(watchTheThings);
       for (const button of buttons) await tab.press(button);

@@ -35,16 +35,18 @@ function connect(browser) {
 
   return async (method, params, sessionId) => {
     browser.stdio[3].write(JSON.stringify({ id: ++sent, method, params, sessionId }) + "\0");
-    const { result, error } = await new Promise((resolve) => waiting.set(sent, resolve));
+    const { result, error } = await Promise.race([
+      new Promise((resolve) => waiting.set(sent, resolve)),
+      sleep(60_000, { error: { message: "no answer" } }, { ref: false }),
+    ]);
     if (error) throw new Error(`${method}: ${error.message}`);
     return result;
   };
 }
 
 class Tab {
-  constructor(send, site) {
+  constructor(send) {
     this.send = send;
-    this.site = site;
   }
 
   // Calls a function in the page.
@@ -61,15 +63,6 @@ class Tab {
       if (tries === 1200) throw new Error(`never came true: ${condition}`);
       await sleep(50);
     }
-  }
-
-  // Opens a night with nothing kept.
-  async open(night) {
-    await this.send("Page.navigate", { url: "about:blank" });
-    await this.send("Storage.clearDataForOrigin", { origin: this.site, storageTypes: "all" });
-    await this.send("Page.navigate", { url: `${this.site}/#night-${night}` });
-    await this.waitFor(() => document.querySelector(".thing") !== null);
-    await this.settle();
   }
 
   // Presses the first button with this label, and waits for what that sets going.
@@ -94,7 +87,8 @@ class Tab {
   }
 }
 
-export async function withTab(test) {
+// The test gets a function that opens a night, in a browser that has kept nothing.
+export async function withChromium(test) {
   const program = findChromium();
   const server = createServer(serve).listen(0, "127.0.0.1");
   await once(server, "listening");
@@ -105,11 +99,20 @@ export async function withTab(test) {
   ], { stdio: ["ignore", "ignore", "ignore", "pipe", "pipe"] });
 
   const send = connect(browser);
-  try {
-    const { targetId } = await send("Target.createTarget", { url: "about:blank" });
+  async function openNight(night) {
+    const context = await send("Target.createBrowserContext");
+    const { targetId } = await send("Target.createTarget", {
+      ...context, url: `http://127.0.0.1:${server.address().port}/#night-${night}`,
+    });
     const { sessionId } = await send("Target.attachToTarget", { targetId, flatten: true });
-    const site = `http://127.0.0.1:${server.address().port}`;
-    await test(new Tab((method, params) => send(method, params, sessionId), site));
+    const tab = new Tab((method, params) => send(method, params, sessionId));
+    await tab.waitFor(() => document.querySelector(".thing") !== null);
+    await tab.settle();
+    return tab;
+  }
+
+  try {
+    await test(openNight);
   } finally {
     send("Browser.close");
     await once(browser, "exit");
