@@ -5,7 +5,7 @@ A puzzle about a fridge that runs recipes backward. Turn the leftovers into toni
 Click a dish to take it apart. Its pieces shove their neighbors along, and tip the end ones onto the shelf below. The page rings whatever is about to cook. Shut the door, and watch through its window. There are 21 planned nights, of which the first seven teach the rules, and then random potlucks. Each has its own address to share. The keys S, Z, Y, R and H shut the door, undo, redo, restart and give a hint.
 
     stet run --watch    # serves the page, and prints its address
-    stet test           # needs Node 22.15 or later, and Chromium
+    stet test --scripts # needs Node 22.15 or later, and Chromium
     stet prove
     stet release        # writes the site to site/dist
 
@@ -32,6 +32,7 @@ Where the brief is silent:
 - Where the cookbook isn't beside the fridge, "Recipes" opens it and "Close" returns, with any pick intact.
 - Going to another evening, by any way, shows the top of the page.
 - A screen reader gets each shelf from left to right, the top one first and the drawer last, also after a pick or a move. Tab visits the dishes in that order.
+- With forced colors, in a light scheme or a dark one, Hint's arrow, the rings around what will cook and a dish's focus ring have a contrast of at least 3 to 1 against the fridge's wall.
 - Picking a dish moves the focus to "Shut the door", but never scrolls the page. Nothing can be picked while the door is shut, and a dimmed button or its key does nothing.
 - An evening's best result is its dinner with the most stars, and of those, the fewest openings. The meal plan shows its stars, and a potluck's note shows its stars and its openings. Results from when hints were free keep their stars.
 - An address that names no evening opens the first night that you haven't served. Once all 21 are served, it opens a random potluck.
@@ -114,6 +115,7 @@ Several tests compare the game with a plain version of the rules, in rules/plain
 - The log, and what the browser keeps. Two tabs play, undo, redo, choose entries, ask for hints, restart, reload and change nights at random, and are compared with the plain version, stars and "Hint used" included. The crosses and the notice are compared with the solver. In another test storage fills and empties at random, and a try is never kept without its hint. Fixed examples cover a potluck, a closed tab, a log of 200, the keyboard, what the version before the log kept, nonsense, illegal moves and storage that's full.
 - The layout. Every planned night and one potluck are measured in 14 windows, from 568x320 and 375x553 up, with one machine's fonts. So are the longest hint and "Hint used". Notices and "Recipes" are measured on three phones. Each way to another evening is tried on a scrolled page. A test checks that a returning evening's parts are marked as still, and another that nothing moves once an entry is chosen.
 - The notice is an alert, and a hint and "Hint used" are statuses, but no screen reader has been tried.
+- Forced colors. A script measures the arrow and the rings in pictures of each shelf, in both schemes and two windows. The colors are Chromium's emulated ones.
 - The sounds are run in a test, but nothing checks how they sound.
 
 ## What's checked as it runs

@@ -32,6 +32,12 @@
 .thumbnail { flex: none; width: 1.8em; margin-top: -0.2em; }
 b { white-space: nowrap; }
 
+/* Forced colors leave the fridge's wall pale, and the usual orange is too faint on it for them. */
+@media (forced-colors: active) {
+  .bracket { forced-color-adjust: none; border-color: var(--ink); border-width: calc(5 * var(--unit)); background: none; }
+  .outcome { forced-color-adjust: auto; }
+}
+
 @keyframes warm-up {
   from { opacity: 0; }
 }

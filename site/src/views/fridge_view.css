@@ -204,6 +204,13 @@
 .at-once :is(.thing, .door, .darkness) { transition: none; }
 .at-once .figure { transition: translate 150ms; }
 
+/* The wall is a drawing, which forced colors leave pale, so the arrow and the focus ring keep
+   colors that suit it. A frame around every thing would hide the rings. */
+@media (forced-colors: active) {
+  .thing { forced-color-adjust: none; border: none; }
+  .name, .tag { forced-color-adjust: auto; }
+}
+
 @keyframes appear {
   from { transform: scale(0.4); }
   50% { transform: scale(1.1, 1.25); }
