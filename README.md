@@ -5,7 +5,7 @@ A puzzle about a fridge that runs recipes backward. Turn the leftovers into toni
 Click a dish to take it apart. Its pieces shove their neighbors along, and tip the end ones onto the shelf below. The page rings whatever is about to cook. Shut the door, and watch through its window. There are 21 planned nights, of which the first seven teach the rules, and then random potlucks. Each has its own address to share. The keys S, Z, Y, R and H shut the door, undo, redo, restart and give a hint.
 
     stet run --watch    # serves the page, and prints its address
-    stet test --scripts # needs Node 22.15 or later, and Chromium
+    stet test           # needs Node 22.15 or later, and Chromium; --scripts adds test/
     stet prove
     stet release        # writes the site to site/dist
 
@@ -131,5 +131,7 @@ A new fridge must have three shelves of at most five things, a puzzle can't star
 | play.stet, tonight.stet, diary.stet, bookmarks.stet | The state: the game, which evening it is, the best results, and the logs of half-played evenings |
 | evenings.stet, keys.stet, sound.stet | Addresses, shortcuts and noises |
 | views/, art/ | The page's parts with their styles, and the drawings |
+
+The scripts in test/ drive Chromium themselves, since a page test can't force colors or list a page's animations.
 
 It uses Stet's look, icons, dialog, tooltips, shortcuts and list keys. It leaves out extra/undo, since a game has its own log of moves and goes back by replaying them, toasts, since a notice lasts as long as its dead end and a toast in the corner would cover a phone's buttons, tabs, since the log has no panels and the recipes have to be beside the fridge where there's room, extra/data_table, since the cookbook and the meal plan are lists of pictures with no columns to sort or filter, and extra/sortable, since the player may not rearrange a shelf by hand.
