@@ -115,12 +115,13 @@ view Figure(food: Food) {
   var is_still = play.is_as_left
   var has_appeared = false
 
-  <span
-    class="figure"
-    class.still={@is_still}
-    class.appeared={@has_appeared}
-    on.animationend={@has_appeared = true}
-  >
+  // This outlasts the entrance. Listening for its end would move every page test to Chromium.
+  task make_an_entrance {
+    await sleep(400ms)
+    @has_appeared = true
+  }
+
+  <span class="figure" class.still={@is_still} class.appeared={@has_appeared}>
     <Picture food={food}/>
   </span>
 }
