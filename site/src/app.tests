@@ -1,5 +1,6 @@
 import test_tabs { css, open_tab, wait }
-import ./player { make_move, open_kitchen, read_aloud, shelf, shut_door, style_number, take_apart }
+import ./page_tests/helpers/player { make_move, open_kitchen, shut_door, take_apart }
+import ./page_tests/helpers/screen { opening, read_aloud, shelf, style_number }
 
 with test_tabs
 
@@ -67,7 +68,7 @@ test "a second press, or a click through the shut door, makes no second move" {
   tab.press("enter")
   tab.click("pasta, middle shelf")
   wait(10s)
-  expect tab.texts(css("#opening")) == ["Opening 2"]
+  expect opening(tab) == "2"
   expect shelf(tab, "top shelf") == "flour mustard flour flour pickles"
   expect shelf(tab, "middle shelf") == "egg egg pasta shake"
 }

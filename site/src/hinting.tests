@@ -1,35 +1,14 @@
 // What a hint costs, and what doesn't pay for it.
 import test_tabs { BrowserTab, css, open_tab, role, wait }
-import ./player {
-  choose_entry, log_shown, make_move, open_kitchen, says_hint_used, shut_door, take_apart,
+import ./page_tests/helpers/games { at_par, make_the_pancake, with_a_hint }
+import ./page_tests/helpers/kept { kept_log, store_diary, store_log }
+import ./page_tests/helpers/player {
+  choose_entry, expect_a_hint, expect_in_the_meal_plan, follow_hints, leave_and_return, make_move,
+  open_kitchen, shut_door, take_apart,
 }
+import ./page_tests/helpers/screen { expect_served, log_shown, says_hint_used }
 
 with test_tabs
-
-const at_par = "2 openings. Nobody could do it in fewer."
-const with_a_hint = "2 openings, with a hint. Cook it again without one for three stars."
-
-fn expect_a_hint(tab: BrowserTab, dish: Str, outcome: Str) {
-  tab.click("Hint")
-  expect tab.texts(css(".advice p")) == ["Try the {dish} under the arrow. Dinner takes {outcome}."]
-}
-
-fn expect_served(tab: BrowserTab, stars: Int, verdict: Str) {
-  expect tab.count(css(".award .earned")) == stars and tab.texts(css(".verdict")) == [verdict]
-}
-
-fn expect_in_the_meal_plan(tab: BrowserTab, stars: Int, total: Str) {
-  tab.click("Meal plan")
-  expect tab.count(css(".day[aria-current=true] .earned")) == stars
-  expect tab.texts(css(".total")) == [total]
-  tab.click("Close")
-}
-
-// These are night 3's two best moves.
-fn make_the_pancake(tab: BrowserTab) {
-  make_move(tab, "soup, middle shelf")
-  make_move(tab, "pasta, top shelf")
-}
 
 test "two hints cost the third star, and cooking it again without one earns it" {
   tab = open_kitchen("/#night-3")
@@ -101,14 +80,8 @@ test "a dinner that earns one star still earns it with hints" {
     shut_door(tab)
   }
 
-  expect_a_hint(tab, "pizza", "12 openings in all, for one star")
-  for _ in 0..8 {
-    tab.click("Hint")
-    expect tab.has_text(css(".advice p"), "Dinner takes 12 openings in all, for one star.")
-    if tab.count(css(".hinted")) > 0 { tab.click(css(".hinted")) }
-    shut_door(tab)
-  }
-
+  expect_a_hint(tab, "pizza", "12 openings in all, for one star", ["Go back 4 openings for par"])
+  follow_hints(tab, 8, "12 openings in all, for one star")
   expect_served(tab, 1, "12 openings. It can be done in 8.")
 }
 
@@ -195,7 +168,7 @@ test "a pick doesn't end the chance to undo a Restart" {
 
 test "three stars from when hints were free outlast a dinner with a hint" {
   tab = open_kitchen("/#night-3")
-  tab.store(:local, "uncooking-fridge.diary", `{"fewest_openings":{"night-1":1,"night-3":2}}`)
+  store_diary(tab, `{"fewest_openings":{"night-1":1,"night-3":2}}`)
   tab.click("Hint")
   make_the_pancake(tab)
   expect_served(tab, 2, with_a_hint)
@@ -218,9 +191,7 @@ test "a longer dinner without a hint doesn't lend its clean slate to a shorter o
 test "a potluck's note shows two stars and the true openings for a dinner with a hint" {
   set_time_limit(120s)
   tab = open_kitchen("/#potluck-4321")
-  if each(false, true) {
-    tab.store(:local, "uncooking-fridge.diary", `{"fewest_openings":{"potluck-4321":4}}`)
-  }
+  if each(false, true) { store_diary(tab, `{"fewest_openings":{"potluck-4321":4}}`) }
 
   make_move(tab, "spaghetti, middle shelf")
   make_move(tab, "macaroni, bottom shelf")
@@ -234,20 +205,12 @@ test "a potluck's note shows two stars and the true openings for a dinner with a
   }
 }
 
-const night_3_key = "uncooking-fridge.moves.night-3"
-
 test "a hint still counts on a return, even if the log has only Start" {
   tab = open_kitchen("/#night-3")
   tab.click("Hint")
   has_moved = each(false, true)
   if has_moved { make_move(tab, "soup, middle shelf") }
-  if each(false, true) {
-    tab.reload()
-  } else {
-    tab.visit("/#night-4")
-    tab.back()
-  }
-
+  leave_and_return(tab)
   expect tab.is_enabled("Restart")
   if not has_moved { make_move(tab, "soup, middle shelf") }
   make_move(tab, "pasta, top shelf")
@@ -263,13 +226,13 @@ test "a hint still counts on a return, even if the log has only Start" {
 test "a hint is kept at once, and so are the Restart that wipes it out and the Undo of that" {
   tab = open_kitchen("/#night-3")
   tab.click("Hint")
-  expect tab.stored(:local, night_3_key) == `{"moves":[],"later":[],"is_hinted":true}`
+  expect kept_log(tab, "night-3") == `{"moves":[],"later":[],"is_hinted":true}`
   tab.click("Restart")
-  expect tab.stored(:local, night_3_key) is none
+  expect kept_log(tab, "night-3") is none
 
   make_move(tab, "soup, middle shelf")
   for key in ["h", "r", "z"] { tab.press(key) }
-  expect tab.stored(:local, night_3_key)
+  expect kept_log(tab, "night-3")
     == `{"moves":[{"uncook":{"level":1,"at":2}}],"later":[],"is_hinted":true}`
 }
 
@@ -285,7 +248,7 @@ test "a hint in an idle tab erases none of another tab's moves, and a reload doe
 
 test "a night whose log isn't legal play opens with a clean slate, and then keeps a new hint" {
   tab = open_kitchen("/#night-3")
-  tab.store(:local, night_3_key, each(`{"moves":["just_shut"],"is_hinted":true}`, "spilled milk"))
+  store_log(tab, "night-3", each(`{"moves":["just_shut"],"is_hinted":true}`, "spilled milk"))
   tab.reload()
   expect tab.is_disabled("Restart")
   tab.click("Hint")

@@ -3,14 +3,13 @@
 import random { Rng }
 import test_tabs { BrowserTab, css, wait }
 import ./evenings { Evening }
-import ./player { drawn_on, open_kitchen, style_number, take_apart }
+import ./page_tests/helpers/player { open_kitchen, take_apart }
+import ./page_tests/helpers/screen { drawn_on, expect_the_counts, shelf_names, style_number }
 import ./rules/food { Food }
 import ./rules/plain { Model, raw }
 import ./staging { Cue }
 
 with test_tabs
-
-const shelf_names: List<Text> = ["top shelf", "middle shelf", "bottom shelf"]
 
 fn once_shut(take model: Model) -> Model {
   model.shut_door()
@@ -102,10 +101,7 @@ fn check_commentary(tab: BrowserTab, model: Model, has_picked: Bool) {
 
 // The cookbook and its counts have to be right for the ingredients that the night began with.
 fn check_cookbook(tab: BrowserTab, basics: [Food]) {
-  counts = Food.all
-    .filter(food => basics.has(food))
-    .map(food => "{basics.count(it => it == food)} {food.label}")
-  expect tab.texts(css(".stock li")) == counts
+  expect_the_counts(tab, basics)
   dishes = Food.all.filter(dish => dish.recipe.size > 0 and can_take(raw([dish]), basics))
   expect tab.texts(css(".recipe b")) == dishes.map(dish => "{dish.label}")
 }

@@ -1,26 +1,13 @@
 // Leaves half-played evenings, and comes back to them.
-import test_tabs { BrowserTab, css, open_tab, wait }
-import ./player { make_move, open_kitchen, opening, shelf, take_apart }
+import test_tabs { css, open_tab, wait }
+import ./page_tests/helpers/games { expect_the_feast_at, two_moves_into_the_feast }
+import ./page_tests/helpers/kept { kept_log, store_diary, store_log, store_muted }
+import ./page_tests/helpers/player {
+  expect_in_the_meal_plan, leave_and_return, make_move, open_kitchen, take_apart,
+}
+import ./page_tests/helpers/screen { expect_served, opening, shelf, stars_awarded }
 
 with test_tabs
-
-fn two_moves_into_the_feast() -> BrowserTab {
-  tab = open_kitchen("/#night-21")
-  make_move(tab, "pizza, bottom shelf")
-  make_move(tab, "macaroni, bottom shelf")
-  tab
-}
-
-fn expect_the_feast_at(tab: BrowserTab, number: Int) {
-  (bottom, drawer) = match number {
-    1 => ("pasta pizza macaroni berry", "")
-    2 => ("spaghetti flour cheese macaroni", "berry")
-    else => ("spaghetti flour macaroni", "berry cheese")
-  }
-
-  expect opening(tab) == "{number}" and shelf(tab, "top shelf") == "omelet cheese cake milk"
-  expect shelf(tab, "bottom shelf") == bottom and shelf(tab, "drawer") == drawer
-}
 
 test "a reload keeps the finished openings, and Undo goes back through them" {
   tab = two_moves_into_the_feast()
@@ -63,12 +50,10 @@ test "an opening is kept as the door shuts, and still counts against the stars" 
   tab = open_tab("/#night-2")
   expect opening(tab) == "2" and shelf(tab, "middle shelf") == "tomato milk pickles milk"
   make_move(tab, "salad, top shelf")
-  expect tab.is_visible("2 openings. It can be done in 1.")
-  expect tab.count(css(".award .earned")) == 2
+  expect_served(tab, 2, "2 openings. It can be done in 1.")
   tab.reload()
   expect opening(tab) == "1" and shelf(tab, "middle shelf") == "soup pickles milk"
-  tab.click("Meal plan")
-  expect tab.count(css(".day[aria-current=true] .earned")) == 2
+  expect_in_the_meal_plan(tab, 2, "2 of 63 stars")
 }
 
 test "a potluck and a planned night are each kept, until they're served" {
@@ -97,13 +82,7 @@ test "nothing makes an entrance on a return, but the next move's pieces do" {
   tab = open_kitchen("/#night-3")
   expect tab.count(entering) == 1 + 12
   make_move(tab, "soup, middle shelf")
-  if each(false, true) {
-    tab.reload()
-  } else {
-    tab.visit("/#night-4")
-    tab.back()
-  }
-
+  leave_and_return(tab)
   expect tab.count(css(".bracket")) == 1 and tab.count(css(".shut")) == 0
   expect tab.count(entering) == 0
   take_apart(tab, "pasta, top shelf")
@@ -118,20 +97,18 @@ test "a page that the browser put to sleep wakes with the picked dish whole" {
   expect_the_feast_at(tab, 3)
 }
 
-const feast_key = "uncooking-fridge.moves.night-21"
-
 // Players' browsers have this text, so it has to go on meaning the same.
 test "what's kept for an evening is its moves, before and after the player's place" {
   tab = two_moves_into_the_feast()
   tab.click("Undo")
   kept = `{"moves":[{"uncook":{"level":2,"at":1}}],"later":[{"uncook":{"level":2,"at":3}}]}`
-  expect tab.stored(:local, feast_key) == kept
+  expect kept_log(tab, "night-21") == kept
 }
 
 test "an evening that was kept before there was a log still resumes" {
   tab = open_kitchen("/#night-21")
   kept = `{"moves":[{"uncook":{"level":2,"at":1}},{"uncook":{"level":2,"at":3}}]}`
-  tab.store(:local, feast_key, kept)
+  store_log(tab, "night-21", kept)
   tab.reload()
   expect_the_feast_at(tab, 3)
   expect tab.is_disabled("Redo")
@@ -154,7 +131,7 @@ test "Redo goes forward through what was undone, even after a reload, and puts b
 test "a night opens fresh if even a faded entry isn't legal play" {
   tab = open_kitchen("/#night-21")
   pizza = `{"uncook":{"level":2,"at":1}}`
-  tab.store(:local, feast_key, "\{\"moves\":[{pizza}],\"later\":[{each(pizza, "7")}]}")
+  store_log(tab, "night-21", "\{\"moves\":[{pizza}],\"later\":[{each(pizza, "7")}]}")
   tab.reload()
   expect_the_feast_at(tab, 1)
   expect tab.is_disabled("Redo")
@@ -176,7 +153,7 @@ test "a night opens fresh if what's kept is nonsense or isn't legal play" {
     `{"uncook":{"level":0,"at":72057594037927935}}`,
     "{pizza},{pizza}",
   )
-  tab.store(:local, feast_key, "\{\"moves\":[{moves}]}")
+  store_log(tab, "night-21", "\{\"moves\":[{moves}]}")
   tab.reload()
   expect_the_feast_at(tab, 1)
   expect tab.is_disabled("Undo")
@@ -190,12 +167,11 @@ test "a night opens fresh if what's kept is nonsense or isn't legal play" {
 test "kept moves that already make the dinner open fresh, and earn nothing" {
   tab = open_kitchen("/#night-2")
   pancake = `{"moves":[{"uncook":{"level":0,"at":2}}]}`
-  tab.store(:local, "uncooking-fridge.moves.night-1", pancake)
+  store_log(tab, "night-1", pancake)
   tab.visit("/#night-1")
   wait(5s)
   expect shelf(tab, "top shelf") == "pickles cheese pancake mustard pickles"
-  tab.click("Meal plan")
-  expect tab.is_visible("0 of 63 stars")
+  expect_in_the_meal_plan(tab, 0, "0 of 63 stars")
 }
 
 test "on one evening the last change wins, and a pick that's put back is no change" {
@@ -221,17 +197,16 @@ test "the game plays on if the browser won't store anything" {
   tab.press("z")
   expect opening(tab) == "2"
   make_move(tab, "salad, top shelf")
-  expect tab.count(css(".award .earned")) == 2
+  expect stars_awarded(tab) == 2
   tab.click("On to tomorrow")
   expect tab.is_visible("Wednesday, week 1")
 }
 
 test "the best results and the sound switch that an earlier version saved still load" {
   tab = open_tab("/")
-  tab.store(:local, "uncooking-fridge.diary", `{"fewest_openings":{"night-1":1,"night-2":2}}`)
-  tab.store(:local, "uncooking-fridge.muted", "true")
+  store_diary(tab, `{"fewest_openings":{"night-1":1,"night-2":2}}`)
+  store_muted(tab, "true")
   tab.reload()
   expect tab.attribute("Sound", "aria-pressed") == "false"
-  tab.click("Meal plan")
-  expect tab.is_visible("5 of 63 stars")
+  expect_in_the_meal_plan(tab, 3, "5 of 63 stars")
 }

@@ -1,17 +1,19 @@
 import test_tabs { BrowserTab, css, open_blank_tab, open_tab, wait }
-import ./player { make_move, open_kitchen, shelf, shut_door, take_apart }
+import ./page_tests/helpers/kept { store_diary }
+import ./page_tests/helpers/player {
+  expect_in_the_meal_plan, follow_hints, make_move, open_kitchen, take_apart,
+}
+import ./page_tests/helpers/screen { expect_served, shelf, stars_awarded }
 
 with test_tabs
-
-fn stars_shown(tab: BrowserTab) -> Int { tab.count(css(".award .earned")) }
 
 test "dinner is served at par for three stars, and tomorrow has a fresh fridge" {
   tab = open_kitchen("/")
   make_move(tab, "pancake, top shelf")
-  expect tab.is_visible("1 opening. Nobody could do it in fewer.") and stars_shown(tab) == 3
+  expect_served(tab, 3, "1 opening. Nobody could do it in fewer.")
   expect tab.attribute(css(".helping .picture"), "data-food") == "omelet"
   tab.click("On to tomorrow")
-  expect tab.is_visible("Tuesday, week 1") and stars_shown(tab) == 0
+  expect tab.is_visible("Tuesday, week 1") and stars_awarded(tab) == 0
   expect shelf(tab, "top shelf") == "mustard salad pickles cheese berry"
   tab.back()
   expect shelf(tab, "top shelf") == "pickles cheese pancake mustard pickles"
@@ -31,11 +33,11 @@ test "the meal plan keeps a night's best result, and not its latest" {
   tab.click("Cook it again")
   make_move(tab, "soup, middle shelf")
   make_move(tab, "salad, top shelf")
-  expect tab.is_visible("2 openings. It can be done in 1.") and stars_shown(tab) == 2
+  expect_served(tab, 2, "2 openings. It can be done in 1.")
   tab.reload()
+  expect_in_the_meal_plan(tab, 3, "3 of 63 stars")
   tab.click("Meal plan")
-  expect tab.is_visible("3 of 63 stars") and tab.count(css(".day")) == 21
-  expect tab.count(css(".day[aria-current=true] .earned")) == 3
+  expect tab.count(css(".day")) == 21
   tab.click("Tuesday, week 2: Whose birthday?, 0 stars")
   expect tab.texts(css(".course")) == ["cake"] and tab.count(css(".day")) == 0
 }
@@ -52,7 +54,7 @@ test "a dinner counts even if the tab closes mid-animation, and the next visit g
 fn with_all_nights_served(but: Int? = none) -> BrowserTab {
   tab = open_blank_tab()
   results = List.filled_by(21, at => at + 1).filter(n => n != but).map(n => "\"night-{n}\":9")
-  tab.store(:local, "uncooking-fridge.diary", "\{\"fewest_openings\":\{{results.join(",")}}}")
+  store_diary(tab, "\{\"fewest_openings\":\{{results.join(",")}}}")
   tab
 }
 
@@ -79,10 +81,10 @@ test "until then, it opens the first night that's left" {
 
 test "a diary that can't be read is no obstacle" {
   tab = open_kitchen("/")
-  tab.store(:local, "uncooking-fridge.diary", "spilled milk")
+  store_diary(tab, "spilled milk")
   tab.reload()
   make_move(tab, "pancake, top shelf")
-  expect stars_shown(tab) == 3
+  expect stars_awarded(tab) == 3
 }
 
 test "a potluck's address gives a friend the same fridge, and leads on to another potluck" {
@@ -92,13 +94,9 @@ test "a potluck's address gives a friend the same fridge, and leads on to anothe
   friend = open_tab(tab.address(), browser: "phone")
   friend.click("Sound")
   expect tab.address().starts_with("/#potluck-") and friend.screen() == tab.screen()
-  while stars_shown(tab) == 0 {
-    tab.click("Hint")
-    if tab.count(css(".hinted")) > 0 { tab.click(css(".hinted")) }
-    shut_door(tab)
-  }
-
-  expect stars_shown(tab) == 2 and tab.has_text(css(".verdict"), "with a hint")
+  par = tab.texts(css("#par b"))[0].to_int() else panic("the par isn't a number")
+  follow_hints(tab, par, "{par} openings in all, for two stars")
+  expect stars_awarded(tab) == 2 and tab.has_text(css(".verdict"), "with a hint")
   tab.click("On to tomorrow")
   expect tab.address().starts_with("/#potluck-") and tab.address() != friend.address()
 }
@@ -116,7 +114,7 @@ test "a potluck's address shows what it always has" {
 test "a potluck's note shows its own best result, which improves with a better dinner" {
   set_time_limit(120s)
   tab = open_kitchen("/#night-1")
-  tab.store(:local, "uncooking-fridge.diary", `{"fewest_openings":{"night-1":1,"potluck-4321":5}}`)
+  store_diary(tab, `{"fewest_openings":{"night-1":1,"potluck-4321":5}}`)
   tab.visit("/#potluck-80")
   expect tab.count(css(".best")) == 0
   tab.visit("/#potluck-4321")

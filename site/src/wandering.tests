@@ -4,8 +4,11 @@
 import random { Rng }
 import test_tabs { BrowserTab, css, open_tab, wait }
 import ./evenings { Evening }
-import ./player {
-  choose_entry, drawn_on, log_shown, open_kitchen, read_aloud, says_hint_used, shelf,
+import ./page_tests/helpers/kept { kept_log }
+import ./page_tests/helpers/player { choose_entry, open_kitchen, shut_door }
+import ./page_tests/helpers/screen {
+  drawn_on, expect_the_counts, log_shown, opening, read_aloud, says_hint_used, shelf, shelf_names,
+  stars_awarded,
 }
 import ./rules/food { Food }
 import ./rules/fridge { Fridge }
@@ -13,8 +16,6 @@ import ./rules/plain { Model, raw }
 import ./rules/solver { solve }
 
 with test_tabs
-
-const shelf_names: List<Text> = ["top shelf", "middle shelf", "bottom shelf"]
 
 // The first two are often served by chance, and the last soon has things in its drawer.
 const night_numbers: List<Int> = [2, 4, 21]
@@ -180,11 +181,8 @@ fn Visit.check(self) {
 
   expect shelf(@tab, "drawer") == names(model.drawer.reversed())
 
-  basics = @trail.entries[0].model.foods().flat_map(row => raw(row))
-  expect @tab.texts(css(".stock li")) == Food.all
-    .filter(food => basics.has(food))
-    .map(food => "{basics.count(it => it == food)} {food.label}")
-  expect @tab.texts(css("#opening b")) == ["{@trail.place + if @is_served() { 0 } else { 1 }}"]
+  expect_the_counts(@tab, @trail.entries[0].model.foods().flat_map(row => raw(row)))
+  expect opening(@tab) == "{@trail.place + if @is_served() { 0 } else { 1 }}"
   expect @tab.is_enabled("Undo")
     == (@picked is not none or @trail.place > 0 or @restarted is not none)
   expect @tab.is_enabled("Redo") == (@trail.place + 1 < @trail.entries.size)
@@ -225,9 +223,7 @@ test "wherever two tabs wander, no opening is lost and no star is gained or lost
     }
 
     wait(10s)
-    if visit.is_served() and not was_served {
-      expect visit.tab.count(css(".award .earned")) == visit.stars()
-    }
+    if visit.is_served() and not was_served { expect stars_awarded(visit.tab) == visit.stars() }
 
     if visit.is_served() { visit.tab.press("escape") }
     visit.check()
@@ -247,7 +243,7 @@ test "whenever storage is full, a try with a hint is never kept without it" {
     wait(10s)
     if visit.is_served() { visit.tab.press("escape") }
     visit.check()
-    kept = visit.tab.stored(:local, "uncooking-fridge.moves.night-4") else continue
+    kept = kept_log(visit.tab, "night-4") else continue
     expect kept.contains(`"is_hinted":true`) == visit.trail.is_hinted
   }
 }

@@ -1,9 +1,10 @@
 // What's in view in a short window. These tests need layout, so they run in Chromium.
 import test_tabs { BrowserTab, css, open_tab, wait }
 import ./evenings { Evening }
-import ./player {
-  log_shown, make_move, open_kitchen, says_hint_used, shelf, take_apart, toggle_the_omelet,
-}
+import ./page_tests/helpers/games { toggle_the_omelet }
+import ./page_tests/helpers/kept { store_diary }
+import ./page_tests/helpers/player { make_move, open_kitchen, take_apart }
+import ./page_tests/helpers/screen { log_shown, says_hint_used, shelf, stars_awarded }
 import ./rules/nights { all_nights }
 
 with test_tabs
@@ -59,7 +60,7 @@ test "every evening's dinner, fridge and buttons are in view together, with noth
   tab = open_kitchen(if number <= all_nights.size { "/#night-{number}" } else { "/#potluck-4321" })
 
   // A best result makes the potluck's note taller.
-  tab.store(:local, "uncooking-fridge.diary", `{"fewest_openings":{"potluck-4321":12}}`)
+  store_diary(tab, `{"fewest_openings":{"potluck-4321":12}}`)
   expect tab.count(css(".best")) == if number <= all_nights.size { 0 } else { 1 }
   for (width, height) in windows {
     tab.resize(width, height)
@@ -114,7 +115,7 @@ test "on a phone, “Hint used” is in view for as long as that try lasts, and 
   }
 
   make_move(tab, "pancake, top shelf")
-  expect tab.count(css(".award .earned")) == 3
+  expect stars_awarded(tab) == 3
 }
 
 test "in any window, “Hint used” is in view, covers nothing and moves nothing" {

@@ -1,15 +1,11 @@
 import test_tabs { BrowserTab, css, role, wait }
-import ../player {
-  choose_entry, log_shown, make_move, open_kitchen, opening, shelf, shut_door, take_apart,
-  toggle_the_omelet,
+import ../page_tests/helpers/games { toggle_the_omelet }
+import ../page_tests/helpers/player {
+  choose_entry, expect_a_hint, make_move, open_kitchen, shut_door, take_apart,
 }
+import ../page_tests/helpers/screen { expect_a_dead_end, log_shown, opening, shelf }
 
 with test_tabs
-
-fn expect_a_dead_end(tab: BrowserTab, offer: Str) {
-  expect tab.texts(css("[role=alert] p")) == ["Dead end. Dinner can't be made from here."]
-  expect tab.texts(css(".advice button")) == [offer]
-}
 
 fn two_openings_into_a_dead_end() -> BrowserTab {
   tab = open_kitchen("/#night-21")
@@ -56,14 +52,6 @@ test "the notice waits for the cooking to end, and a dead end has the usual prev
   expect_a_dead_end(tab, "Go back 1 opening")
 }
 
-fn expect_a_hint(tab: BrowserTab, dish: Str, outcome: Str, offers: [Text]) {
-  tab.click("Hint")
-  expect tab.texts(css(".hinted .name")) == [dish]
-  expect tab.texts(css("[role=status] .advice p"))
-    == ["Try the {dish} under the arrow. Dinner takes {outcome}."]
-  expect tab.texts(css(".advice button")) == offers
-}
-
 test "a hint says what dinner will take, and if that's over par, offers the way back" {
   set_time_limit(120s)
   tab = two_openings_into_a_dead_end()
@@ -72,7 +60,7 @@ test "a hint says what dinner will take, and if that's over par, offers the way 
   tab.click("Go back 1 opening for par")
   expect opening(tab) == "2" and log_shown(tab) == "Start [pizza] (salad) (cake✗) (omelet✗)"
   expect tab.count(css(".advice")) == 0
-  expect_a_hint(tab, "macaroni", "8 openings in all, for two stars", [])
+  expect_a_hint(tab, "macaroni", "8 openings in all, for two stars")
 }
 
 test "at a dead end, Hint puts back the pick and just shows the notice" {

@@ -1,5 +1,6 @@
 import test_tabs { BrowserTab, css }
-import ../player { drawn_on, make_move, open_kitchen }
+import ../page_tests/helpers/player { make_move, open_kitchen }
+import ../page_tests/helpers/screen { drawn_on }
 
 with test_tabs
 

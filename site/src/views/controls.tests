@@ -1,6 +1,9 @@
 import random
-import test_tabs { css, open_tab, wait }
-import ../player { dishes_offered, make_move, open_kitchen, shelf, shut_door, take_apart }
+import test_tabs { css, wait }
+import ../page_tests/helpers/player {
+  expect_a_hint, follow_hints, make_move, open_kitchen, take_apart,
+}
+import ../page_tests/helpers/screen { dishes_offered, expect_served, opening, shelf }
 import ../rules/nights { all_nights }
 
 with test_tabs
@@ -11,25 +14,15 @@ test "following the hints serves every night's dinner at par, for the two stars 
   tab = open_kitchen("/#night-{number}")
   par = all_nights[number - 1].par
   openings = par.with_noun("opening", "openings")
-  for _ in 0..par {
-    tab.click("Hint")
-    expect tab.has_text(css(".advice p"), "Dinner takes {openings} in all, for two stars.")
-    if tab.count(css(".hinted")) > 0 { tab.click(css(".hinted")) }
-    shut_door(tab)
-  }
-
-  expect tab.count(css(".award .earned")) == 2
-  expect tab.is_visible("{openings}, with a hint. Cook it again without one for three stars.")
+  follow_hints(tab, par, "{openings} in all, for two stars")
+  expect_served(tab, 2, "{openings}, with a hint. Cook it again without one for three stars.")
 }
 
 test "a hint puts back a wrong choice, points at the right one, and goes once that's taken" {
   tab = open_kitchen("/#night-3")
   take_apart(tab, "bread, top shelf")
-  tab.click("Hint")
+  expect_a_hint(tab, "soup", "2 openings in all, for two stars")
   expect shelf(tab, "top shelf") == "mustard egg tomato bread pasta"
-  expect tab.is_visible(
-    "Try the soup under the arrow. Dinner takes 2 openings in all, for two stars."
-  )
   expect tab.attribute(css(".hinted"), "aria-label") == "soup, middle shelf"
   make_move(tab, "soup, middle shelf")
   expect tab.count(css(".hinted, .advice")) == 0
@@ -49,7 +42,7 @@ test "Undo goes back one opening at a time" {
   make_move(tab, "pasta, top shelf")
   tab.click("Undo")
   expect shelf(tab, "top shelf") == "mustard flour milk pasta tomato"
-  expect tab.texts(css("#opening")) == ["Opening 2"]
+  expect opening(tab) == "2"
 }
 
 test "a hint stays when there's nothing to undo or redo" {

@@ -1,6 +1,7 @@
 import random
 import test_tabs { BrowserTab, css, role, wait }
-import ../player { dishes_offered, open_kitchen }
+import ../page_tests/helpers/player { open_kitchen }
+import ../page_tests/helpers/screen { dishes_offered }
 
 with test_tabs
 

@@ -1,7 +1,9 @@
 import test_tabs { BrowserTab, css, wait }
-import ../player {
-  choose_entry, log_shown, make_move, open_kitchen, opening, shelf, take_apart, toggle_the_omelet,
+import ../page_tests/helpers/games { at_par, make_the_pancake, toggle_the_omelet }
+import ../page_tests/helpers/player {
+  choose_entry, expect_in_the_meal_plan, make_move, open_kitchen, take_apart,
 }
+import ../page_tests/helpers/screen { expect_served, log_shown, opening, shelf, stars_awarded }
 
 with test_tabs
 
@@ -57,22 +59,19 @@ test "Restart clears the log, and Undo brings it back with the place" {
 test "a dinner that's been gone back from keeps its stars, and is served again from its entry" {
   set_time_limit(120s)
   tab = open_kitchen("/#night-3")
-  make_move(tab, "soup, middle shelf")
-  make_move(tab, "pasta, top shelf")
-  expect tab.count(css(".award .earned")) == 3
+  make_the_pancake(tab)
+  expect stars_awarded(tab) == 3
   tab.press("escape")
   tab.click("Start")
   tab.reload()
   wait(5s)
   expect opening(tab) == "1" and log_shown(tab) == "[Start] (soup) (pasta)"
   expect not tab.is_visible("Dinner is served!")
-  tab.click("Meal plan")
-  expect tab.count(css(".day[aria-current=true] .earned")) == 3
-  tab.click("Close")
+  expect_in_the_meal_plan(tab, 3, "3 of 63 stars")
   choose_entry(tab, 2)
   wait(1s)
   expect tab.is_visible("Dinner is served!")
-  expect tab.is_visible("2 openings. Nobody could do it in fewer.")
+  expect_served(tab, 3, at_par)
   tab.reload()
   expect log_shown(tab) == "[Start]"
 }

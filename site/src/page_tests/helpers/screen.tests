@@ -1,13 +1,8 @@
-// What the page tests do with a tab, and read from it.
-import test_tabs { BrowserTab, css, open_tab, wait }
+// What a tab shows.
+import test_tabs { BrowserTab, css }
+import ../../rules/food { Food }
 
-// The simulated browser has no audio, so a test with the sound on would move to Chromium, which is
-// several times slower.
-pub fn open_kitchen(address: Str) -> BrowserTab {
-  tab = open_tab(address)
-  tab.click("Sound")
-  tab
-}
+pub const shelf_names: List<Text> = ["top shelf", "middle shelf", "bottom shelf"]
 
 pub data Drawn { name: Text, x: Int, y: Int, target: Text }
 
@@ -46,55 +41,48 @@ pub fn style_number(style: Text?, name: Str) -> Int {
   rest.cut(';').0.trim().to_int() else panic("the style isn't a number")
 }
 
-pub fn take_apart(tab: BrowserTab, dish: Str) {
-  tab.click(dish)
-  wait(2s)
-}
-
-pub fn shut_door(tab: BrowserTab) {
-  tab.click("Shut the door")
-  wait(10s)
-}
-
-pub fn make_move(tab: BrowserTab, dish: Str) {
-  take_apart(tab, dish)
-  shut_door(tab)
-}
-
 pub fn opening(tab: BrowserTab) -> Text { tab.texts(css("#opening b")).join("") }
 
 pub fn says_hint_used(tab: BrowserTab) -> Bool { tab.is_visible("Hint used") }
 
-fn entry(place: Int) -> Text { ".log li:nth-child({place + 1}) .entry" }
-
-pub fn choose_entry(tab: BrowserTab, place: Int) { tab.click(css(entry(place))) }
+pub fn log_entry(place: Int) -> Text { ".log li:nth-child({place + 1}) .entry" }
 
 // What each entry pictures, as in "Start soup [door] (pasta)". The player's place is in square
 // brackets, and a faded entry in round ones. A dead end has a cross.
 pub fn log_shown(tab: BrowserTab) -> Text {
   var words = List<Text>()
   for place in 0..tab.count(css(".entry")) {
-    picture = css("{entry(place)} .picture")
+    picture = css("{log_entry(place)} .picture")
     var word: Text = if place == 0 { "Start" } else { "door" }
     if tab.count(picture) > 0 {
       word = tab.attribute(picture, "data-food") else panic("it's no food")
     }
 
-    if tab.count(css("{entry(place)} .cross")) > 0 { word += "✗" }
-    if tab.count(css("{entry(place)}[aria-current]")) > 0 { word = "[{word}]" }
-    if tab.count(css("{entry(place)}.faded")) > 0 { word = "({word})" }
+    if tab.count(css("{log_entry(place)} .cross")) > 0 { word += "✗" }
+    if tab.count(css("{log_entry(place)}[aria-current]")) > 0 { word = "[{word}]" }
+    if tab.count(css("{log_entry(place)}.faded")) > 0 { word = "({word})" }
     words.push(word)
   }
 
   words.join(" ")
 }
 
-// On night 21, the omelet comes apart and then re-forms, this many times. All but the last are
-// loaded, which is far quicker than playing them.
-pub fn toggle_the_omelet(tab: BrowserTab, times: Int) {
-  moves = List.filled(times - 1, `{"uncook":{"level":0,"at":0}},"just_shut"`).join(",")
-  tab.store(:local, "uncooking-fridge.moves.night-21", "\{\"moves\":[{moves}]}")
-  tab.reload()
-  make_move(tab, "omelet, top shelf")
-  shut_door(tab)
+// This is 0 unless the dinner's dialog is open.
+pub fn stars_awarded(tab: BrowserTab) -> Int { tab.count(css(".award .earned")) }
+
+pub fn expect_served(tab: BrowserTab, stars: Int, verdict: Str) {
+  expect stars_awarded(tab) == stars and tab.texts(css(".verdict")) == [verdict]
+  expect tab.is_visible(verdict)
+}
+
+pub fn expect_a_dead_end(tab: BrowserTab, offer: Str) {
+  expect tab.texts(css("[role=alert] p")) == ["Dead end. Dinner can't be made from here."]
+  expect tab.texts(css(".advice button")) == [offer]
+}
+
+// The cookbook has to count just these basic ingredients.
+pub fn expect_the_counts(tab: BrowserTab, basics: [Food]) {
+  expect tab.texts(css(".stock li")) == Food.all
+    .filter(food => basics.has(food))
+    .map(food => "{basics.count(it => it == food)} {food.label}")
 }
