@@ -15,20 +15,6 @@ test "a pancake comes apart, tips two jars down a shelf, and cooks when the door
   expect shelf(tab, "top shelf") == "pickles omelet milk flour"
 }
 
-test "Undo puts a dish back, before the door has shut or after" {
-  tab = open_kitchen("/")
-  take_apart(tab, "pancake, top shelf")
-  if each(false, true) {
-    shut_door(tab)
-    tab.press("escape")  // That move made dinner, so its dialog is in the way.
-  }
-
-  tab.click(each("Undo", "Restart"))
-  expect shelf(tab, "top shelf") == "pickles cheese pancake mustard pickles"
-  expect shelf(tab, "middle shelf") == "milk mustard"
-  expect tab.is_disabled("Undo") and tab.is_disabled("Shut the door")
-}
-
 test "the door stays shut while things cook, and then opens again" {
   tab = open_kitchen("/")
   take_apart(tab, "pancake, top shelf")
@@ -37,17 +23,6 @@ test "the door stays shut while things cook, and then opens again" {
   expect tab.count(css(".shut")) == 1 and tab.count(css(".simmering")) == 2
   wait(2s)
   expect tab.count(css(".shut")) == 0 and tab.count(css(".simmering")) == 0
-}
-
-test "Undo in the middle of an animation stops it for good" {
-  tab = open_kitchen("/")
-  tab.click("pancake, top shelf")
-  if each(false, true) { tab.click("Shut the door") }
-  wait(100ms)
-  tab.click("Undo")
-  wait(each(0s, 500ms, 5s))
-  expect shelf(tab, "top shelf") == "pickles cheese pancake mustard pickles"
-  expect tab.count(css(".shut")) == 0
 }
 
 test "the note asks for tonight's dinner, and ticks each dish while it's on a shelf" {

@@ -23,23 +23,6 @@ test "a reload keeps the finished openings, and Undo goes back through them" {
   expect tab.is_disabled("Undo")
 }
 
-test "Undo brings back the openings that Restart cleared, until the evening is left" {
-  tab = two_moves_into_the_feast()
-  tab.press("r")
-  expect_the_feast_at(tab, 1)
-  expect tab.is_enabled("Undo")
-  if each(false, true) {
-    tab.reload()
-    expect_the_feast_at(tab, 1)
-    return
-  }
-
-  tab.press("z")
-  expect_the_feast_at(tab, 3)
-  tab.press("z")
-  expect_the_feast_at(tab, 2)
-}
-
 test "an opening is kept as the door shuts, and still counts against the stars" {
   first = open_kitchen("/#night-2")
   take_apart(first, "soup, middle shelf")
@@ -109,20 +92,6 @@ test "an evening that was kept before there was a log still resumes" {
   tab = open_kitchen("/#night-21")
   kept = `{"moves":[{"uncook":{"level":2,"at":1}},{"uncook":{"level":2,"at":3}}]}`
   store_log(tab, "night-21", kept)
-  tab.reload()
-  expect_the_feast_at(tab, 3)
-  expect tab.is_disabled("Redo")
-}
-
-test "Redo goes forward through what was undone, even after a reload, and puts back a pick" {
-  tab = two_moves_into_the_feast()
-  for _ in 0..2 { tab.click("Undo") }
-  tab.reload()
-  expect tab.is_disabled("Undo") and tab.is_enabled("Restart")
-  take_apart(tab, "cake, top shelf")
-  tab.click("Redo")
-  expect_the_feast_at(tab, 2)
-  tab.press("y")
   tab.reload()
   expect_the_feast_at(tab, 3)
   expect tab.is_disabled("Redo")

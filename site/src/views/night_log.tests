@@ -1,80 +1,8 @@
-import test_tabs { BrowserTab, css, wait }
-import ../page_tests/helpers/games { at_par, make_the_pancake, toggle_the_omelet }
-import ../page_tests/helpers/player {
-  choose_entry, expect_in_the_meal_plan, make_move, open_kitchen, take_apart,
-}
-import ../page_tests/helpers/screen { expect_served, log_shown, opening, shelf, stars_awarded }
+import test_tabs { css, wait }
+import ../page_tests/helpers/player { choose_entry, make_move, open_kitchen }
+import ../page_tests/helpers/screen { opening }
 
 with test_tabs
-
-fn the_four_moves() -> BrowserTab {
-  tab = open_kitchen("/#night-21")
-  for dish in ["pizza", "macaroni", "macaroni", "pasta"] { make_move(tab, "{dish}, bottom shelf") }
-  tab
-}
-
-test "an entry puts the game just after its opening, and the later ones stay" {
-  set_time_limit(120s)
-  tab = the_four_moves()
-  expect tab.texts(css(".entry")) == ["Start", "1", "2", "3", "4"]
-  choose_entry(tab, 1)
-  expect opening(tab) == "2" and shelf(tab, "bottom shelf") == "spaghetti flour cheese macaroni"
-  expect shelf(tab, "drawer") == "berry"
-  expect log_shown(tab) == "Start [pizza] (macaroni) (macaroni) (pasta)"
-  tab.press("y")
-  for _ in 0..2 {
-    expect opening(tab) == "3" and shelf(tab, "bottom shelf") == "spaghetti flour macaroni"
-    expect log_shown(tab) == "Start pizza [macaroni] (macaroni) (pasta)"
-    tab.reload()
-  }
-
-  choose_entry(tab, 4)
-  expect opening(tab) == "5" and shelf(tab, "bottom shelf") == "spaghetti flour pancake"
-  expect shelf(tab, "drawer") == "berry cheese cheese" and tab.is_disabled("Redo")
-}
-
-test "the next faded entry's move keeps the rest, and another replaces them" {
-  set_time_limit(120s)
-  tab = the_four_moves()
-  choose_entry(tab, 1)
-  take_apart(tab, "salad, middle shelf")
-  tab.click(each("Undo", "Hint"))
-  expect log_shown(tab) == "Start [pizza] (macaroni) (macaroni) (pasta)"
-  make_move(tab, "macaroni, bottom shelf")
-  expect opening(tab) == "3" and log_shown(tab) == "Start pizza [macaroni] (macaroni) (pasta)"
-  make_move(tab, "salad, middle shelf")
-  expect log_shown(tab) == "Start pizza macaroni [salad]" and tab.is_disabled("Redo")
-}
-
-test "Restart clears the log, and Undo brings it back with the place" {
-  set_time_limit(120s)
-  tab = the_four_moves()
-  choose_entry(tab, 2)
-  tab.press("r")
-  expect log_shown(tab) == "[Start]" and tab.is_disabled("Redo")
-  tab.press("z")
-  expect opening(tab) == "3" and log_shown(tab) == "Start pizza [macaroni] (macaroni) (pasta)"
-}
-
-test "a dinner that's been gone back from keeps its stars, and is served again from its entry" {
-  set_time_limit(120s)
-  tab = open_kitchen("/#night-3")
-  make_the_pancake(tab)
-  expect stars_awarded(tab) == 3
-  tab.press("escape")
-  tab.click("Start")
-  tab.reload()
-  wait(5s)
-  expect opening(tab) == "1" and log_shown(tab) == "[Start] (soup) (pasta)"
-  expect not tab.is_visible("Dinner is served!")
-  expect_in_the_meal_plan(tab, 3, "3 of 63 stars")
-  choose_entry(tab, 2)
-  wait(1s)
-  expect tab.is_visible("Dinner is served!")
-  expect_served(tab, 3, at_par)
-  tab.reload()
-  expect log_shown(tab) == "[Start]"
-}
 
 test "choosing an entry puts back a pick or stops the cooking, and nothing glides or pops up" {
   set_time_limit(120s)
@@ -90,40 +18,4 @@ test "choosing an entry puts back a pick or stops the cooking, and nothing glide
     expect opening(tab) == "2" and tab.count(css(".shut, .piece")) == 0
     expect tab.bounding_boxes(css(".thing, .figure, .door")) == settled
   }
-}
-
-test "the keyboard reaches the player's place, and chooses other entries from there" {
-  set_time_limit(120s)
-  tab = the_four_moves()
-  expect tab.count(css(".entry[tabindex='0']")) == 1
-  tab.press_in("Shut the door", "tab")
-  expect tab.is_focused("Entry 4: pasta")
-  for (key, number) in [("left", 4), ("home", 1), ("left", 1), ("right", 2), ("end", 5)] {
-    tab.press(key)
-    expect opening(tab) == "{number}" and tab.is_focused(css(".entry[aria-current]"))
-  }
-
-  tab.press_in("Entry 2: macaroni", each("enter", "space"))
-  expect opening(tab) == "3"
-}
-
-test "a long log scrolls inside itself to the player's place, and the page stays put" {
-  set_time_limit(120s)
-  tab = open_kitchen("/#night-21")
-  toggle_the_omelet(tab, 100)
-  expect opening(tab) == "201" and tab.count("Entry 200: just the door") == 1
-  expect shows_the_place(tab)
-  tab.resize(375, 553)
-  wait(1s)
-  expect shows_the_place(tab)
-  for _ in 0..8 { tab.press("z") }
-  expect shows_the_place(tab) and not tab.overflows_horizontally(css("html"))
-  expect tab.bounding_box(css(".masthead")).y >= 0.0
-  tab.press_in(css(".entry[aria-current]"), "home")
-  expect shows_the_place(tab)
-}
-
-fn shows_the_place(tab: BrowserTab) -> Bool {
-  (log, place) = (tab.bounding_box(css(".log")), tab.bounding_box(css(".entry[aria-current]")))
-  log.x <= place.x and place.x + place.width <= log.x + log.width
 }

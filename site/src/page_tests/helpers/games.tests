@@ -1,8 +1,8 @@
 // Games that several tests play.
-import test_tabs { BrowserTab }
+import test_tabs { BrowserTab, css }
 import ./kept { store_log }
-import ./player { make_move, open_kitchen, shut_door }
-import ./screen { opening, shelf }
+import ./player { make_move, open_kitchen, shut_door, take_apart }
+import ./screen { expect_a_dead_end, log_shown, opening, shelf }
 
 // These are night 3's two best moves.
 pub fn make_the_pancake(tab: BrowserTab) {
@@ -40,4 +40,16 @@ pub fn toggle_the_omelet(tab: BrowserTab, times: Int) {
   tab.reload()
   make_move(tab, "omelet, top shelf")
   shut_door(tab)
+}
+
+pub fn two_openings_into_a_dead_end() -> BrowserTab {
+  tab = open_kitchen("/#night-21")
+  make_move(tab, "pizza, bottom shelf")
+  make_move(tab, "salad, middle shelf")
+  take_apart(tab, "cake, top shelf")
+  expect tab.count(css(".advice")) == 0 and log_shown(tab) == "Start pizza [salad]"
+  shut_door(tab)
+  expect_a_dead_end(tab, "Go back 1 opening")
+  make_move(tab, "omelet, top shelf")
+  tab
 }

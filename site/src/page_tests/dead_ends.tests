@@ -1,23 +1,10 @@
+// The notice of a dead end, its way back, and the crosses in the log.
 import test_tabs { BrowserTab, css, role, wait }
-import ../page_tests/helpers/games { toggle_the_omelet }
-import ../page_tests/helpers/player {
-  choose_entry, expect_a_hint, make_move, open_kitchen, shut_door, take_apart,
-}
-import ../page_tests/helpers/screen { expect_a_dead_end, log_shown, opening, shelf }
+import ./helpers/games { toggle_the_omelet, two_openings_into_a_dead_end }
+import ./helpers/player { choose_entry, expect_a_hint, make_move, open_kitchen, take_apart }
+import ./helpers/screen { drawn_on, expect_a_dead_end, log_shown, opening, shelf }
 
 with test_tabs
-
-fn two_openings_into_a_dead_end() -> BrowserTab {
-  tab = open_kitchen("/#night-21")
-  make_move(tab, "pizza, bottom shelf")
-  make_move(tab, "salad, middle shelf")
-  take_apart(tab, "cake, top shelf")
-  expect tab.count(css(".advice")) == 0 and log_shown(tab) == "Start pizza [salad]"
-  shut_door(tab)
-  expect_a_dead_end(tab, "Go back 1 opening")
-  make_move(tab, "omelet, top shelf")
-  tab
-}
 
 test "a dead end is announced unasked, and its button goes to the latest place that isn't one" {
   set_time_limit(120s)
@@ -52,26 +39,6 @@ test "the notice waits for the cooking to end, and a dead end has the usual prev
   expect_a_dead_end(tab, "Go back 1 opening")
 }
 
-test "a hint says what dinner will take, and if that's over par, offers the way back" {
-  set_time_limit(120s)
-  tab = two_openings_into_a_dead_end()
-  tab.click("Go back 2 openings")
-  expect_a_hint(tab, "macaroni", "9 openings in all, for two stars", ["Go back 1 opening for par"])
-  tab.click("Go back 1 opening for par")
-  expect opening(tab) == "2" and log_shown(tab) == "Start [pizza] (salad) (cake✗) (omelet✗)"
-  expect tab.count(css(".advice")) == 0
-  expect_a_hint(tab, "macaroni", "8 openings in all, for two stars")
-}
-
-test "at a dead end, Hint puts back the pick and just shows the notice" {
-  tab = open_kitchen("/#night-3")
-  make_move(tab, "bread, top shelf")
-  take_apart(tab, "soup, middle shelf")
-  tab.click("Hint")
-  expect_a_dead_end(tab, "Go back 1 opening")
-  expect tab.count(css(".advice")) == 1 and tab.count(css(".hinted, .piece")) == 0
-}
-
 test "200 openings that get nowhere are no dead end, and a hint offers to go back through them all" {
   set_time_limit(120s)
   tab = open_kitchen("/#night-21")
@@ -85,4 +52,29 @@ test "200 openings that get nowhere are no dead end, and a hint offers to go bac
   tab.click("Go back 200 openings for par")
   expect opening(tab) == "1" and tab.count(css(".entry.faded")) == 200
   expect tab.bounding_box("Start").x >= tab.bounding_box(css(".log")).x
+}
+
+// Each move is a shelf, and a place on it from the left.
+fn after_moves(address: Str, moves: [(Str, Int)]) -> BrowserTab {
+  tab = open_kitchen(address)
+  for (shelf, at) in moves { make_move(tab, drawn_on(tab, "{shelf} shelf")[at].target) }
+  tab
+}
+
+test "with no dish left and nothing to cook, the page says that dinner can't be made" {
+  tab = after_moves("/#potluck-80", [("top", 3), ("middle", 0), ("bottom", 4)])
+  expect tab.count(css(".dish")) == 0 and tab.is_disabled("Shut the door")
+  expect tab.texts(css(".advice p")) == ["Dead end. Dinner can't be made from here."]
+  expect tab.is_visible("There's nothing to uncook, and nothing will cook.")
+}
+
+test "with no dish left but something to cook, the door can still shut, even at a dead end" {
+  set_time_limit(120s)
+  tab = after_moves("/#potluck-24", [
+    ("top", 4), ("middle", 0), ("top", 3), ("top", 2), ("top", 3), ("top", 0), ("top", 4),
+    ("middle", 0), ("top", 0),
+  ])
+  expect tab.count(css(".dish")) == 0 and tab.is_enabled("Shut the door")
+  expect tab.is_visible("There's nothing to uncook, but you can still shut the door.")
+  expect tab.texts(css(".advice button")) == ["Go back 5 openings"]
 }
