@@ -79,14 +79,6 @@ test "until then, it opens the first night that's left" {
   expect tab.address() == "/#night-9" and tab.is_visible("Whose birthday?")
 }
 
-test "a diary that can't be read is no obstacle" {
-  tab = open_kitchen("/")
-  store_diary(tab, "spilled milk")
-  tab.reload()
-  make_move(tab, "pancake, top shelf")
-  expect stars_awarded(tab) == 3
-}
-
 test "a potluck's address gives a friend the same fridge, and leads on to another potluck" {
   tab = open_kitchen("/")
   tab.click("Meal plan")

@@ -3,6 +3,7 @@ import test_tabs { BrowserTab, css, role, wait }
 import ./helpers/games { toggle_the_omelet, two_openings_into_a_dead_end }
 import ./helpers/player { choose_entry, expect_a_hint, make_move, open_kitchen, take_apart }
 import ./helpers/screen { drawn_on, expect_a_dead_end, log_shown, opening, shelf }
+import ./helpers/wanderer { Entry }
 
 with test_tabs
 

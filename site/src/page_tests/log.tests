@@ -8,6 +8,7 @@ import ./helpers/player {
   choose_entry, expect_in_the_meal_plan, make_move, open_kitchen, shut_door, take_apart,
 }
 import ./helpers/screen { expect_served, log_shown, opening, says_hint_used, shelf, stars_awarded }
+import ./helpers/wanderer { Entry }
 
 with test_tabs
 

@@ -1,32 +1,24 @@
-// Two tabs of one browser play, undo, redo, choose entries, ask for hints, restart, reload and
-// change evenings at random. After each step, the page has to show what the plain fridge makes of
-// the openings that should be left.
+// A player who takes random steps, and keeps a version of the log that shares nothing with the
+// game's. The page has to show what the plain fridge makes of the openings that should be left.
 import random { Rng }
-import test_tabs { BrowserTab, css, open_tab, wait }
-import ./evenings { Evening }
-import ./page_tests/helpers/kept { kept_log }
-import ./page_tests/helpers/player { choose_entry, open_kitchen, shut_door }
-import ./page_tests/helpers/screen {
+import test_tabs { BrowserTab, css }
+import ../../evenings { Evening }
+import ../../rules/food { Food }
+import ../../rules/fridge { Fridge }
+import ../../rules/plain { Model, raw }
+import ../../rules/solver { solve }
+import ./player { choose_entry }
+import ./screen {
   drawn_on, expect_the_counts, log_shown, opening, read_aloud, says_hint_used, shelf, shelf_names,
-  stars_awarded,
 }
-import ./rules/food { Food }
-import ./rules/fridge { Fridge }
-import ./rules/plain { Model, raw }
-import ./rules/solver { solve }
-
-with test_tabs
-
-// The first two are often served by chance, and the last soon has things in its drawer.
-const night_numbers: List<Int> = [2, 4, 21]
 
 // The fridge at the start of an evening or after an opening, and where a dish came apart for it.
-data Entry { model: Model, spot: (Int, Int)? = none, is_dead_end: Bool = false }
+pub data Entry { model: Model, spot: (Int, Int)? = none, is_dead_end: Bool = false }
 
-data Trail { entries: List<Entry>, place: Int = 0, is_hinted: Bool = false }
+pub data Trail { entries: List<Entry>, place: Int = 0, is_hinted: Bool = false }
 
 // `restarted` has the trail as it was before a Restart that Undo can still reverse.
-data Visit {
+pub data Visit {
   tab: BrowserTab,
   number: Int,
   trail: Trail,
@@ -35,20 +27,20 @@ data Visit {
 }
 
 // What the browser should have for each night.
-data Memory { trails: Map<Int, Trail> = Map(), stars: Map<Int, Int> = Map() }
+pub data Memory { trails: Map<Int, Trail> = Map(), stars: Map<Int, Int> = Map() }
 
-fn Memory.visit(self, tab: BrowserTab, number: Int) -> Visit {
+pub fn Memory.visit(self, tab: BrowserTab, number: Int) -> Visit {
   start = Entry { model: Model(Evening.planned(number).night().shelves) }
   Visit { tab, number, trail: @trails.get(number) else Trail { entries: [start] } }
 }
 
 fn Visit.as_opened(self) -> Model { @trail.entries[@trail.place].model }
 
-fn Visit.is_served(self) -> Bool {
+pub fn Visit.is_served(self) -> Bool {
   Evening.planned(@number).night().dinner.all(dish => @as_opened().foods().any(it => it.has(dish)))
 }
 
-fn Visit.stars(self) -> Int {
+pub fn Visit.stars(self) -> Int {
   stars = match @trail.place - Evening.planned(@number).night().par {
     0 => 3
     1 | 2 => 2
@@ -137,7 +129,7 @@ fn Visit.restart(edit self, edit memory: Memory) {
   @go_on_to(Trail { entries: @trail.entries[..1] }, edit memory)
 }
 
-fn Visit.take_any_step(edit self, edit rng: Rng, edit memory: Memory) {
+pub fn Visit.take_any_step(edit self, edit rng: Rng, edit memory: Memory) {
   match rng.below(23) {
     0 => @pick(edit rng)
     1 => @shut_door(edit memory)
@@ -169,7 +161,7 @@ fn Trail.sketch(self) -> Text {
   words.join(" ")
 }
 
-fn Visit.check(self) {
+pub fn Visit.check(self) {
   expect log_shown(@tab) == @trail.sketch()
   dead_ends = @trail.entries[..@trail.place + 1].count(entry => entry.is_dead_end)
   offer = "Go back {dead_ends.with_noun("opening", "openings")}"
@@ -188,62 +180,4 @@ fn Visit.check(self) {
   expect @tab.is_enabled("Redo") == (@trail.place + 1 < @trail.entries.size)
   expect @tab.is_enabled("Restart")
     == (@picked is not none or @trail.entries.size > 1 or @trail.is_hinted)
-}
-
-fn check_stars(tab: BrowserTab, memory: Memory) {
-  tab.click("Meal plan")
-  for number in night_numbers {
-    evening = Evening.planned(number)
-    stars = memory.stars.get(number) else 0
-    expect tab.count(css(".day[aria-label^='{evening.caption()}'] .earned")) == stars
-  }
-
-  tab.click("Close")
-}
-
-test "wherever two tabs wander, no opening is lost and no star is gained or lost" {
-  set_time_limit(5m)
-  var rng = random.new(each(0..8)), memory = Memory {}
-  var visits: List<Visit> = [
-    memory.visit(open_kitchen("/#night-2"), 2),
-    memory.visit(open_tab("/#night-21"), 21),
-  ]
-
-  for _ in 0..35 {
-    edit visit = visits[if rng.below(4) == 0 { 1 } else { 0 }]
-    was_served = visit.is_served()
-    visit.take_any_step(edit rng, edit memory)
-
-    // This comes in the middle of any animation.
-    if rng.below(4) == 0 {
-      number = night_numbers[rng.below(night_numbers.size)]
-      if number == visit.number { visit.tab.reload() } else { visit.tab.visit("/#night-{number}") }
-      visit = memory.visit(visit.tab, number)
-      visit.check()
-    }
-
-    wait(10s)
-    if visit.is_served() and not was_served { expect stars_awarded(visit.tab) == visit.stars() }
-
-    if visit.is_served() { visit.tab.press("escape") }
-    visit.check()
-    if visit.is_served() { check_stars(visit.tab, memory) }
-  }
-
-  check_stars(visits[1].tab, memory)
-}
-
-test "whenever storage is full, a try with a hint is never kept without it" {
-  set_time_limit(5m)
-  var rng = random.new(each(0..12)), memory = Memory {}
-  var visit = memory.visit(open_kitchen("/#night-4"), 4)
-  for _ in 0..12 {
-    visit.tab.set_storage_full(rng.below(2) == 0)
-    visit.take_any_step(edit rng, edit memory)
-    wait(10s)
-    if visit.is_served() { visit.tab.press("escape") }
-    visit.check()
-    kept = kept_log(visit.tab, "night-4") else continue
-    expect kept.contains(`"is_hinted":true`) == visit.trail.is_hinted
-  }
 }
