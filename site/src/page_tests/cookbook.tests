@@ -1,9 +1,26 @@
+// The cookbook: its recipes, its counts and its marks.
 import random
 import test_tabs { BrowserTab, css, role, wait }
-import ../page_tests/helpers/player { open_kitchen }
-import ../page_tests/helpers/screen { dishes_offered }
+import ./helpers/player { make_move, open_kitchen }
+import ./helpers/screen { dishes_offered }
 
 with test_tabs
+
+test "the cookbook has the recipes that tonight's fridge could make, in words and pictures" {
+  tab = open_kitchen("/#night-2")
+  expect tab.texts(css(".recipe"))
+    == ["salad is cheese + tomato", "soup is tomato + milk", "shake is milk + berry"]
+  expect tab.texts(css(".wanted b")) == ["shake"]
+  expect tab.attribute(css(".wanted .part:last-child .picture"), "data-food") == "berry"
+  tab.hover("milk, middle shelf")
+  expect tab.texts(css(".marked b")) == ["soup", "shake"]
+}
+
+test "the stocktake is the same before, during and after a move" {
+  tab = open_kitchen("/")
+  counts: List<Text> = ["1 egg", "3 milk", "2 flour", "1 cheese", "3 pickles", "2 mustard"]
+  always(() => tab.texts(css(".stock li")) == counts, () => make_move(tab, "pancake, top shelf"))
+}
 
 test "a new night's cookbook has no marks left over from the last" {
   tab = open_kitchen("/#night-3")
