@@ -227,3 +227,11 @@ test "a diary that can't be read is no obstacle" {
   make_move(tab, "pancake, top shelf")
   expect stars_awarded(tab) == 3
 }
+
+test "the sound stays off once it's been turned off" {
+  tab = open_tab("/")
+  expect tab.attribute("Sound", "aria-pressed") == "true"
+  tab.click("Sound")
+  tab.reload()
+  expect tab.attribute("Sound", "aria-pressed") == "false"
+}

@@ -1,11 +1,11 @@
-// What's in view in a short window. These tests need layout, so they run in Chromium.
+// What's in view in each size of window. These tests need layout, so they run in Chromium.
 import test_tabs { BrowserTab, css, open_tab, wait }
-import ./evenings { Evening }
-import ./page_tests/helpers/games { toggle_the_omelet }
-import ./page_tests/helpers/kept { store_diary }
-import ./page_tests/helpers/player { make_move, open_kitchen, take_apart }
-import ./page_tests/helpers/screen { log_shown, says_hint_used, shelf, stars_awarded }
-import ./rules/nights { all_nights }
+import ../evenings { Evening }
+import ../rules/nights { all_nights }
+import ./helpers/games { toggle_the_omelet }
+import ./helpers/kept { store_diary }
+import ./helpers/player { make_move, open_kitchen, take_apart }
+import ./helpers/screen { log_shown, says_hint_used, shelf, stars_awarded }
 
 with test_tabs
 
@@ -217,4 +217,29 @@ test "however the player gets to another evening, it opens at the top of the pag
     wait(1s)
     expect tab.address() != was and tab.bounding_box(css(".masthead")) == top
   }
+}
+
+test "dinner can be made on a phone, with the sound on" {
+  set_time_limit(120s)
+  tab = open_tab("/")
+  tab.resize(360, 740)
+  make_move(tab, "pancake, top shelf")
+  tab.click("On to tomorrow")
+  tab.visit("/#night-21")
+  expect not tab.overflows_horizontally(css("html"))
+  button = tab.bounding_box("Shut the door")
+  expect button.x + button.width <= 360.0 and button.y + button.height <= 740.0
+}
+
+// These are a small phone, a larger one on its side, and a window with no room for the buttons.
+test "picking a dish leaves the page where it is, so that the player sees it come apart" {
+  set_time_limit(120s)
+  tab = open_kitchen("/")
+  (width, height) = each((375, 553), (844, 390), (375, 400))
+  tab.resize(width, height)
+  tab.hover("pancake, top shelf")
+  parts = tab.bounding_boxes(css(".masthead, .fridge"))
+  take_apart(tab, "pancake, top shelf")
+  expect tab.bounding_boxes(css(".masthead, .fridge")) == parts
+  expect tab.is_focused("Shut the door")
 }

@@ -1,6 +1,8 @@
-import test_tabs { css, open_tab, wait }
-import ./page_tests/helpers/player { make_move, open_kitchen, take_apart }
-import ./page_tests/helpers/screen { read_aloud, shelf }
+// The buttons, the keys, and the order that Tab and a screen reader follow.
+import random
+import test_tabs { css, wait }
+import ./helpers/player { open_kitchen, take_apart }
+import ./helpers/screen { dishes_offered, read_aloud, shelf }
 
 with test_tabs
 
@@ -21,6 +23,34 @@ test "the keys shut the door, undo, hint and restart" {
   expect shelf(tab, "middle shelf") == "pickles pickles soup flour"
 }
 
+const buttons: List<(Text, Text)> = [
+  ("Undo", "z"), ("Redo", "y"), ("Restart", "r"), ("Hint", "h"), ("Shut the door", "s"),
+]
+
+test "whenever a button is dimmed, neither it nor its key changes anything" {
+  set_time_limit(120s)
+  number = each(3..=8)
+  tab = open_kitchen("/#night-{number}")
+  var rng = random.new(number)
+  for _ in 0..20 {
+    match rng.below(4) {
+      0 => if rng.choice(dishes_offered(tab)) is some(dish) { tab.click(dish) }
+      1 => wait(Duration.from_ms(rng.below(2000)))
+      else => tab.press(buttons[rng.below(buttons.size)].1)
+    }
+
+    if tab.count("Next dinner") > 0 { return }
+    for (button, key) in buttons {
+      if not tab.is_disabled(button) { continue }
+      tab.press_in(button, "escape")  // Any key would close a tooltip, so this one goes first.
+      before = tab.screen()
+      tab.press("enter")
+      tab.press(key)
+      expect tab.screen() == before
+    }
+  }
+}
+
 test "reading the rules leaves the game as it was" {
   tab = open_kitchen("/")
   take_apart(tab, "pancake, top shelf")
@@ -31,44 +61,6 @@ test "reading the rules leaves the game as it was" {
   tab.press("r")
   tab.click("Close")
   expect shelf(tab, "top shelf") == "pickles cheese egg milk flour"
-}
-
-test "the sound stays off once it's been turned off" {
-  tab = open_tab("/")
-  expect tab.attribute("Sound", "aria-pressed") == "true"
-  tab.click("Sound")
-  tab.reload()
-  expect tab.attribute("Sound", "aria-pressed") == "false"
-}
-
-test "dinner can be made on a phone, with the sound on" {
-  set_time_limit(120s)
-  tab = open_tab("/")
-  tab.resize(360, 740)
-  make_move(tab, "pancake, top shelf")
-  tab.click("On to tomorrow")
-  tab.visit("/#night-21")
-  expect not tab.overflows_horizontally(css("html"))
-  button = tab.bounding_box("Shut the door")
-  expect button.x + button.width <= 360.0 and button.y + button.height <= 740.0
-}
-
-test "the page survives being poked at random" {
-  set_time_limit(120s)
-  open_kitchen(each("/#night-1", "/#night-12", "/#night-21")).run_random_steps(60)
-}
-
-// These are a small phone, a larger one on its side, and a window with no room for the buttons.
-test "picking a dish leaves the page where it is, so that the player sees it come apart" {
-  set_time_limit(120s)
-  tab = open_kitchen("/")
-  (width, height) = each((375, 553), (844, 390), (375, 400))
-  tab.resize(width, height)
-  tab.hover("pancake, top shelf")
-  parts = tab.bounding_boxes(css(".masthead, .fridge"))
-  take_apart(tab, "pancake, top shelf")
-  expect tab.bounding_boxes(css(".masthead, .fridge")) == parts
-  expect tab.is_focused("Shut the door")
 }
 
 test "Tab reaches everything that has a tooltip" {

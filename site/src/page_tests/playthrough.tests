@@ -2,12 +2,12 @@
 // claim covers the views, so this is what ties them to the rules.
 import random { Rng }
 import test_tabs { BrowserTab, css, wait }
-import ./evenings { Evening }
-import ./page_tests/helpers/player { open_kitchen, take_apart }
-import ./page_tests/helpers/screen { drawn_on, expect_the_counts, shelf_names, style_number }
-import ./rules/food { Food }
-import ./rules/plain { Model, raw }
-import ./staging { Cue }
+import ../evenings { Evening }
+import ../rules/food { Food }
+import ../rules/plain { Model, raw }
+import ../staging { Cue }
+import ./helpers/player { open_kitchen, take_apart }
+import ./helpers/screen { drawn_on, expect_the_counts, shelf_names, style_number }
 
 with test_tabs
 
@@ -169,4 +169,9 @@ test "after any step of any night, the page shows what the plain fridge says" {
     check_offers(tab, model.dishes_to_pick())
     check_commentary(tab, model, has_picked)
   }
+}
+
+test "the page survives being poked at random" {
+  set_time_limit(120s)
+  open_kitchen(each("/#night-1", "/#night-12", "/#night-21")).run_random_steps(60)
 }
