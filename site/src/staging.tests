@@ -1,6 +1,6 @@
 import ./rules/food { Food }
 import ./rules/fridge { Spot }
-import ./rules/model { random_turns }
+import ./rules/random_games { random_turns }
 import ./rules/sketches { fridge_of }
 
 test "a shove travels one place a beat, and reaches the next shelf only when something falls" {

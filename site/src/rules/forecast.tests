@@ -1,4 +1,4 @@
-import ./model { random_turns }
+import ./random_games { random_turns }
 import ./sketches { fridge_of }
 
 test "a chain of dishes is two steps, but one batch" {

@@ -1,4 +1,5 @@
 import ./food { all_dishes }
+import ./random_games { random_turns }
 import ./sketches { fridge_of, names_of, sketch_of }
 
 fn uncooked(sketch: Str, level: Level, at: Size) -> Fridge {
@@ -76,4 +77,14 @@ test "no dish snaps back, wherever it stands and however its pieces tip" {
 test "nothing cooks in the drawer" {
   fridge = after_move("berry / berry / pancake pickles mustard egg cheese", 2, 0)
   expect names_of(fridge.drawer) == "egg cheese"
+}
+
+test "the fridge plays as the plain one does, and no two items share an id" (seed: u32) {
+  for turn in random_turns(seed) {
+    items = turn.open.items()
+    expect Set.of(items.map(item => item.id)).size == items.size
+    expect turn.open.foods() == turn.plain_open.foods()
+    expect turn.after.foods() == turn.plain_after.foods()
+    expect turn.after.drawer.map(item => item.food) == turn.plain_after.drawer
+  }
 }

@@ -45,13 +45,3 @@ fn random_game(larder: [Food], edit rng: Rng) -> List<Turn> {
 
   turns
 }
-
-test "the fridge plays as the plain one does, and no two items share an id" (seed: u32) {
-  for turn in random_turns(seed) {
-    items = turn.open.items()
-    expect Set.of(items.map(item => item.id)).size == items.size
-    expect turn.open.foods() == turn.plain_open.foods()
-    expect turn.after.foods() == turn.plain_after.foods()
-    expect turn.after.drawer.map(item => item.food) == turn.plain_after.drawer
-  }
-}
