@@ -2,7 +2,7 @@
 import test_tabs { css, open_tab, wait }
 import ./helpers/kept { store_diary }
 import ./helpers/player {
-  expect_a_hint, expect_in_the_meal_plan, make_move, open_kitchen, take_apart,
+  expect_a_hint, expect_in_the_meal_plan, make_move, open_kitchen, shut_door, take_apart,
 }
 import ./helpers/screen { expect_served, shelf, stars_awarded }
 
@@ -39,6 +39,17 @@ test "dinner is served at par for three stars, and tomorrow has a fresh fridge" 
   expect shelf(tab, "top shelf") == "mustard salad pickles cheese berry"
   tab.back()
   expect shelf(tab, "top shelf") == "pickles cheese pancake mustard pickles"
+}
+
+test "two openings over par earn two stars, and three over earn one" {
+  set_time_limit(120s)
+  tab = open_kitchen("/#night-2")
+  make_move(tab, "soup, middle shelf")
+  shut_door(tab)
+  (openings, stars) = each((3, 2), (4, 1))
+  if openings == 4 { make_move(tab, "soup, middle shelf") }
+  make_move(tab, "salad, top shelf")
+  expect_served(tab, stars, "{openings} openings. It can be done in 1.")
 }
 
 test "someone who closes the dialog can still move on" {

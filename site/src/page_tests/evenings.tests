@@ -58,6 +58,14 @@ test "a potluck's address shows what it always has" {
   expect shelf(tab, "bottom shelf") == "soup macaroni omelet"
 }
 
+test "the last potluck is no. 99999, and a number outside the range names no evening" {
+  set_time_limit(120s)
+  tab = open_kitchen("/#potluck-99999")
+  expect tab.texts(css(".course")) == ["pizza", "macaroni"] and tab.texts(css("#par")) == ["Par 4"]
+  other = open_tab(each("/#potluck-0", "/#potluck-100000"))
+  expect other.address() == "/#night-1" and other.is_visible("Monday, week 1")
+}
+
 test "going to another night in the middle of a move leaves nothing of it behind" {
   tab = open_kitchen("/#night-1")
   take_apart(tab, "pancake, top shelf")

@@ -1,6 +1,6 @@
 // What happens when the browser won't store a move, a hint or a result.
 import random
-import test_tabs { BrowserTab, open_tab, wait }
+import test_tabs { BrowserTab, css, open_tab, wait }
 import ./helpers/games { make_the_pancake, with_a_hint }
 import ./helpers/kept { kept_log }
 import ./helpers/player { expect_in_the_meal_plan, make_move, open_kitchen }
@@ -20,6 +20,16 @@ test "the game plays on if the browser won't store anything" {
   expect stars_awarded(tab) == 2
   tab.click("On to tomorrow")
   expect tab.is_visible("Wednesday, week 1")
+}
+
+test "a dinner is served even if its result can't be saved, and the page warns of that" {
+  tab = open_kitchen("/#night-1")
+  tab.set_storage_full(true)
+  make_move(tab, "pancake, top shelf")
+  expect_served(tab, 3, "1 opening. Nobody could do it in fewer.")
+  expect tab.has_text(css("body"), "Your changes couldn't be saved on this device.")
+  tab.reload()
+  expect_in_the_meal_plan(tab, 0, "0 of 63 stars")
 }
 
 test "a hint costs the star even if the browser won't store it" {
@@ -70,6 +80,19 @@ test "once there's room, the next hint is kept with the whole try, and not in pl
   expect log_shown(tab) == "Start [soup]"
   make_move(tab, "pasta, top shelf")
   expect_served(tab, 2, with_a_hint)
+}
+
+test "once there's room, the next move keeps the whole try, with the hint that couldn't be kept" {
+  set_time_limit(120s)
+  tab = open_kitchen("/#night-21")
+  make_move(tab, "pizza, bottom shelf")
+  tab.set_storage_full(true)
+  tab.click("Hint")
+  tab.set_storage_full(false)
+  make_move(tab, "macaroni, bottom shelf")
+  tab.reload()
+  expect log_shown(tab) == "Start pizza [macaroni]" and says_hint_used(tab)
+  expect tab.count(css(".hinted, .advice")) == 0
 }
 
 test "a hint that was kept stays kept, when a later move can't be" {

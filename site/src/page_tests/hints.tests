@@ -78,6 +78,18 @@ test "Hint is free at a dead end, and so is the way back" {
   expect_served(tab, 3, at_par)
 }
 
+test "while the door is shut, Hint is dimmed and its key costs nothing" {
+  tab = open_kitchen("/#night-3")
+  take_apart(tab, "soup, middle shelf")
+  tab.click("Shut the door")
+  expect tab.is_disabled("Hint")
+  tab.press("h")
+  wait(10s)
+  expect not says_hint_used(tab)
+  make_move(tab, "pasta, top shelf")
+  expect_served(tab, 3, at_par)
+}
+
 test "Hint's tooltip and the rules give the price" {
   set_time_limit(120s)
   tab = open_kitchen("/#night-3")
@@ -185,6 +197,19 @@ test "neither Undo, Redo nor the log sheds a hint, even after dinner" {
   tab.click("Redo")
   make_move(tab, "pasta, top shelf")
   expect_served(tab, 2, with_a_hint)
+}
+
+test "a hint after going back from a dinner costs its star, but the best result stands" {
+  tab = open_kitchen("/#night-3")
+  make_the_pancake(tab)
+  expect_served(tab, 3, at_par)
+  tab.press("escape")
+  choose_entry(tab, 1)
+  for button in ["Hint", "Redo"] { tab.click(button) }
+  wait(1s)
+  expect_served(tab, 2, with_a_hint)
+  tab.press("escape")
+  expect_in_the_meal_plan(tab, 3, "3 of 63 stars")
 }
 
 test "undoing a Restart counts a hint from before it, or since" {

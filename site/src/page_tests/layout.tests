@@ -165,6 +165,20 @@ test "the longest hint, beside the largest dinner, is in view with its button" {
   }
 }
 
+test "“Recipes” is shown right up to where the cookbook gets a place beside the fridge" {
+  set_time_limit(120s)
+  tab = open_kitchen("/#night-21")
+  for (width, height) in [(751, 900), (1071, 719), (1280, 575)] {
+    tab.resize(width, height)
+    expect tab.is_visible("Recipes")
+  }
+
+  for (width, height) in [(752, 900), (1071, 720), (1072, 576)] {
+    tab.resize(width, height)
+    expect not tab.is_visible("Recipes")
+  }
+}
+
 test "on a phone, one tap shows every recipe, and another returns to the pick and the log" {
   set_time_limit(120s)
   (width, height) = each(phones)

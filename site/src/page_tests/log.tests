@@ -161,6 +161,20 @@ test "Undo brings back the openings that Restart cleared, until the evening is l
   expect_the_feast_at(tab, 2)
 }
 
+test "Undo brings back only the log that the latest Restart cleared, without an earlier one's hint" {
+  tab = open_kitchen("/#night-3")
+  make_move(tab, "soup, middle shelf")
+  for button in ["Hint", "Restart"] { tab.click(button) }
+  make_move(tab, "pasta, top shelf")
+  tab.click("Restart")
+  for _ in 0..4 { tab.press("z") }
+  for _ in 0..2 {
+    expect log_shown(tab) == "[Start] (pasta)" and not says_hint_used(tab)
+    expect tab.is_disabled("Undo") and tab.is_enabled("Redo")
+    tab.reload()
+  }
+}
+
 test "a pick doesn't end the chance to undo a Restart" {
   tab = open_kitchen("/#night-3")
   make_move(tab, "soup, middle shelf")
