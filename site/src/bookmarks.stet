@@ -23,7 +23,7 @@ pub fn log_for(evening: Evening) -> Logbook {
 pub fn keep(evening: Evening, log: Logbook) -> Bool {
   is_hinted = if log.is_hinted { some(true) } else { none }
   kept = Bookmark { moves: log.moves, later: log.later, is_hinted }
-  text = if log == Logbook {} { none } else { some(json.encode(kept)) }
+  text = if log.is_fresh() { none } else { some(json.encode(kept)) }
   if Storage.set(:local, key_for(evening), text) { return true }
   if log.is_hinted and not log_for(evening).is_hinted {
     _ = Storage.set(:local, key_for(evening), none)

@@ -73,7 +73,7 @@ fn cut_short() {
 pub fn begin(puzzle: Puzzle) {
   cut_short()
   @game = Game.resumed(puzzle, bookmarks.log_for(tonight.evening))
-  @is_as_left = not @game.logbook().is_empty()
+  @is_as_left = @game.logbook().has_moves()
   @was_hint_refused = false
 }
 
@@ -95,7 +95,7 @@ fn keep_hint() {
   if kept == @game.logbook() { return }
 
   // Dropping this try's log may have made room for a bare hint, which mustn't take its place.
-  if @was_hint_refused and kept == Logbook {} { return keep_log() }
+  if @was_hint_refused and kept.is_fresh() { return keep_log() }
   taken_up = Game.resumed(@puzzle, kept).logbook()
   keep(Logbook { ..taken_up, is_hinted: true })
 }

@@ -20,8 +20,15 @@ pub spec fn Puzzle.start(self) -> [[Food]] { layout_of(@fridge.shelves) }
 // `is_hinted` says whether Hint has pointed at a move in this try.
 pub data Logbook { moves: List<Move> = [], later: List<Move> = [], is_hinted: Bool = false }
 
-// Whether it has only Start, with a hint or without.
-pub fn Logbook.is_empty(self) -> Bool { @moves.is_empty() and @later.is_empty() }
+// Whether it has any entry but Start, even a faded one. A hint makes no entry.
+pub fn Logbook.has_moves(self) -> Bool { not @moves.is_empty() or not @later.is_empty() }
+
+// Whether it's as an evening first opens, with no moves and no hint.
+pub fn Logbook.is_fresh(self) -> Bool {
+  claim result == (self == Logbook {})
+
+  not @has_moves() and not @is_hinted
+}
 
 // Whether a player could make all of this log's moves, and at its place still have the dinner to
 // make.
@@ -66,7 +73,7 @@ pub type Game {
   }
   // A log only loses moves to a restart, or to another move that's made in their place.
   claim every method except [start_over, shut_door, make] {
-    (old self).logbook().is_empty() or @moves + @later == old @moves + old @later
+    if (old self).logbook().has_moves() { @moves + @later == old @moves + old @later }
   }
   // Whatever the player does, the count of each basic ingredient stays what it was at the start.
   claim every basic: Food { stock(@fridge, basic) == stock(@puzzle.fridge, basic) }
@@ -79,7 +86,9 @@ pub type Game {
   claim foods_in(@as_opened.drawer)
     == lost_by_all(@puzzle.start(), @moves) + foods_in(@puzzle.fridge.drawer)
   // A cleared log can only come back while there's no newer entry for it to replace.
-  claim if @cleared is some(log) { @puzzle.is_half_played_by(log) and @logbook().is_empty() }
+  claim if @cleared is some(log) {
+    @puzzle.is_half_played_by(log) and not @logbook().has_moves()
+  }
   // Until the door shuts, nothing happens to the fridge but that one dish's coming apart.
   claim if @choice is some(spot) {
     @as_opened.has_dish_at(spot) and @fridge.is_uncooked_from(@as_opened, spot)
@@ -95,7 +104,7 @@ pub type Game {
 
 pub fn Game.new(puzzle: Puzzle) -> Game {
   claim result.puzzle == puzzle and result.as_opened == puzzle.fridge
-  claim result.choice is none and result.logbook() == Logbook {} and result.cleared is none
+  claim result.choice is none and result.logbook().is_fresh() and result.cleared is none
 
   Game { puzzle, as_opened: puzzle.fridge, fridge: puzzle.fridge }
 }
@@ -150,7 +159,7 @@ pub fn Game.resumed(puzzle: Puzzle, log: Logbook) -> Game {
   claim if puzzle.is_half_played_by(log) {
     result.logbook() == log
   } else {
-    result.logbook() == Logbook {}
+    result.logbook().is_fresh()
   }
 
   // Whatever was kept, coming back never makes a dinner.
@@ -319,23 +328,21 @@ pub fn Game.go_to(edit self, place: Int) {
   self = Game { ..there, later: moves[place..], cleared: @cleared, is_hinted: @is_hinted }
 }
 
-pub fn Game.can_start_over(self) -> Bool {
-  @choice is not none or @is_hinted or not @logbook().is_empty()
-}
+pub fn Game.can_start_over(self) -> Bool { @choice is not none or not @logbook().is_fresh() }
 
 // This can be taken back until the door next shuts, unless dinner is made.
 pub fn Game.start_over(edit self) {
-  claim @logbook() == Logbook {} and @choice is none
+  claim @logbook().is_fresh() and @choice is none
   claim if (old self).is_won() {
     @cleared is none
-  } else if (old self).logbook().is_empty() {
-    @cleared == old @cleared
-  } else {
+  } else if (old self).logbook().has_moves() {
     @cleared == (old self).logbook()
+  } else {
+    @cleared == old @cleared
   }
 
   log = @logbook()
-  if @is_won() { @cleared = none } else if not log.is_empty() { @cleared = log }
+  if @is_won() { @cleared = none } else if log.has_moves() { @cleared = log }
 
   @moves.clear()
   @later.clear()
@@ -365,7 +372,7 @@ pub fn Game.take_back(edit self) {
   }
 
   // Until it reaches a restart, Undo is free.
-  claim if old @choice is not none or not (old self).logbook().is_empty() or old @cleared is none {
+  claim if old @choice is not none or (old self).logbook().has_moves() or old @cleared is none {
     @is_hinted == old @is_hinted
   }
 

@@ -116,7 +116,7 @@ test "taking back a restart brings back the log and the place, until the door ne
   game.go_to(each(0..=2))
   before = copy game
   game.start_over()
-  expect game.logbook().is_empty() and not game.shut_door()
+  expect not game.logbook().has_moves() and not game.shut_door()
   expect game.uncook(id_of(game, :bread))
   has_shut = each(false, true) and game.shut_door()
   for _ in 0..2 { game.take_back() }
