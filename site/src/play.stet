@@ -3,7 +3,7 @@ import browser
 import ./bookmarks
 import ./rules/cooking { Item }
 import ./rules/forecast { forecast_for }
-import ./rules/game { Game, Logbook, Puzzle }
+import ./rules/game { Game, Puzzle }
 import ./rules/hindsight { Plan, buy_hint, dishes_taken, last_hope_in }
 import ./rules/nights { all_nights }
 import ./scene { Scene, scene_of }
@@ -26,9 +26,6 @@ pub var hints_asked = 0
 // This is true from the return to a half-played evening, or to a place in the log, until the player
 // does something. What's drawn meanwhile was there all along, so it makes no entrance.
 pub var is_as_left = false
-
-// Whether the browser refused the last log that it was given, and that had a hint.
-var was_hint_refused = false
 
 pub live scene = @passing_scene else scene_of(@game.fridge)
 pub live is_at_rest = @passing_scene is none
@@ -70,42 +67,18 @@ fn cut_short() {
   @passing_scene = none
 }
 
-pub fn begin(puzzle: Puzzle) {
-  cut_short()
-  @game = Game.resumed(puzzle, bookmarks.log_for(tonight.evening))
-  @is_as_left = @game.logbook().has_moves()
-  @was_hint_refused = false
-}
-
-// If the browser won't store it, the game goes on all the same.
-fn keep(log: Logbook) {
-  is_kept = bookmarks.keep(tonight.evening, log)
-  @was_hint_refused = log.is_hinted and not is_kept
-}
-
-// This is only for when the log or the place has changed, or Restart has wiped out a hint, since
-// another tab may have kept a newer one.
-fn keep_log() {
-  keep(if @game.is_won() { Logbook {} } else { @game.logbook() })
-}
-
-// A hint goes onto whatever a return would take up, which may be another tab's newer log.
-fn keep_hint() {
-  kept = bookmarks.log_for(tonight.evening)
-  if kept == @game.logbook() { return }
-
-  // Dropping this try's log may have made room for a bare hint, which mustn't take its place.
-  if @was_hint_refused and kept.is_fresh() { return keep_log() }
-  taken_up = Game.resumed(@puzzle, kept).logbook()
-  keep(Logbook { ..taken_up, is_hinted: true })
-}
-
-pub fn start_over() {
-  if not @can_start_over { return }
+// Every change to the log or the place goes through here, so that the browser can keep it.
+fn change_log(step: fn(edit Game)) {
   cut_short()
   before = @game.logbook()
-  @game.start_over()
-  if @game.logbook() != before { keep_log() }
+  step(edit @game)
+  bookmarks.keep_change(tonight.evening, before, @game)
+}
+
+pub fn begin(puzzle: Puzzle) {
+  cut_short()
+  @game = bookmarks.resume(tonight.evening, puzzle)
+  @is_as_left = @game.logbook().has_moves()
 }
 
 // Behind the shut door, the game is already at the next opening, where an id may be another food's.
@@ -121,33 +94,27 @@ pub fn pick(item: Item) {
 }
 
 pub fn shut_door() {
+  if not @can_shut { return }
   open = copy @game.fridge
-  if @scene.is_shut or not @game.shut_door() { return }
-  keep_log()
+  change_log(it => { _ = it.shut_door() })
   perform(cooking_beats(open))
 }
 
 pub fn take_back() {
-  if not @can_take_back { return }
-  cut_short()
-  before = @game.logbook()
-  @game.take_back()
-  if @game.logbook() != before { keep_log() }
+  if @can_take_back { change_log(it => it.take_back()) }
 }
 
 pub fn redo() {
-  if not @can_redo { return }
-  cut_short()
-  @game.go_to(@game.openings() + 1)
-  keep_log()
+  if @can_redo { change_log(it => it.go_to(it.openings() + 1)) }
+}
+
+pub fn start_over() {
+  if @can_start_over { change_log(it => it.start_over()) }
 }
 
 pub fn go_to(place: Int) {
-  cut_short()
-  before = @game.logbook()
-  @game.go_to(place)
+  change_log(it => it.go_to(place))
   @is_as_left = true
-  if @game.logbook() != before { keep_log() }
 }
 
 // A hint is about the whole opening, so any dish that's been taken apart goes back first. At a
@@ -157,6 +124,6 @@ pub fn ask_for_hint() {
   cut_short()
   @game.put_back()
   @hint = buy_hint(edit @game)
-  if @hint is not none { keep_hint() }
+  if @hint is not none { bookmarks.keep_hint(tonight.evening, @game) }
   @hints_asked += 1
 }
