@@ -6,7 +6,7 @@ import { withChromium } from "./support/chromium.mjs";
 
 // Each mark, and a style that takes it away.
 const marks = {
-  arrow: ".hinted::before { visibility: hidden }",
+  arrow: ".under-arrow::before { visibility: hidden }",
   ring: ".bracket { visibility: hidden } .outcome { visibility: visible }",
   "focus ring": ".thing { outline: none !important }",
 };
@@ -72,9 +72,9 @@ await withChromium(async (openNight) => {
         { name: "prefers-reduced-motion", value: "reduce" },
       ] });
       await tab.press("Hint");
-      assert.equal(await tab.run(() => document.querySelector(".hinted").ariaLabel), dish);
+      assert.equal(await tab.run(() => document.querySelector(".under-arrow").ariaLabel), dish);
       await measure(tab, "arrow", where);
-      await tab.run(() => document.querySelector(".hinted").focus({ focusVisible: true }));
+      await tab.run(() => document.querySelector(".under-arrow").focus({ focusVisible: true }));
       await measure(tab, "focus ring", where);
       await tab.press(dish);
       await measure(tab, "ring", where);

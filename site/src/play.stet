@@ -4,7 +4,8 @@ import ./bookmarks
 import ./rules/cooking { Item }
 import ./rules/forecast { forecast_for }
 import ./rules/game { Game, Puzzle }
-import ./rules/hindsight { Plan, buy_hint, dishes_taken, last_hope_in }
+import ./rules/hindsight { dishes_taken, last_hope_in }
+import ./rules/hint { Hint, buy_hint }
 import ./rules/nights { all_nights }
 import ./scene { Scene, scene_of }
 import ./sound
@@ -18,7 +19,7 @@ pub var game = Game(all_nights[0].puzzle())
 var passing_scene: Scene? = none
 
 // A hint lasts until the game next changes.
-pub var hint: Plan? = none
+pub var hint: Hint? = none
 
 // Asking again has to show the same answer again, even at a dead end, where nothing else changes.
 pub var hints_asked = 0

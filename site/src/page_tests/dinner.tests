@@ -121,7 +121,7 @@ test "a potluck's note shows two stars and the true openings for a dinner with a
   make_move(tab, "spaghetti, middle shelf")
   make_move(tab, "macaroni, bottom shelf")
   expect_a_hint(tab, "pasta", "3 openings in all, for two stars")
-  make_move(tab, css(".hinted"))
+  make_move(tab, css(".under-arrow"))
   expect_served(tab, 2, "3 openings, with a hint. Cook it again without one for three stars.")
   for _ in 0..2 {
     expect tab.texts(css(".best")) == ["Your best: 3 openings"]

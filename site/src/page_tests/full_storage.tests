@@ -92,7 +92,7 @@ test "once there's room, the next move keeps the whole try, with the hint that c
   make_move(tab, "macaroni, bottom shelf")
   tab.reload()
   expect log_shown(tab) == "Start pizza [macaroni]" and says_hint_used(tab)
-  expect tab.count(css(".hinted, .advice")) == 0
+  expect tab.count(css(".under-arrow, .advice")) == 0
 }
 
 test "a hint that was kept stays kept, when a later move can't be" {

@@ -17,9 +17,9 @@ test "a hint puts back a wrong choice, points at the right one, and goes once th
   take_apart(tab, "bread, top shelf")
   expect_a_hint(tab, "soup", "2 openings in all, for two stars")
   expect shelf(tab, "top shelf") == "mustard egg tomato bread pasta"
-  expect tab.attribute(css(".hinted"), "aria-label") == "soup, middle shelf"
+  expect tab.attribute(css(".under-arrow"), "aria-label") == "soup, middle shelf"
   make_move(tab, "soup, middle shelf")
-  expect tab.count(css(".hinted, .advice")) == 0
+  expect tab.count(css(".under-arrow, .advice")) == 0
 }
 
 test "a hint says what dinner will take, and if that's over par, offers the way back" {
@@ -37,7 +37,7 @@ test "a hint stays when there's nothing to undo or redo" {
   tab = open_kitchen("/#night-3")
   tab.click("Hint")
   tab.press(each("z", "y"))
-  expect tab.count(css(".hinted")) == 1
+  expect tab.count(css(".under-arrow")) == 1
 }
 
 test "following the hints serves every night's dinner at par, for the two stars that they promise" {
@@ -56,7 +56,7 @@ test "at a dead end, Hint puts back the pick and just shows the notice" {
   take_apart(tab, "soup, middle shelf")
   tab.click("Hint")
   expect_a_dead_end(tab, "Go back 1 opening")
-  expect tab.count(css(".advice")) == 1 and tab.count(css(".hinted, .piece")) == 0
+  expect tab.count(css(".advice")) == 1 and tab.count(css(".under-arrow, .piece")) == 0
 }
 
 test "a hint says when dinner can no longer be made" {
@@ -177,9 +177,9 @@ test "Restart wipes out a hint, even if the log has only Start" {
   tab = open_kitchen("/#night-1")
   expect tab.is_disabled("Restart")
   tab.press_in("Hint", "h")
-  expect tab.is_enabled("Restart") and tab.count(css(".hinted, .advice")) == 2
+  expect tab.is_enabled("Restart") and tab.count(css(".under-arrow, .advice")) == 2
   tab.press("r")
-  expect tab.is_disabled("Restart") and tab.count(css(".hinted, .advice")) == 0
+  expect tab.is_disabled("Restart") and tab.count(css(".under-arrow, .advice")) == 0
   expect tab.is_disabled("Undo")
   make_move(tab, "pancake, top shelf")
   expect_served(tab, 3, "1 opening. Nobody could do it in fewer.")

@@ -1,14 +1,12 @@
 // What can be said of each place in a night's log. Start is place 0, and each entry's number is the
 // place just after its opening.
-import ./cooking { Item }
 import ./food { Food }
-import ./fridge { Fridge, Spot }
-import ./game { Game, Puzzle }
+import ./fridge { Fridge }
+import ./game { Puzzle }
 import ./moves {
   Move, Series, after_moves, dish_at, is_hopeless, is_par, layout_of, makes_dinner, moves_join,
 }
-import ./score { Score }
-import ./solver { after, hint_for, is_best_move, solve }
+import ./solver { after, solve }
 
 spec fn layout_at(puzzle: Puzzle, log: [Move], place: Int) -> [[Food]] {
   require 0 <= place <= log.size
@@ -56,7 +54,7 @@ spec fn finishes(puzzle: Puzzle, log: [Move], place: Int, rest: Series, limit: I
     and if limit is some(most) { place + rest.moves.size <= most }
 }
 
-spec fn can_finish(puzzle: Puzzle, log: [Move], place: Int, limit: Int?) -> Bool {
+pub spec fn can_finish(puzzle: Puzzle, log: [Move], place: Int, limit: Int?) -> Bool {
   require 0 <= place <= log.size
 
   any rest: Series { finishes(puzzle, log, place, rest, limit) }
@@ -102,7 +100,7 @@ fn Needs.openings_from(edit self, fridge: Fridge) -> Int? {
 
 // The latest entry that can be finished from, or else Start. Those all come before the others, so
 // a long log takes only a few searches.
-fn last_to_finish(puzzle: Puzzle, log: [Move], limit: Int?) -> Int {
+pub fn last_to_finish(puzzle: Puzzle, log: [Move], limit: Int?) -> Int {
   claim 0 <= result <= log.size
   claim every place in 1..=log.size { can_finish(puzzle, log, place, limit) == (place <= result) }
 
@@ -152,70 +150,4 @@ pub fn last_hope_in(puzzle: Puzzle, log: [Move]) -> Int {
   }
 
   last_to_finish(puzzle, log, none)
-}
-
-// What Hint says. `dish` is none if the best move is just to shut the door. `openings` is how many
-// dinner then takes in all, and if that's over par, `back_to` is the latest place where it isn't.
-pub data Plan { dish: Item?, openings: Int, back_to: Int? = none }
-
-// A plan is only given once its price is paid, so this is the score that following it ends with.
-pub fn Plan.score(self) -> Score { Score { openings: @openings, is_hinted: true } }
-
-// This is the only way to get a plan. With no move to point at, it's free.
-pub fn buy_hint(edit game: Game) -> Plan? {
-  claim result == plan_for(old game)
-  claim game.is_hinted == (old game.is_hinted or result is not none)
-  claim game.moves == old game.moves and game.later == old game.later
-  claim if result is some(plan) {
-    plan.score().stars(game.puzzle.par) < 3 and game.score().stars(game.puzzle.par) < 3
-  }
-
-  plan = try plan_for(game)
-  game.note_a_hint()
-  plan
-}
-
-// There's none at a dead end, or once dinner is made.
-fn plan_for(game: Game) -> Plan? {
-  spec here = layout_of(game.as_opened.shelves)
-  spec dinner = game.puzzle.dinner
-  claim (result is none) == (game.is_won() or is_hopeless(here, dinner))
-  claim if result is some(plan) {
-    left = plan.openings - game.moves.size
-    if plan.dish is some(dish) {
-      any spot: Spot {
-        game.as_opened.has_dish_at(spot)
-          and game.as_opened.shelves[spot.level][spot.at] == dish
-          and is_best_move(here, :uncook(spot), dinner, left)
-      }
-    } else {
-      is_best_move(here, :just_shut, dinner, left)
-    }
-  }
-
-  claim if result is some(plan) { (plan.back_to is none) == (plan.openings <= game.puzzle.par) }
-  claim if result is some(plan) and plan.back_to is some(back) {
-    0 <= back <= game.moves.size and every place in 1..=game.moves.size {
-      can_finish(game.puzzle, game.moves, place, game.puzzle.par) == (place <= back)
-    }
-  }
-
-  // The way back to par does go back, and par is possible from where it lands, even if that's
-  // Start.
-  claim if result is some(plan)
-      and plan.back_to is some(back)
-      and is_par(game.puzzle.start(), dinner, game.puzzle.par) {
-    back < game.moves.size and can_finish(game.puzzle, game.moves, back, game.puzzle.par)
-  }
-
-  if game.is_won() { return none }
-  var plan = match try hint_for(game.as_opened, game.puzzle.dinner) {
-    :uncook(dish, left) => Plan { dish, openings: game.openings() + left }
-    :just_shut(left) => Plan { dish: none, openings: game.openings() + left }
-    :hopeless => return none
-  }
-
-  par = game.puzzle.par
-  if plan.openings > par { plan.back_to = last_to_finish(game.puzzle, game.moves, par) }
-  plan
 }

@@ -1,10 +1,15 @@
-// Plays random games on the fridge and on the plain one, side by side.
+// Games that are played at random, for other tests to check.
 import random { Rng }
 import ./food { Food, all_dishes }
 import ./fridge { Fridge, Spot }
+import ./game { Game }
+import ./nights { all_nights }
 import ./plain { Model }
+import ./potluck { potluck_night }
+import ./solver { solve }
 
-// One opening. `open` is the fridge just before the door shuts, once any dish has come apart.
+// One opening, on the fridge and on the plain one. `open` is just before the door shuts, once any
+// dish has come apart.
 pub data Turn {
   before: Fridge,
   choice: Spot?,
@@ -44,4 +49,37 @@ fn random_game(larder: [Food], edit rng: Rng) -> List<Turn> {
   }
 
   turns
+}
+
+// A potluck after a few careless openings, which may have made its dinner or spoiled it.
+pub fn game_gone_astray(seed: u32) -> Game {
+  var rng = random.new(seed)
+  var game = Game(potluck_night(rng.between(1, 99_999)).puzzle())
+  for _ in 0..rng.between(1, 4) {
+    if rng.choice(game.fridge.dish_spots()) is some(spot) {
+      _ = game.uncook(game.fridge.item_at(spot).id)
+    }
+
+    _ = game.shut_door()
+  }
+
+  game
+}
+
+// A game of up to six openings, of which about half are careless, with the shelves at each place.
+pub fn wander(seed: u32) -> (Game, List<List<List<Food>>>) {
+  var rng = random.new(seed)
+  var game = Game(all_nights[rng.below(10)].puzzle())
+  var layouts: List<List<List<Food>>> = [game.fridge.foods()]
+  for _ in 0..rng.between(0, 6) {
+    var spot = rng.choice(game.fridge.dish_spots())
+    if rng.below(2) == 0 and solve(game.fridge, game.puzzle.dinner) is some([best, ..]) {
+      spot = if best is :uncook(there) { there } else { none }
+    }
+
+    if spot is some(there) { _ = game.uncook(game.fridge.item_at(there).id) }
+    if game.shut_door() { layouts.push(game.fridge.foods()) }
+  }
+
+  (game, layouts)
 }

@@ -1,5 +1,4 @@
 // Looks through everything that a fridge can become, one opening deeper at a time.
-import ./cooking { Item }
 import ./food { Food }
 import ./fridge { Fridge, Spot }
 import ./game { has_dinner }
@@ -166,37 +165,4 @@ pub fn solve(fridge: Fridge, dinner: [Food]) -> List<Move>? {
 
   proof nothing_is_missed(search)
   none
-}
-
-// `openings` is how many the dinner still needs, counting this one.
-pub type Hint = uncook(dish: Item, openings: Int) | just_shut(openings: Int) | hopeless
-
-// Whether one of the shortest ways to the dinner begins with this move, and takes this many
-// openings.
-pub spec fn is_best_move(start: [[Food]], move: Move, dinner: [Food], openings: Int) -> Bool {
-  any moves: List<Move> {
-    is_shortest(start, moves, dinner) and moves.first() == move and moves.size == openings
-  }
-}
-
-// There's no hint for a dinner that's already made.
-pub fn hint_for(fridge: Fridge, dinner: [Food]) -> Hint? {
-  proved require fridge.has_no_marks()
-  spec start = layout_of(fridge.shelves)
-  claim match result {
-    none => serves(start, dinner)
-    some(:hopeless) => is_hopeless(start, dinner)
-    some(:just_shut(openings)) => is_best_move(start, :just_shut, dinner, openings)
-    some(:uncook(dish, openings)) => any spot: Spot {
-      fridge.has_dish_at(spot)
-        and fridge.shelves[spot.level][spot.at] == dish
-        and is_best_move(start, :uncook(spot), dinner, openings)
-    }
-  }
-
-  moves = solve(fridge, dinner) else return Hint.hopeless
-  match try moves.first() {
-    :uncook(spot) => Hint.uncook(fridge.item_at(spot), moves.size)
-    :just_shut => Hint.just_shut(moves.size)
-  }
 }

@@ -1,6 +1,6 @@
 // The notice of a dead end, or a hint, each with its way back.
 import ../play
-import ../rules/hindsight { Plan }
+import ../rules/hint { Hint }
 import ./night_log
 
 pub view Advice() {
@@ -19,26 +19,26 @@ pub view Advice() {
 
   // A screen reader only reads out changes to a status that was already there.
   <div class="hint-slot" role="status">
-    if play.hint is some(plan) { <Hint key={play.hints_asked} plan={plan}/> }
+    if play.hint is some(hint) { <HintNote key={play.hints_asked} hint={hint}/> }
   </div>
 }
 
 // On a phone, the player may have scrolled down to the log.
 fn come_into_view() { Window.scroll_into_view("advice") }
 
-view Hint(plan: Plan) {
-  move = if plan.dish is some(dish) {
+view HintNote(hint: Hint) {
+  move = if hint.dish is some(dish) {
     "Try the {dish.food.label} under the arrow."
   } else {
     "Touch nothing, and shut the door."
   }
 
-  openings = plan.openings.with_noun("opening", "openings")
-  stars = in_words(plan.score().stars(play.game.puzzle.par))
+  openings = hint.openings.with_noun("opening", "openings")
+  stars = in_words(hint.score().stars(play.game.puzzle.par))
 
   <div class="advice" id="advice" on.mount={come_into_view()}>
     <p>"{move} Dinner takes {openings} in all, for {stars}."</p>
-    if plan.back_to is some(place) { <WayBack to={place} purpose=" for par"/> }
+    if hint.back_to is some(place) { <WayBack to={place} purpose=" for par"/> }
   </div>
 }
 

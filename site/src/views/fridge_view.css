@@ -125,7 +125,7 @@
 
 .tag span { width: calc(29 * var(--unit)); min-width: 0; }
 
-.hinted::before {
+.under-arrow::before {
   content: "";
   position: absolute;
   inset: -26% 32% 96%;

@@ -78,12 +78,12 @@ view Thing(prop: Prop, corner: (Int, Int)) {
 
   food = prop.item.food
   can_uncook = play.can_pick(prop.item)
-  is_hinted = play.hint is some(hint) and hint.dish?.id == prop.item.id
+  is_under_arrow = play.hint is some(hint) and hint.dish?.id == prop.item.id
 
   <button
     class="thing plain {prop.heat.name}"
     class.dish={can_uncook}
-    class.hinted={is_hinted}
+    class.under-arrow={is_under_arrow}
     class.piece={prop.item.came_from is not none}
     class.lost={prop.is_in_drawer()}
     style.--x="{corner.0}"
@@ -91,7 +91,7 @@ view Thing(prop: Prop, corner: (Int, Int)) {
     style.--last-x="{@last_corner.0}"
     style.--last-y="{@last_corner.1}"
     aria-label="{food.label}, {whereabouts(prop.level())}"
-    aria-description={if is_hinted { "Under the arrow" }}
+    aria-description={if is_under_arrow { "Under the arrow" }}
     tabindex={if can_uncook { 0 } else { -1 }}
     data-tip={if can_uncook { "Uncook into {food.recipe_text()}" }}
     data-tip-side="top"
@@ -105,7 +105,7 @@ view Thing(prop: Prop, corner: (Int, Int)) {
     <Figure key={food} food={food}/>
     <span class="name">{food.label}</span>
     // A bracket or a hint's arrow needs the room that the tag would take.
-    if can_uncook and not is_hinted and not play.forecast.will_cook(prop.item) {
+    if can_uncook and not is_under_arrow and not play.forecast.will_cook(prop.item) {
       <Tag dish={food}/>
     }
   </button>

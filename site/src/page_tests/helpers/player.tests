@@ -33,7 +33,8 @@ pub fn expect_a_hint(tab: BrowserTab, dish: Str, outcome: Str, offers: [Text] = 
   words = "Try the {dish} under the arrow. Dinner takes {outcome}."
   expect tab.texts(css(".advice p")) == [words]
   expect tab.texts(css("[role=status] .advice p")) == [words]
-  expect tab.texts(css(".hinted .name")) == [dish] and tab.texts(css(".advice button")) == offers
+  expect tab.texts(css(".under-arrow .name")) == [dish]
+    and tab.texts(css(".advice button")) == offers
 }
 
 // Makes this many moves as Hint says, and each hint has to promise the same outcome.
@@ -41,7 +42,7 @@ pub fn follow_hints(tab: BrowserTab, moves: Int, outcome: Str) {
   for _ in 0..moves {
     tab.click("Hint")
     expect tab.has_text(css(".advice p"), "Dinner takes {outcome}.")
-    if tab.count(css(".hinted")) > 0 { tab.click(css(".hinted")) }
+    if tab.count(css(".under-arrow")) > 0 { tab.click(css(".under-arrow")) }
     shut_door(tab)
   }
 }
