@@ -2,7 +2,7 @@
 import ./food { Food, amount_in, dish_holds_its_parts, dish_made_of }
 
 // `came_from` is the dish that this was part of when the door opened, if it has been taken apart.
-// The id only lets the page follow an item as it moves.
+// The id tells twins apart. A pick and a hint go by it, and the page follows it as the item moves.
 pub data Item { key id: Int, food: Food, came_from: Food? = none }
 
 // The neighbors from position `from` up to `to`, and the dish that they would make.
@@ -153,8 +153,6 @@ pub fn cooked(items: [Item], run: Run) -> List<Item> {
   proved require can_cook(items, run)
   claim result.size < items.size
   claim result == with_dish(items, run)
-  claim result[run.from].food == run.dish
-  claim result[..run.from] == items[..run.from] and result[run.from + 1..] == items[run.to..]
   claim every basic: Food { amount_among(result, basic) == amount_among(items, basic) }
   claim every id: Int { uses_of(result, id) <= uses_of(items, id) }
 

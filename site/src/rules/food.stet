@@ -31,7 +31,7 @@ pub const all_dishes: List<Food> = Food.all.filter(food => food.is_dish())
 
 pub fn Food.recipe_text(self) -> Text { @recipe.map(part => part.label).join(" + ") }
 
-// How many of a basic ingredient a food holds, however deeply its recipes nest.
+// How many of a basic ingredient a food holds. This looks two recipes deep.
 pub spec fn amount_in(food: Food, basic: Food) -> Int {
   claim result >= 0
   claim if not food.is_dish() {
@@ -49,7 +49,7 @@ spec fn amount_in_part(part: Food, basic: Food) -> Int {
   if part.is_dish() { part.recipe.count_of(basic) } else if part == basic { 1 } else { 0 }
 }
 
-// `amount_in` looks only two recipes deep, and this shows that the cookbook goes no deeper.
+// The cookbook goes no deeper than `amount_in` looks. A recipe that did would break this.
 pub proof fn dish_holds_its_parts(dish: Food, basic: Food) {
   require dish.is_dish()
   claim amount_in(dish, basic) == dish.recipe.sum(part => amount_in(part, basic))

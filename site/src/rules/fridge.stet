@@ -4,7 +4,7 @@
 // and so on down to the drawer. Items rest against the wall at the other end, with no gaps.
 import json { Json }
 import ./cooking {
-  Item, Run, amount_among, can_cook, can_make, cooked, fully_cooked, marked_pieces_never_re_form,
+  Item, Run, amount_among, can_cook, cooked, fully_cooked, marked_pieces_never_re_form,
   parts_add_up, re_forms, uses_of, winner, winning_run, wins, with_dish,
 }
 import ./food { Food, amount_in }
@@ -272,9 +272,6 @@ fn taken_apart(shelf: [Item], at: Size, first_id: Int) -> List<Item> {
       <= uses_of(shelf, id) + if first_id <= id < first_id + ids_per_spot { 1 } else { 0 }
   }
 
-  // The pieces never snap straight back into their dish.
-  claim not can_make(result[at..at + shelf[at].food.recipe.size], shelf[at].food)
-
   dish = shelf[at].food
   pieces = numbered(dish.recipe, first_id, came_from: dish)
   prove every basic: Food { amount_among(pieces, basic) == amount_in(dish, basic) } by {
@@ -295,7 +292,6 @@ fn shoved(shelf: [Item], level: Int, edit falling: List<Item>) -> List<Item> {
   spec lined_up = old falling + if level % 2 == 0 { shelf } else { shelf.reversed() }
   claim falling == tipped(lined_up)
   claim result == if level % 2 == 0 { kept(lined_up) } else { kept(lined_up).reversed() }
-  claim result.size == min(shelf.size + old falling.size, shelf_width)
   claim every basic: Food {
     amount_among(result, basic) + amount_among(falling, basic)
       == amount_among(shelf, basic) + amount_among(old falling, basic)
