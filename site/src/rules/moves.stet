@@ -138,20 +138,7 @@ pub proof fn only_foods_matter(before: Fridge, move: Move, open: Fridge, after: 
   claim layout_of(after.shelves) == after_move(layout_of(before.shelves), move)
 
   layout = layout_of(before.shelves)
-  prove every level in 0..shelf_count {
-    shelves_of(layout)[level] == nameless(before.shelves[level])
-  }
-
-  if move is :uncook(spot) {
-    dish = before.shelves[spot.level][spot.at].food
-    prove layout[spot.level].get(spot.at) == dish
-    prove nameless(pieces_of(dish, 0)) == nameless(before.pieces_at(spot))
-    shoving_ignores_ids(
-      with_pieces(before.shelves, spot, before.pieces_at(spot)),
-      with_pieces(shelves_of(layout), spot, nameless(pieces_of(dish, 0))),
-    )
-  }
-
+  if move is :uncook(spot) { uncooking_ignores_ids(before, spot, open) }
   prove every level in 0..shelf_count {
     opened(layout, move)[level] == nameless(open.shelves[level])
   }
@@ -174,21 +161,8 @@ pub proof fn only_foods_fall(before: Fridge, move: Move, open: Fridge) {
 
   claim foods_in(open.drawer) == lost_by(layout_of(before.shelves), move) + foods_in(before.drawer)
 
-  layout = layout_of(before.shelves)
-  unfold lost_by(layout, move)
-  prove every level in 0..shelf_count {
-    shelves_of(layout)[level] == nameless(before.shelves[level])
-  }
-
-  if move is :uncook(spot) {
-    dish = before.shelves[spot.level][spot.at].food
-    prove layout[spot.level].get(spot.at) == dish
-    prove nameless(pieces_of(dish, 0)) == nameless(before.pieces_at(spot))
-    shoving_ignores_ids(
-      with_pieces(before.shelves, spot, before.pieces_at(spot)),
-      with_pieces(shelves_of(layout), spot, nameless(pieces_of(dish, 0))),
-    )
-  }
+  unfold lost_by(layout_of(before.shelves), move)
+  if move is :uncook(spot) { uncooking_ignores_ids(before, spot, open) }
 }
 
 // Between moves, the foods alone decide whether anything would cook.
@@ -208,6 +182,27 @@ pub proof fn only_foods_cook(fridge: Fridge) {
 
 // The same items, with their ids rubbed out.
 spec fn nameless(items: [Item]) -> [Item] { items.map(item => Item { ..item, id: 0 }) }
+
+// When a dish comes apart in a layout, everything lands where it does in the real fridge.
+proof fn uncooking_ignores_ids(before: Fridge, spot: Spot, open: Fridge) {
+  require before.has_no_marks() and before.has_dish_at(spot)
+  require open.is_uncooked_from(before, spot)
+
+  spec layout = layout_of(before.shelves)
+  spec dish = before.shelves[spot.level][spot.at].food
+  spec crowded = with_pieces(shelves_of(layout), spot, nameless(pieces_of(dish, 0)))
+  claim dish_at(layout, spot) == dish
+  claim every level in 0..shelf_count { at_rest(crowded).0[level] == nameless(open.shelves[level]) }
+  claim foods_in(open.drawer) == foods_in(at_rest(crowded).1) + foods_in(before.drawer)
+
+  prove every level in 0..shelf_count {
+    shelves_of(layout)[level] == nameless(before.shelves[level])
+  }
+
+  prove layout[spot.level].get(spot.at) == dish
+  prove nameless(pieces_of(dish, 0)) == nameless(before.pieces_at(spot))
+  shoving_ignores_ids(with_pieces(before.shelves, spot, before.pieces_at(spot)), crowded)
+}
 
 proof fn shoving_ignores_ids(rows: [[Item]], others: [[Item]]) {
   require rows.size == shelf_count and others.size == shelf_count
