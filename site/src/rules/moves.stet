@@ -161,7 +161,6 @@ pub proof fn only_foods_fall(before: Fridge, move: Move, open: Fridge) {
 
   claim foods_in(open.drawer) == lost_by(layout_of(before.shelves), move) + foods_in(before.drawer)
 
-  unfold lost_by(layout_of(before.shelves), move)
   if move is :uncook(spot) { uncooking_ignores_ids(before, spot, open) }
 }
 
@@ -199,8 +198,6 @@ proof fn uncooking_ignores_ids(before: Fridge, spot: Spot, open: Fridge) {
     shelves_of(layout)[level] == nameless(before.shelves[level])
   }
 
-  prove layout[spot.level].get(spot.at) == dish
-  prove nameless(pieces_of(dish, 0)) == nameless(before.pieces_at(spot))
   shoving_ignores_ids(with_pieces(before.shelves, spot, before.pieces_at(spot)), crowded)
 }
 
