@@ -3,11 +3,10 @@ import ../art/cabinet { Cabinet }
 import ../art/picture { Picture }
 import ../play
 import ../rules/food { Food }
-import ../rules/score { most_stars }
 import ../scene { Prop }
 import ./brackets { Brackets }
 import ./cookbook
-import ./stars { Stars }
+import ./dashboard { Dashboard }
 
 pub view FridgeView() {
   var is_still = play.is_as_left
@@ -30,32 +29,6 @@ pub view FridgeView() {
     <p class="drawer">"The drawer of no return"</p>
     <div class="door" class.still={@is_still}></div>
   </section>
-}
-
-view Dashboard() {
-  // An opening counts from the moment that the door swings open on an unfinished dinner.
-  live opening =
-    play.game.openings() + (if play.game.is_won() or play.scene.is_shut { 0 } else { 1 })
-
-  <div class="dashboard">
-    <p class="gauge" id="opening">"Opening " <b>"{@opening}"</b></p>
-    // A screen reader only reads out changes to a status that was already there.
-    <div role="status">
-      if play.game.is_hinted {
-        <HintUsed/>
-      } else {
-        <span class="make" aria-hidden="true">"Uncook-o-Matic"</span>
-      }
-    </div>
-    <p class="gauge" id="par">"Par " <b>"{play.game.puzzle.par}"</b></p>
-  </div>
-}
-
-view HintUsed() {
-  <div class="hint-used">
-    <p>"Hint used"</p>
-    <div class="ceiling"><Stars count={most_stars - 1}/>" at most"</div>
-  </div>
 }
 
 table whereabouts(level: Int) -> Str {
