@@ -24,9 +24,9 @@ pub var hint: Hint? = none
 // Asking again has to show the same answer again, even at a dead end, where nothing else changes.
 pub var hints_asked = 0
 
-// This is true from the return to a half-played evening, or to a place in the log, until the player
-// does something. What's drawn meanwhile was there all along, so it makes no entrance.
-pub var is_as_left = false
+// This is true from a return to an evening that has moves, or a choice of a place in the log, until
+// the player's next step. Nothing is animated meanwhile, as views/motion.stet explains.
+pub var has_jumped = false
 
 pub live scene = @passing_scene else scene_of(@game.fridge)
 pub live is_at_rest = @passing_scene is none
@@ -51,7 +51,7 @@ action perform(beats: List<Beat>) {
   restart if running
 
   @hint = none
-  @is_as_left = false
+  @has_jumped = false
   for beat in beats {
     @passing_scene = beat.scene
     sound.play_cue(beat.cue)
@@ -64,7 +64,7 @@ action perform(beats: List<Beat>) {
 fn cut_short() {
   perform.stop()
   @hint = none
-  @is_as_left = false
+  @has_jumped = false
   @passing_scene = none
 }
 
@@ -79,7 +79,7 @@ fn change_log(step: fn(edit Game)) {
 pub fn begin(puzzle: Puzzle) {
   cut_short()
   @game = bookmarks.resume(tonight.evening, puzzle)
-  @is_as_left = @game.logbook().has_moves()
+  @has_jumped = @game.logbook().has_moves()
 }
 
 // Behind the shut door, the game is already at the next opening, where an id may be another food's.
@@ -115,7 +115,7 @@ pub fn start_over() {
 
 pub fn go_to(place: Int) {
   change_log(it => it.go_to(place))
-  @is_as_left = true
+  @has_jumped = true
 }
 
 // A hint is about the whole opening, so any dish that's been taken apart goes back first. At a

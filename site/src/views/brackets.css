@@ -8,10 +8,9 @@
   border-bottom: none;
   border-radius: calc(20 * var(--unit)) calc(20 * var(--unit)) 0 0;
   background: linear-gradient(#ffd45e22, #ffb04a77);
-  animation: warm-up 250ms ease-out;
 }
 
-.still { animation: none; }
+.bracket.entering { animation: warm-up 250ms ease-out; }
 
 .outcome {
   position: absolute;

@@ -32,16 +32,9 @@
   display: block;
   transform-origin: 50% 96%;
   transition: scale 200ms, translate 150ms, filter 250ms;
-  animation: appear 380ms ease-out;
 }
 
-/* A thing that changes shelves also moves in the page's order, and some browsers then take it for
-   a new one. It glides from where it was all the same, and makes no second entrance. */
-@starting-style {
-  .thing { --x: var(--last-x) !important; --y: var(--last-y) !important; }
-}
-
-.appeared { animation: none; }
+.figure.entering { animation: pop-up var(--length) ease-out; }
 
 .lost .figure { scale: 0.68; }
 .lost .name { visibility: hidden; }
@@ -118,9 +111,10 @@
   transform: perspective(calc(9000 * var(--unit))) rotateY(-92.4deg);
   transform-origin: left;
   transition: transform 450ms ease-out;
-  animation: swing-open 900ms ease-in-out;
   pointer-events: none;
 }
+
+.door.entering { animation: swing-open 900ms ease-in-out; }
 
 .door::after {
   content: "";
@@ -152,9 +146,10 @@
 
 .simmering { animation: rattle 130ms infinite alternate; }
 .melting .figure { scale: 0.5; }
-.still { animation: none; }
-.at-once :is(.thing, .door, .darkness) { transition: none; }
-.at-once .figure { transition: translate 150ms; }
+
+/* Nothing glides after a jump (motion.stet), though a dish still lifts under the pointer. */
+.jumped :is(.thing, .door, .darkness) { transition: none; }
+.jumped .figure { transition: translate 150ms; }
 
 /* The wall is a drawing, which forced colors leave pale, so the arrow and the focus ring keep
    colors that suit it. A frame around every thing would hide the rings. */
@@ -163,7 +158,7 @@
   .name, .tag { forced-color-adjust: auto; }
 }
 
-@keyframes appear {
+@keyframes pop-up {
   from { transform: scale(0.4); }
   50% { transform: scale(1.1, 1.25); }
   75% { transform: scale(1.06, 0.92); }
