@@ -1,4 +1,5 @@
 @import "stet/look";
+@import "./layouts.css";
 
 @palette { color: #c9452f; gray: warm }
 
@@ -105,8 +106,8 @@ dialog.paper h2 { font: 700 1.6rem / 1.2 var(--font-heading); }
 .key:focus-visible { outline: 3px solid #6aa7ff; outline-offset: 2px; }
 .key[aria-disabled="true"] { opacity: 0.45; translate: none; filter: none; cursor: default; }
 
-/* With less room, the notices go above the fridge, and at last everything is in one column. */
-@media (width < 67rem) or (height < 36rem) {
+/* layouts.css says which windows get each of the layouts below. */
+@variant compact {
   .kitchen {
     grid-template:
       "masthead masthead" "order book" "fridge book" "controls book" "commentary book" "log book" 1fr
@@ -118,28 +119,28 @@ dialog.paper h2 { font: 700 1.6rem / 1.2 var(--font-heading); }
   .noticeboard { display: contents; }
 }
 
-@media (width < 47rem) {
+@variant narrow {
   .kitchen {
+    /* The fridge leaves this much of the window for the masthead, the longest note and the buttons. */
+    --height-around-fridge: 18rem;
     grid-template: "masthead" "order" "fridge" "controls" "commentary" "log" "book" / minmax(0, 32rem);
     padding: 0.6rem 0.6rem 1.5rem;
   }
 
-  /* The fridge leaves room for the masthead, the longest note and the buttons. */
-  .kitchen > .fridge { justify-self: center; width: clamp(15rem, (100dvh - var(--others, 18rem)) * 660 / 740, 100%); }
+  .kitchen > .fridge { justify-self: center; width: clamp(15rem, (100dvh - var(--height-around-fridge)) * 660 / 740, 100%); }
 }
 
 /* The commentary is below the edge here anyway, so the log comes first, where it won't be nudged. */
-@media (width < 47rem) and (height < 45rem) {
+@variant tiny {
   .kitchen {
-    --others: 14rem;
+    --height-around-fridge: 14rem;
     grid-template-areas: "masthead" "order" "fridge" "controls" "log" "commentary" "book";
     row-gap: 0.35rem;
     padding-top: 0.35rem;
   }
 }
 
-/* In a short, wide window, the fridge has the whole height, and the rest scrolls beside it. */
-@media ((width >= 34rem) and (height < 36rem)) or ((47rem <= width < 67rem) and (height < 45rem)) {
+@variant sideways {
   .kitchen {
     grid-template:
       "fridge masthead" "fridge order" "fridge controls" "fridge commentary" "fridge log" "fridge book" 1fr

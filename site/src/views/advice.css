@@ -14,16 +14,16 @@
 .hint-slot:not(:has(.advice)) { position: absolute; }
 
 /* With no room to spare, advice lies over the words of the dinner's note, so nothing has to move. */
-@media (width < 67rem) or (height < 36rem) {
+@variant compact {
   .notice, .hint-slot { z-index: 1; grid-area: 1 / 1; display: grid; align-self: stretch; margin: -0.5rem -0.3rem -0.5rem -0.6rem; }
   .advice { align-content: center; gap: 0.25rem; padding: 0.25rem 0.5rem; font-size: 0.85rem; line-height: 1.2; }
   .key { min-height: 2.1rem; }
 }
 
-@media (width < 47rem) {
+@variant narrow {
   .advice { font-size: 0.78rem; }
 }
 
-@media (width < 47rem) and (height < 45rem) {
+@variant tiny {
   .notice, .hint-slot { margin: -0.2rem -0.1rem -0.2rem -0.45rem; }
 }

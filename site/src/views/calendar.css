@@ -24,6 +24,7 @@ h2 { flex: 1; white-space: nowrap; }
 .potluck { display: flex; align-items: center; gap: 1rem; color: var(--faded-ink); font-size: 0.9rem; }
 .potluck button { flex: none; }
 
+/* This goes by the room for seven days in a row, and not by the page's layout. */
 @media (max-width: 36rem) {
   .total { flex-basis: 100%; order: 1; }
   .week { grid-template-columns: repeat(4, minmax(0, 1fr)); }

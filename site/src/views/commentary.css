@@ -17,6 +17,6 @@ ul { display: grid; gap: 0.2rem; margin: 0; padding: 0; list-style: none; }
 li { margin: 0; }
 .reason { color: #a9c9c5; font-size: 0.82rem; }
 
-@media (width < 67rem) or (height < 36rem) {
+@variant compact {
   .commentary { grid-area: commentary; }
 }

@@ -20,7 +20,7 @@
 }
 
 /* The buttons lie on the kitchen's floor, which spreads to the edges of the window. */
-@media (width >= 67rem) and (height >= 36rem) {
+@variant wide {
   .controls {
     border-image: linear-gradient(#0b262c 0.6rem, #123138 0, #0c2227 12rem) fill 0 / 0 / 3rem 100vw 100vh;
   }

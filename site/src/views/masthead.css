@@ -17,23 +17,22 @@ button {
 button:hover { background: #0b262c; }
 button:focus-visible { outline: 3px solid #6aa7ff; }
 
-@media (width < 67rem) or (height < 36rem) {
+@variant compact {
   .masthead { grid-area: masthead; grid-template-columns: 1fr auto; align-items: center; }
   h1 { font-size: clamp(1rem, 4vw, 1.7rem); }
 }
 
-@media (height < 36rem) or ((width < 67rem) and (height < 45rem)) {
+@variant short {
   h1 { font-size: 1rem; }
 }
 
-@media (width < 47rem) {
+@variant narrow {
   .caption { display: none; }
 }
 
-/* These are the windows where style.css doesn't put the cookbook beside the fridge. */
 .recipes-button { display: none; }
 
-@media (width < 47rem) or (height < 36rem) or ((width < 67rem) and (height < 45rem)) {
+@variant cookbook-below {
   .recipes-button { display: flex; flex-direction: column; gap: 0.1rem; padding: 0 0.3rem; font-size: 0.65rem; line-height: 1; }
   .recipes-button :global(svg) { width: 1rem; height: 1rem; }
   .masthead { container-type: inline-size; }

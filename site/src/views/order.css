@@ -28,7 +28,7 @@ ul { display: flex; justify-content: center; gap: 0.5rem; margin: 0; padding: 0;
   color: white;
 }
 
-@media (width < 67rem) or (height < 36rem) {
+@variant compact {
   .order { grid-area: order; grid-template-columns: 1fr auto; align-items: center; padding: 0.7rem 0.8rem; rotate: none; }
   .order::before { content: none; }
   hgroup { grid-area: 1 / 1; }
@@ -39,7 +39,7 @@ ul { display: flex; justify-content: center; gap: 0.5rem; margin: 0; padding: 0;
   .course { flex: none; width: 3.5rem; font-size: 0.72rem; }
 }
 
-@media (width < 47rem) and (height < 45rem) {
+@variant tiny {
   .order { gap: 0.3rem; min-height: 6.7rem; padding: 0.35rem 0.6rem; }
   hgroup { gap: 0; }
   h2 { font-size: 0.92rem; }
