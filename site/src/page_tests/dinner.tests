@@ -4,7 +4,7 @@ import ./helpers/kept { store_diary }
 import ./helpers/player {
   expect_a_hint, expect_in_the_meal_plan, make_move, open_kitchen, shut_door, take_apart,
 }
-import ./helpers/screen { expect_served, shelf, stars_awarded }
+import ./helpers/screen { expect_served, shelf, shelf_names, stars_awarded }
 
 with test_tabs
 
@@ -27,6 +27,24 @@ test "a dish loses its tick when it falls into the drawer" {
   expect tab.texts(css(".course.ready")) == ["omelet"]
   take_apart(tab, "pizza, bottom shelf")
   expect tab.count("omelet, drawer") == 1 and tab.count(css(".course.ready")) == 0
+}
+
+test "the first dinner goes just as README.md shows" {
+  tab = open_kitchen("/")
+  expect tab.is_visible("One cold pancake") and tab.texts(css(".course")) == ["omelet"]
+  expect tab.texts(css(".wanted")) == ["omelet is egg + cheese"]
+  expect shelf_names.map(name => shelf(tab, name))
+    == ["pickles cheese pancake mustard pickles", "milk mustard", "flour pickles milk"]
+  take_apart(tab, "pancake, top shelf")
+  expect shelf_names.map(name => shelf(tab, name))
+    == ["pickles cheese egg milk flour", "milk mustard pickles mustard", "flour pickles milk"]
+  expect tab.texts(css(".bracket b")) == ["omelet"]
+  shut_door(tab)
+  expect shelf_names.map(name => shelf(tab, name))
+    == ["pickles omelet milk flour", "milk mustard pickles mustard", "flour pickles milk"]
+  expect_served(tab, 3, "1 opening. Nobody could do it in fewer.")
+  tab.click("On to tomorrow")
+  expect tab.address() == "/#night-2"
 }
 
 test "dinner is served at par for three stars, and tomorrow has a fresh fridge" {

@@ -1,7 +1,7 @@
 // What happens when the browser won't store a move, a hint or a result.
 import random
 import test_tabs { BrowserTab, css, open_tab, wait }
-import ./helpers/games { make_the_pancake, with_a_hint }
+import ./helpers/games { make_the_pancake, two_moves_into_the_feast, with_a_hint }
 import ./helpers/kept { kept_log }
 import ./helpers/player { expect_in_the_meal_plan, make_move, open_kitchen }
 import ./helpers/screen { expect_served, log_shown, opening, says_hint_used, stars_awarded }
@@ -20,6 +20,15 @@ test "the game plays on if the browser won't store anything" {
   expect stars_awarded(tab) == 2
   tab.click("On to tomorrow")
   expect tab.is_visible("Wednesday, week 1")
+}
+
+test "a move that can't be kept is lost without a warning, and a return finds what was kept" {
+  tab = two_moves_into_the_feast()
+  tab.set_storage_full(true)
+  make_move(tab, "macaroni, bottom shelf")
+  expect not tab.has_text(css("body"), "couldn't be saved")
+  tab.reload()
+  expect log_shown(tab) == "Start pizza [macaroni]"
 }
 
 test "a dinner is served even if its result can't be saved, and the page warns of that" {

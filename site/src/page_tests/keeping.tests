@@ -8,7 +8,7 @@ import ./helpers/kept { kept_log, store_diary, store_log, store_muted }
 import ./helpers/player {
   expect_in_the_meal_plan, leave_and_return, make_move, open_kitchen, take_apart,
 }
-import ./helpers/screen { expect_served, log_shown, opening, shelf, stars_awarded }
+import ./helpers/screen { expect_served, log_shown, opening, says_hint_used, shelf, stars_awarded }
 
 with test_tabs
 
@@ -101,6 +101,27 @@ test "on one evening the last change wins, and a pick that's put back is no chan
   make_move(idle, "pizza, bottom shelf")
   busy.reload()
   expect_the_feast_at(busy, 2)
+}
+
+test "a move in another tab replaces a kept hint" {
+  tab = open_kitchen("/#night-3")
+  other = open_tab("/#night-3")
+  tab.click("Hint")
+  make_move(other, "soup, middle shelf")
+  tab.reload()
+  expect log_shown(tab) == "Start [soup]" and not says_hint_used(tab)
+}
+
+test "an idle tab's hint counts against another tab's moves, and its Restart then erases them" {
+  idle = open_kitchen("/#night-3")
+  busy = open_tab("/#night-3")
+  make_move(busy, "soup, middle shelf")
+  idle.click("Hint")
+  busy.reload()
+  expect log_shown(busy) == "Start [soup]" and says_hint_used(busy)
+  idle.click("Restart")
+  busy.reload()
+  expect log_shown(busy) == "[Start]"
 }
 
 test "a hint in an idle tab erases none of another tab's moves, and a reload doesn't shed it" {
