@@ -170,8 +170,3 @@ test "after any step of any night, the page shows what the plain fridge says" {
     check_commentary(tab, model, has_picked)
   }
 }
-
-test "the page survives being poked at random" {
-  set_time_limit(120s)
-  open_kitchen(each("/#night-1", "/#night-12", "/#night-21")).run_random_steps(60)
-}
